@@ -1,0 +1,106 @@
+// Where the slime is. It's counted in whole dabs, and only this file can move them.
+import ./body { Place, place_count }
+
+// The dabs on each place of a fresh fish. A mitt holds no more than that either.
+pub const full_coat = 6
+
+pub type Coat = Int where 0 <= it <= full_coat
+pub type Side = left | right
+
+pub type Slime {
+  pub readonly fish: List<Coat>,
+  pub readonly left_mitt: Coat = 0,
+  pub readonly right_mitt: Coat = 0,
+  pub readonly paper: Int = 0,
+  // The dabs that rinsing has brought out, less those that it has washed away.
+  pub readonly net_rinsed: Int = 0,
+}
+  claim @fish.size == place_count and @paper >= 0
+  claim @fish.sum() + @left_mitt + @right_mitt + @paper == place_count * full_coat + @net_rinsed
+
+// A fresh fish, with clean mitts and clean paper.
+pub fn Slime.new() -> Slime {
+  claim result.total() == 96 and result.on_fish() == 96
+
+  Slime { fish: List.filled(place_count, full_coat) }
+}
+
+pub fn Slime.on_fish(self) -> Int { @fish.sum() }
+
+pub fn Slime.on_mitt(self, side: Side) -> Coat {
+  if side == :left { @left_mitt } else { @right_mitt }
+}
+
+pub fn Slime.total(self) -> Int { @on_fish() + @left_mitt + @right_mitt + @paper }
+
+// Where a mitt touches the fish, a dab moves from the slimier one to the other. A difference of one
+// dab is left alone, or that dab would go back and forth for ever.
+pub fn Slime.smear(edit self, place: Place, side: Side) {
+  claim @total() == old @total()
+  claim @fish[place] + @on_mitt(side) == old @fish[place] + old @on_mitt(side)
+  claim (@fish[place] - @on_mitt(side)).abs() <= (old @fish[place] - old @on_mitt(side)).abs()
+  claim every other: Place { other == place or @fish[other] == old @fish[other] }
+
+  edit mitt = if side == :left { @left_mitt } else { @right_mitt }
+  if @fish[place] > mitt + 1 {
+    @fish[place] -= 1
+    mitt += 1
+  } else if mitt > @fish[place] + 1 {
+    mitt -= 1
+    @fish[place] += 1
+  }
+}
+
+// The paper soaks up a dab from a place on the fish, if there's one there.
+pub fn Slime.wipe_fish(edit self, place: Place) {
+  claim @total() == old @total()
+  claim @fish[place] == max(old @fish[place] - 1, 0)
+  claim @paper - old @paper == old @fish[place] - @fish[place]
+
+  if @fish[place] == 0 { return }
+  @fish[place] -= 1
+  @paper += 1
+}
+
+// The paper soaks up a dab from a mitt that's holding it.
+pub fn Slime.wipe_mitt(edit self, side: Side) {
+  claim @total() == old @total()
+  claim @on_mitt(side) == max(old @on_mitt(side) - 1, 0)
+  claim @paper - old @paper == old @on_mitt(side) - @on_mitt(side)
+
+  edit mitt = if side == :left { @left_mitt } else { @right_mitt }
+  if mitt == 0 { return }
+  mitt -= 1
+  @paper += 1
+}
+
+// What running water can fall on.
+pub type Rinsed = fish(Place) | mitt(Side) | paper
+
+// Water washes a dab off a mitt or the paper, but it brings out a fresh one on the fish.
+pub fn Slime.rinse(edit self, rinsed: Rinsed) {
+  claim match rinsed {
+    :fish(place) => @total() == old @total() + min(full_coat - old @fish[place], 1)
+    :mitt(side) => @total() == old @total() - min(old @on_mitt(side), 1)
+    :paper => @total() == old @total() - min(old @paper, 1)
+  }
+
+  match rinsed {
+    :fish(place) => {
+      if @fish[place] == full_coat { return }
+      @fish[place] += 1
+      @net_rinsed += 1
+    }
+    :mitt(side) => {
+      edit mitt = if side == :left { @left_mitt } else { @right_mitt }
+      if mitt == 0 { return }
+      mitt -= 1
+      @net_rinsed -= 1
+    }
+    :paper => {
+      if @paper == 0 { return }
+      @paper -= 1
+      @net_rinsed -= 1
+    }
+  }
+}
