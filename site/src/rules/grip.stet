@@ -1,0 +1,111 @@
+// Whether a grip holds or slips. Forces act along the spine, and are positive toward the head.
+import ./body { Place, is_behind_thickest, taper }
+import ./slime { Coat }
+
+// The fish's weight, which sets the unit of force.
+pub const fish_weight = 700
+
+pub const full_squeeze = 100
+
+pub type Squeeze = Int where 0 <= it <= full_squeeze
+pub type Way = head_first | tail_first
+pub type Surface = ice | mitt(slime: Coat) | paper(catches: Size)
+
+// How well a surface resists the fish sliding over it. The unit is the same as a taper's, so a
+// light touch holds wherever the traction is more than the taper.
+pub fn traction(surface: Surface, slime: Coat, way: Way) -> Int {
+  claim result > 0
+
+  with_the_scales = match surface {
+    :ice => 8 - slime
+    :mitt(on_mitt) => 64 - 4 * slime - 2 * on_mitt
+    :paper(catches) => 28 - 4 * slime + 6 * Int(catches)
+  }
+
+  if way == :head_first { with_the_scales } else { with_the_scales * 3 / 2 }
+}
+
+pub proof fn scales_slide_more_easily_head_first(surface: Surface, slime: Coat) {
+  claim traction(surface, slime, :head_first) < traction(surface, slime, :tail_first)
+}
+
+pub proof fn every_dab_is_slippery(
+  surface: Surface,
+  less: Coat,
+  more: Coat,
+  slime: Coat,
+  way: Way,
+) {
+  require less < more
+  claim traction(surface, more, way) < traction(surface, less, way)
+  claim traction(:mitt(more), slime, way) < traction(:mitt(less), slime, way)
+}
+
+pub proof fn paper_grips_better_each_time(earlier: Size, later: Size, slime: Coat, way: Way) {
+  require earlier < later
+  claim traction(:paper(earlier), slime, way) < traction(:paper(later), slime, way)
+}
+
+// One mitt squeezing one place.
+pub data Touch { place: Place, fish_slime: Coat, mitt_slime: Coat, squeeze: Squeeze }
+
+// Squeezing a wedge pushes it toward its thick end.
+pub fn Touch.push(self) -> Int { @squeeze * taper(@place) }
+
+// The most force that this touch can resist. Pressing harder helps at first, but past half strength
+// the mitt begins to ride on the wet skin, and at full strength it has almost no hold.
+pub fn Touch.friction(self, way: Way) -> Int {
+  claim result >= 0
+
+  pressure = @squeeze * (full_squeeze + 4 - @squeeze) / full_squeeze
+  pressure * traction(:mitt(@mitt_slime), @fish_slime, way)
+}
+
+pub type Verdict = holds | slips(Way)
+
+pub fn push(touches: [Touch]) -> Int { touches.sum(touch => touch.push()) }
+
+pub fn friction(touches: [Touch], way: Way) -> Int { touches.sum(touch => touch.friction(way)) }
+
+// `load` is every other force along the fish, such as its weight when it's dangling.
+pub fn judge(touches: [Touch], load: Int) -> Verdict {
+  spec force = push(touches) + load
+  claim (result == :holds)
+    == (-friction(touches, :tail_first) <= force <= friction(touches, :head_first))
+  claim if result == :slips(:head_first) { force > 0 }
+  claim if result == :slips(:tail_first) { force < 0 }
+
+  total = push(touches) + load
+  if total > friction(touches, :head_first) { return :slips(:head_first) }
+  if total < -friction(touches, :tail_first) { return :slips(:tail_first) }
+  :holds
+}
+
+// A squeeze by itself never sends the fish the wrong way.
+pub proof fn goes_the_right_way(touches: [Touch]) {
+  claim if touches.all(touch => is_behind_thickest(touch.place)) {
+    judge(touches, 0) != :slips(:tail_first)
+  }
+
+  claim if touches.all(touch => not is_behind_thickest(touch.place)) {
+    judge(touches, 0) != :slips(:head_first)
+  }
+}
+
+// However dry it is, the fish shoots out of a full squeeze on one side of its thickest part.
+pub proof fn squirts_out_of_a_full_squeeze(one: Touch, other: Touch) {
+  require one.squeeze == full_squeeze
+
+  spec way = if is_behind_thickest(one.place) { Way.head_first } else { Way.tail_first }
+  claim judge([one], 0) == :slips(way)
+  claim if other.squeeze == full_squeeze
+      and is_behind_thickest(other.place) == is_behind_thickest(one.place) {
+    judge([one, other], 0) == :slips(way)
+  }
+}
+
+// However slimy it is, a gentle squeeze behind the thickest part doesn't push it out.
+pub proof fn a_gentle_squeeze_holds(touch: Touch) {
+  require is_behind_thickest(touch.place) and 10 <= touch.squeeze <= 40
+  claim judge([touch], 0) == :holds
+}

@@ -1,0 +1,30 @@
+fn fresh(place: Place, squeeze: Squeeze) -> Touch {
+  Touch { place, fish_slime: 6, mitt_slime: 0, squeeze }
+}
+
+test "a fresh fish is held up to the squeeze at which the taper wins" {
+  // The taper here is 16, and the traction is 40. At 62 the push is 992 against 26 * 40 = 1,040,
+  // and at 63 it's 1,008 against 25 * 40 = 1,000.
+  expect judge([fresh(10, 62)], 0) == :holds
+  expect judge([fresh(10, 63)], 0) == :slips(:head_first)
+}
+
+test "a squeeze on the nose shoots the fish back at once" {
+  expect judge([fresh(0, 10)], 0) == :slips(:tail_first)
+}
+
+test "one mitt on each side of the thickest part holds what neither holds alone" {
+  (ahead, behind) = (fresh(3, 85), fresh(10, 85))
+  expect judge([ahead], 0) == :slips(:tail_first)
+  expect judge([behind], 0) == :slips(:head_first)
+  expect judge([ahead, behind], 0) == :holds
+}
+
+test "only a wiped fish can dangle by its tail" {
+  expect judge([fresh(14, 45)], fish_weight) == :slips(:head_first)
+  expect judge([Touch { ..fresh(14, 45), fish_slime: 1 }], fish_weight) == :holds
+}
+
+test "too light a squeeze lets the fish's own weight pull it out" {
+  expect judge([Touch { ..fresh(14, 10), fish_slime: 1 }], fish_weight) == :slips(:head_first)
+}
