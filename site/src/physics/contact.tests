@@ -1,0 +1,41 @@
+fn fall_and_slide(edit fish: Fish, seconds: F64) {
+  slime = Slime()
+  for _ in 0..(seconds / tick).to_int_clamped() {
+    fish.begin_tick()
+    _ = lie_on_ice(edit fish, slime)
+    stay_between_walls(edit fish)
+    fish.end_tick()
+  }
+}
+
+fn distance_slid(speed: F64) -> F64 {
+  var fish = Fish(at(860.0, 580.0))
+  fall_and_slide(edit fish, 1.0)
+  start = fish.center().x
+  fish.launch(at(speed, 0.0))
+  fall_and_slide(edit fish, 4.0)
+  (fish.center().x - start).abs()
+}
+
+test "a dropped fish comes to rest on the ice" {
+  var fish = Fish(at(800.0, 200.0))
+  fall_and_slide(edit fish, 3.0)
+  expect fish.velocity().length() < 1.0
+  expect (fish.point_at(5.0).y + 36.0).is_near(ice_level, 1.0)
+}
+
+test "it slithers further head first than tail first" {
+  expect distance_slid(250.0) > distance_slid(-250.0) * 1.05
+  expect distance_slid(-250.0) > 150.0
+}
+
+test "it stays in the stall and keeps its length, however it's thrown" (x: i8, y: i8) {
+  var fish = Fish(at(800.0, 300.0))
+  fish.launch(at(F64(x), F64(y)) * 15.0)
+  fall_and_slide(edit fish, 0.8)
+  for place in 0..place_count {
+    (ahead, behind) = (fish.beads[place].position, fish.beads[place + 1].position)
+    expect 0.0 < ahead.x < space.width and ahead.y < ice_level
+    expect (ahead - behind).length().is_near(20.0, 2.0)
+  }
+}
