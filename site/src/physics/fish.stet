@@ -3,7 +3,7 @@
 // Each tick lets the beads coast, then moves them to where the spine and whatever they touch allow,
 // and takes their new velocities from how far they went.
 import ../rules/body { Joint, Place, place_count }
-import ./space { Vector, at, gravity, mix, tick }
+import ./space { Vector, approach, at, gravity, mix, tick }
 
 pub const place_length = 20.0
 
@@ -14,7 +14,11 @@ pub const tail_end = F64(place_count)
 
 pub data Bead { position: Vector, previous: Vector, velocity: Vector = Vector {} }
 
-pub type Fish { pub readonly beads: List<Bead> }
+pub type Fish {
+  pub readonly beads: List<Bead>,
+  // This is 1 if its back is up when it faces right, and -1 if its back is up when it faces left.
+  pub readonly roll: F64 = 1.0,
+}
 
 // A straight fish that faces right.
 pub fn Fish.new(nose: Vector) -> Fish {
@@ -104,6 +108,12 @@ pub fn Fish.nudge(edit self, along: F64, shift: Vector) {
 
 pub fn Fish.launch(edit self, velocity: Vector) {
   for edit bead in @beads { bead.velocity = velocity }
+}
+
+// A fish that has landed on its back rolls over. That's only for looks, as both sides feel the
+// same.
+pub fn Fish.roll_upright(edit self) {
+  @roll = approach(@roll, @heading_at(tail_end / 2.0).x.sign(), 9.0)
 }
 
 pub fn Fish.begin_tick(edit self) {
