@@ -1,4 +1,5 @@
 // The game that's being played, and the clock that drives it.
+import ./controls
 import ./physics/space { tick }
 import ./stall { Stall }
 
@@ -11,6 +12,6 @@ pub fn advance(seconds: F64) {
   @spare_time += seconds
   while @spare_time >= tick {
     @spare_time -= tick
-    @stall.tick()
+    @stall.tick(controls.wish)
   }
 }

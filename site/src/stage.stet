@@ -1,5 +1,6 @@
 // The canvases. The scenery has one of its own, so that it needn't be painted in every frame.
 import browser
+import ./controls
 import ./game
 import ./physics/space
 import ./picture/pen { Pen }
@@ -48,6 +49,7 @@ pub view Stage() {
       height={@pixels_down}
       role="img"
       aria-label="The fish stall"
+      on.pointermove={controls.point(event)}
       on.mount={await animate(element)}
     ></canvas>
   </div>

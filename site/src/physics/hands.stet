@@ -1,0 +1,96 @@
+// The player's two padded hands, which move together and follow what the player asks of them.
+import ../rules/slime { Side, Slime }
+import ./contact { Contact }
+import ./fish { Fish, radius_at }
+import ./space { Vector, approach, at, ice_level, tick }
+import ../rules/grip
+
+// The middle of the hands stays between these two corners.
+pub const reach_from = at(110.0, 130.0)
+pub const reach_to = at(770.0, ice_level - 4.0)
+
+// A mitt's position is the middle of its open jaws, and its palm is this far below that.
+pub const palm_drop = 46.0
+pub const pad_radius = 16.0
+
+const top_speed = 1500.0
+
+// What the player is asking for. The tilt is in degrees, and raises the right hand.
+pub data Wish { target: Vector = at(470.0, 400.0), tilt: Int = 0, spread: Int = 110 }
+
+pub data Mitt {
+  side: Side,
+  position: Vector = Vector {},
+  // How far it moved in the latest tick.
+  shift: Vector = Vector {},
+  // The point of the fish that's lying on its palm.
+  cradled: F64? = none,
+}
+
+pub data Hands {
+  center: Vector,
+  velocity: Vector = Vector {},
+  tilt: F64,
+  spread: F64,
+  mitts: List<Mitt> = [Mitt { side: :left }, Mitt { side: :right }],
+}
+
+pub fn Hands.new(wish: Wish) -> Hands {
+  var hands = Hands { center: wish.target, tilt: F64(wish.tilt), spread: F64(wish.spread) }
+  hands.place_mitts()
+  hands
+}
+
+pub fn within_reach(point: Vector) -> Vector {
+  at(point.x.clamp(reach_from.x, reach_to.x), point.y.clamp(reach_from.y, reach_to.y))
+}
+
+// The direction from the left hand to the right one.
+pub fn Hands.axis(self) -> Vector { at(@tilt.to_radians().cos(), -@tilt.to_radians().sin()) }
+
+pub fn Hands.is_touching(self) -> Bool { @mitts.any(mitt => mitt.cradled is not none) }
+
+pub fn Hands.follow(edit self, wish: Wish) {
+  // Hands with a fish in them are slower to start and stop.
+  strongest = if @is_touching() { 8000.0 } else { 30000.0 }
+  gap = within_reach(wish.target) - @center
+  stoppable = (1.5 * strongest * gap.length()).sqrt()
+  wanted = (gap * 22.0).limited_to(min(stoppable, top_speed))
+  @velocity += (wanted - @velocity).limited_to(strongest * tick)
+  @center += @velocity * tick
+  @tilt = approach(@tilt, F64(wish.tilt), 240.0)
+  @spread = approach(@spread, F64(wish.spread), 500.0)
+  @place_mitts()
+}
+
+fn Hands.place_mitts(edit self) {
+  half = @axis() * (@spread / 2.0)
+  for edit mitt in @mitts {
+    free = if mitt.side == :left { @center - half } else { @center + half }
+    position = at(free.x, min(free.y, reach_to.y))
+    mitt.shift = position - mitt.position
+    mitt.position = position
+  }
+}
+
+// A palm is two round pads side by side. They only push upward, so the hands can be lowered past
+// the fish and then scoop it up.
+pub fn Hands.cradle(edit self, edit fish: Fish, slime: Slime) {
+  axis = @axis()
+  for edit mitt in @mitts {
+    mitt.cradled = none
+    for offset in [-14.0, 14.0] {
+      pad = mitt.position + axis * offset - axis.turned() * palm_drop
+      along = fish.nearest(pad)
+      gap = fish.point_at(along) - pad
+      depth = radius_at(along) + pad_radius - gap.length()
+      if depth <= 0.0 or gap.y >= 0.0 { continue }
+      surface = grip.Surface.mitt(slime.on_mitt(mitt.side))
+      Contact { along, normal: gap.direction(), depth, surface, shift: mitt.shift }.resolve(
+        edit fish,
+        slime,
+      )
+      mitt.cradled = along
+    }
+  }
+}
