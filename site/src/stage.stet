@@ -49,6 +49,9 @@ pub view Stage() {
       height={@pixels_down}
       role="img"
       aria-label="The fish stall"
+      on.pointerdown={controls.press(event)}
+      on.pointerup={controls.lift()}
+      on.pointercancel={controls.lift()}
       on.pointermove={controls.point(event)}
       on.mount={await animate(element)}
     ></canvas>

@@ -2,6 +2,8 @@
 import ./physics/contact
 import ./physics/fish { Fish, place_at }
 import ./physics/hands { Hands, Wish }
+import ./physics/pinch
+import ./rules/grip { Touch, Verdict, Way }
 import ./physics/space { at }
 import ./rules/slime { Slime }
 
@@ -13,14 +15,25 @@ pub type Stall {
   pub readonly hands: Hands = Hands(Wish {}),
   pub readonly slime: Slime = Slime(),
   pub readonly is_on_ice: Bool = false,
+  // What the mitts that are squeezing the fish are doing to it, if any are.
+  pub readonly verdict: Verdict? = none,
   ticks: Int = 0,
 }
 
 pub fn Stall.new() -> Stall { Stall {} }
 
+pub fn Stall.touches(self) -> List<Touch> { pinch.touches(@hands, @slime) }
+
+// The way that the squeeze itself is driving the fish, as opposed to its weight or a jerk.
+pub fn Stall.squirting(self) -> Way? {
+  :slips(way) = try @verdict else return none
+  if grip.judge(@touches(), 0) == :slips(way) { way } else { none }
+}
+
 pub fn Stall.tick(edit self, wish: Wish) {
   @ticks += 1
   @hands.follow(wish)
+  @hands.squeeze(wish, @squirting() is not none)
   @move_fish()
   if @ticks % ticks_per_dab == 0 { @trade_slime() }
 }
@@ -28,14 +41,16 @@ pub fn Stall.tick(edit self, wish: Wish) {
 fn Stall.move_fish(edit self) {
   @fish.begin_tick()
   @hands.cradle(edit @fish, @slime)
+  @verdict = pinch.resolve(edit @hands, edit @fish, @slime)
   @is_on_ice = contact.lie_on_ice(edit @fish, @slime)
   contact.stay_between_walls(edit @fish)
   @fish.end_tick()
+  if @is_on_ice or @hands.is_touching() { @fish.settle() }
   if @is_on_ice { @fish.roll_upright() }
 }
 
 fn Stall.trade_slime(edit self) {
   for mitt in @hands.mitts {
-    if mitt.cradled is some(along) { @slime.smear(place_at(along), mitt.side) }
+    if mitt.touched() is some(along) { @slime.smear(place_at(along), mitt.side) }
   }
 }

@@ -50,3 +50,48 @@ test "a flick upward tosses it" {
   play(edit stall, hands_at(540.0, 280.0), 0.45)
   expect not stall.hands.is_touching() and stall.fish.center().y < 200.0
 }
+
+fn squeezing(x: F64, y: F64) -> Wish { Wish { target: at(x, y), squeezing: [:left, :right] } }
+
+// The fish lies with its nose at 680, its thickest part at 580 and the end of its spine at 360.
+fn squeezed_at(x: F64, seconds: F64) -> Stall {
+  var stall = Stall()
+  play(edit stall, hands_at(x, 590.0), 1.0)
+  play(edit stall, squeezing(x, 590.0), seconds)
+  stall
+}
+
+test "a squeeze behind the thickest part holds for a moment, and then shoots it forward" {
+  early = squeezed_at(490.0, 0.5)
+  expect early.verdict == :holds and early.fish.velocity().length() < 5.0
+  late = squeezed_at(490.0, 1.5)
+  expect late.verdict is none and late.fish.velocity().x > 500.0
+}
+
+test "a squeeze ahead of the thickest part shoots it back" {
+  var stall = squeezed_at(690.0, 0.1)
+  while stall.verdict is not none { stall.tick(squeezing(690.0, 590.0)) }
+  expect stall.fish.velocity().x < -400.0
+}
+
+test "it gets out of a full squeeze wherever it's gripped" {
+  x = each(33..=72)
+  expect squeezed_at(F64(x * 10), 3.5).verdict is none
+}
+
+test "a grip that holds carries the fish, and doesn't creep along it" {
+  var stall = squeezed_at(540.0, 0.2)
+  start = stall.touches().map(touch => touch.place)
+  for step in 0..=60 {
+    play(edit stall, Wish { ..squeezing(540.0, 590.0 - F64(step) * 4.0), strength: 45 }, 0.08)
+  }
+
+  expect start == [9, 4] and stall.touches().map(touch => touch.place) == start
+  expect stall.verdict == :holds and stall.fish.center().y < 400.0
+}
+
+test "a squeeze of thin air leaves the fish alone" {
+  var stall = Stall()
+  play(edit stall, squeezing(540.0, 400.0), 2.0)
+  expect stall.verdict is none and stall.slime.on_fish() == 96
+}

@@ -106,6 +106,16 @@ pub fn Fish.nudge(edit self, along: F64, shift: Vector) {
   @beads[place + 1].position += push * (share / masses[place + 1])
 }
 
+pub fn Fish.slide(edit self, shift: Vector) {
+  for edit bead in @beads { bead.position += shift }
+}
+
+// Takes some of the wobble out of a fish that's resting on something.
+pub fn Fish.settle(edit self) {
+  velocity = @velocity()
+  for edit bead in @beads { bead.velocity = bead.velocity.mix(velocity, 2.5 * tick) }
+}
+
 pub fn Fish.launch(edit self, velocity: Vector) {
   for edit bead in @beads { bead.velocity = velocity }
 }
@@ -148,7 +158,7 @@ fn Fish.straighten(edit self, joint: Int) {
   (before, middle, after) = (@beads[joint - 1], @beads[joint], @beads[joint + 1])
   bend = before.position + after.position - middle.position * 2.0
   old_bend = before.previous + after.previous - middle.previous * 2.0
-  stiffness = 0.003 * radii[joint]
+  stiffness = 0.002 * radii[joint]
   overbend = bend - bend.limited_to(min(150.0 / radii[joint], 9.0))
   relief = bend * stiffness + (bend - old_bend) * 0.5 + overbend * 0.5
 

@@ -13,10 +13,20 @@ pub const reach_to = at(770.0, ice_level - 4.0)
 pub const palm_drop = 46.0
 pub const pad_radius = 16.0
 
+// The squeeze of a mitt that has only just closed.
+pub const first_squeeze = 30.0
+
 const top_speed = 1500.0
 
 // What the player is asking for. The tilt is in degrees, and raises the right hand.
-pub data Wish { target: Vector = at(470.0, 400.0), tilt: Int = 0, spread: Int = 110 }
+pub data Wish {
+  target: Vector = at(470.0, 400.0),
+  tilt: Int = 0,
+  spread: Int = 110,
+  // The mitts that are to squeeze, and how hard they may get.
+  squeezing: List<Side> = [],
+  strength: Int = 100,
+}
 
 pub data Mitt {
   side: Side,
@@ -25,6 +35,15 @@ pub data Mitt {
   shift: Vector = Vector {},
   // The point of the fish that's lying on its palm.
   cradled: F64? = none,
+  // The point of the fish that it has closed on.
+  pinched: F64? = none,
+  squeeze: F64 = 0.0,
+}
+
+pub fn Mitt.is_closed(self) -> Bool { @squeeze >= first_squeeze / 2.0 }
+
+pub fn Mitt.touched(self) -> F64? {
+  if @pinched is none { @cradled } else { @pinched }
 }
 
 pub data Hands {
@@ -48,7 +67,24 @@ pub fn within_reach(point: Vector) -> Vector {
 // The direction from the left hand to the right one.
 pub fn Hands.axis(self) -> Vector { at(@tilt.to_radians().cos(), -@tilt.to_radians().sin()) }
 
-pub fn Hands.is_touching(self) -> Bool { @mitts.any(mitt => mitt.cradled is not none) }
+pub fn Hands.is_touching(self) -> Bool { @mitts.any(mitt => mitt.touched() is not none) }
+
+// A mitt snaps shut, and then tightens slowly on the fish. Once it feels the fish going, it
+// clenches, as anyone's hand would, and that's what makes the squirt.
+pub fn Hands.squeeze(edit self, wish: Wish, is_squirting: Bool) {
+  for edit mitt in @mitts {
+    goal = if not wish.squeezing.has(mitt.side) {
+      0.0
+    } else if mitt.pinched is none {
+      first_squeeze
+    } else {
+      F64(wish.strength)
+    }
+
+    is_tightening = first_squeeze <= mitt.squeeze < goal and not is_squirting
+    mitt.squeeze = approach(mitt.squeeze, goal, if is_tightening { 50.0 } else { 700.0 })
+  }
+}
 
 pub fn Hands.follow(edit self, wish: Wish) {
   // Hands with a fish in them are slower to start and stop.
@@ -59,7 +95,12 @@ pub fn Hands.follow(edit self, wish: Wish) {
   @velocity += (wanted - @velocity).limited_to(strongest * tick)
   @center += @velocity * tick
   @tilt = approach(@tilt, F64(wish.tilt), 240.0)
-  @spread = approach(@spread, F64(wish.spread), 500.0)
+
+  // Two mitts that both have hold of the fish can't pull it apart.
+  if @mitts.any(mitt => mitt.pinched is none) {
+    @spread = approach(@spread, F64(wish.spread), 500.0)
+  }
+
   @place_mitts()
 }
 
@@ -79,6 +120,7 @@ pub fn Hands.cradle(edit self, edit fish: Fish, slime: Slime) {
   axis = @axis()
   for edit mitt in @mitts {
     mitt.cradled = none
+    if mitt.pinched is not none { continue }
     for offset in [-14.0, 14.0] {
       pad = mitt.position + axis * offset - axis.turned() * palm_drop
       along = fish.nearest(pad)

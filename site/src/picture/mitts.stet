@@ -1,58 +1,100 @@
 // The player's padded hands. Each reaches round the fish, so part is behind it and part in front.
-import ../physics/hands { Hands, Mitt, palm_drop }
-import ../physics/space { Vector, at }
+import ../physics/fish { Fish, radius_at }
+import ../physics/hands { Hands, Mitt, first_squeeze, palm_drop }
+import ../physics/space { Vector, at, mix }
 import ../rules/slime { Slime }
 import ./pen { Pen, scatter, slime_green }
 
 const yellow = "#ffc933"
-const shaded_yellow = "#e0a01b"
+const stitching = "#c2850f"
 
-// Where a mitt's two pads are, measured from its origin as if it were an upright left hand.
-data Pose { origin: Vector, angle: F64, mirror: Vector, thumb: F64, palm: F64 }
+// A mitt is drawn as a left hand with its palm up. `thumb` runs from the heel of the hand to the
+// thumb's tip, and `palm` is the height of the palm's middle.
+data Pose { origin: Vector, angle: F64, mirror: Vector, thumb: List<Vector>, palm: F64 }
 
-fn pose(hands: Hands, mitt: Mitt) -> Pose {
+fn pose(hands: Hands, mitt: Mitt, fish: Fish) -> Pose {
   mirror = at(if mitt.side == :left { 1.0 } else { -1.0 }, 1.0)
-  Pose { origin: mitt.position, angle: hands.axis().angle(), mirror, thumb: -52.0, palm: palm_drop }
+  closed = min(mitt.squeeze / first_squeeze, 1.0)
+  var origin = mitt.position, axis = hands.axis(), gap = 0.0
+  if mitt.pinched is some(along) {
+    heading = fish.heading_at(along)
+    origin = origin.mix(fish.point_at(along), closed)
+    axis = (axis * 0.3 + heading * heading.dot(axis)).direction()
+
+    // The pads sink into the fish as the squeeze gets harder.
+    gap = radius_at(along) * (1.0 - mitt.squeeze / 330.0)
+  }
+
+  palm = mix(palm_drop, gap + 15.0, closed)
+  top = -gap - 11.0
+  thumb = [
+    at(-36.0, palm),
+    at(-52.0, 22.0).mix(at(-58.0, top), closed),
+    at(-50.0, 6.0).mix(at(-14.0, top - 3.0), closed),
+    at(-42.0, -6.0).mix(at(8.0, top), closed),
+  ]
+
+  Pose { origin, angle: axis.angle(), mirror, thumb, palm }
 }
 
-pub fn draw_backs(pen: Pen, hands: Hands) {
+// The edge of the fingers, from the palm out to their tips and back to the heel of the hand.
+const fingers = "M-20-16Q0-12 18-19C46-28 48 16 14 24Q-12 30-36 26"
+
+pub fn draw_backs(pen: Pen, hands: Hands, fish: Fish) {
   for mitt in hands.mitts {
-    Pose { origin, angle, mirror, thumb, palm } = pose(hands, mitt)
+    Pose { origin, angle, mirror, thumb, palm } = pose(hands, mitt, fish)
     pen.placed(origin, angle, mirror, () => {
-      pen.placed(at(-30.0, palm + 6.0), 0.75, at(1.0, 1.0), () => draw_cuff(pen))
-      back = [at(-12.0, thumb), at(-50.0, thumb + 6.0), at(-50.0, palm), at(-20.0, palm)]
-      pen.tube(back, 28.0, shaded_yellow)
+      pen.placed(
+        at(0.0, palm),
+        0.0,
+        at(1.0, 1.0),
+        () => pen.figure("{fingers}L-62 8L-50-16Z", yellow),
+      )
+      if mitt.pinched is none { draw_thumb(pen, thumb) }
     })
   }
 }
 
 fn draw_cuff(pen: Pen) {
-  pen.figure("M-19-6H19L23 30H-23Z", shaded_yellow)
-  pen.box(at(-27.0, 26.0), at(54.0, 20.0), "#e8604c", radius: 7.0)
+  pen.box(at(-27.0, 0.0), at(54.0, 27.0), "#e8604c", radius: 8.0)
   pen.outline()
   for rib in -2..=2 {
-    pen.line([at(F64(rib) * 9.0, 31.0), at(F64(rib) * 9.0, 41.0)], 2.0, "#b23f31")
+    pen.line([at(F64(rib) * 9.0, 6.0), at(F64(rib) * 9.0, 21.0)], 2.0, "#b23f31")
   }
 }
 
-pub fn draw_pads(pen: Pen, hands: Hands, slime: Slime) {
+pub fn draw_pads(pen: Pen, hands: Hands, fish: Fish, slime: Slime) {
   for mitt in hands.mitts {
-    Pose { origin, angle, mirror, thumb, palm } = pose(hands, mitt)
+    Pose { origin, angle, mirror, thumb, palm } = pose(hands, mitt, fish)
     pen.placed(origin, angle, mirror, () => {
-      draw_pad(pen, at(-16.0, thumb), at(12.0, thumb + 2.0), 25.0)
-      draw_pad(pen, at(-20.0, palm), at(17.0, palm), 31.0)
-      for dab in 0..slime.on_mitt(mitt.side) {
-        top = at(-24.0 + F64(dab * 5 % 6) * 9.0, palm - 13.0)
-        pen.oval(top, at(8.0, 4.0), slime_green)
-        pen.drip(top, 12.0 + scatter(dab + 1) * 22.0)
-      }
+      if mitt.pinched is not none { draw_thumb(pen, thumb) }
+      pen.placed(
+        at(0.0, palm),
+        0.0,
+        at(1.0, 1.0),
+        () => draw_fingers(pen, slime.on_mitt(mitt.side)),
+      )
     })
   }
 }
 
-// A plump pad with a line of stitches.
-fn draw_pad(pen: Pen, from: Vector, to: Vector, width: F64) {
-  pen.tube([from, to], width, yellow)
-  pen.dashes([from, to], 2.0, "#b97a0c")
-  pen.line([from - at(0.0, width / 3.2), to - at(0.0, width / 3.2)], 3.0, "#ffe9a3")
+fn draw_thumb(pen: Pen, thumb: [Vector]) {
+  pen.tube(thumb, 25.0, yellow)
+  pen.oval(thumb[0] + at(4.0, 3.0), at(24.0, 18.0), yellow)
+  pen.dashes(thumb, 1.8, stitching)
+  pen.placed(thumb[0] + at(-10.0, 12.0), 0.95, at(1.0, 1.0), () => draw_cuff(pen))
+}
+
+fn draw_fingers(pen: Pen, dabs: Int) {
+  pen.figure(fingers, yellow)
+  for x in [-22.0, -4.0, 14.0] {
+    pen.dashes([at(x - 6.0, -9.0), at(x + 12.0, 17.0)], 1.6, stitching)
+    pen.dashes([at(x + 12.0, -10.0), at(x - 6.0, 20.0)], 1.6, stitching)
+  }
+
+  for dab in 0..dabs {
+    top = at(-18.0 + F64(dab * 5 % 6) * 9.0, -14.0)
+    pen.oval(top, at(8.0, 4.0), slime_green)
+    pen.drip(top, 6.0 + scatter(dab + 1) * 18.0)
+  }
 }

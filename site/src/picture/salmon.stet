@@ -48,7 +48,7 @@ fn band(fish: Fish, across: F64) -> List<Vector> {
 // `alarm` runs from 0, for a fish at peace, to 1 for one that's being squeezed as hard as can be.
 pub fn draw(pen: Pen, fish: Fish, slime: Slime, alarm: F64) {
   draw_fins(pen, fish)
-  draw_slime(pen, fish, slime)
+  pen.faded(0.8, () => draw_slime(pen, fish, slime))
   pen.shape(band(fish, -1.0), ink)
   pen.outline(width: 5.0)
   for (across, color) in bands { pen.shape(band(fish, across), color) }
@@ -112,7 +112,7 @@ fn draw_slime(pen: Pen, fish: Fish, slime: Slime) {
     (start, amount) = (F64(place), F64(dabs))
     for edge in [-1.0, 1.0] {
       film = [skin(fish, start, edge), skin(fish, start + 1.0, edge)]
-      pen.line(film, 6.0 + amount * 1.5, slime_green)
+      pen.line(film, 6.0 + amount * 1.2, slime_green)
     }
 
     underside = if skin(fish, start, 1.0).y > skin(fish, start, -1.0).y { 1.0 } else { -1.0 }

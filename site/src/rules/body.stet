@@ -10,7 +10,7 @@ pub type Joint = Int where 0 <= it <= place_count
 // The places before this joint are ahead of the thickest part, and the rest are behind it.
 pub const thickest_joint = 5
 
-const depths = [20, 85, 130, 158, 174, 180, 175, 166, 155, 142, 127, 111, 95, 80, 66, 54, 45]
+const depths = [18, 83, 128, 156, 174, 180, 175, 166, 155, 142, 127, 111, 95, 80, 66, 54, 45]
 
 // The distance from back to belly, in millimeters.
 pub fn depth(joint: Joint) -> Int {

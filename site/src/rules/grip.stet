@@ -53,11 +53,11 @@ pub data Touch { place: Place, fish_slime: Coat, mitt_slime: Coat, squeeze: Sque
 pub fn Touch.push(self) -> Int { @squeeze * taper(@place) }
 
 // The most force that this touch can resist. Pressing harder helps at first, but past half strength
-// the mitt begins to ride on the wet skin, and at full strength it has almost no hold.
+// the mitt begins to ride on the wet skin, and at full strength it has no hold at all.
 pub fn Touch.friction(self, way: Way) -> Int {
   claim result >= 0
 
-  pressure = @squeeze * (full_squeeze + 4 - @squeeze) / full_squeeze
+  pressure = @squeeze * (full_squeeze - @squeeze) / full_squeeze
   pressure * traction(:mitt(@mitt_slime), @fish_slime, way)
 }
 
@@ -81,6 +81,17 @@ pub fn judge(touches: [Touch], load: Int) -> Verdict {
   :holds
 }
 
+// The force that the mitts put on a fish that's already sliding through them. Friction is weaker
+// then, which is why a fish that has started to go is so hard to stop.
+pub fn sliding_force(touches: [Touch], way: Way) -> Int {
+  claim if judge(touches, 0) == :slips(way) {
+    if way == :head_first { result > 0 } else { result < 0 }
+  }
+
+  drag = friction(touches, way) / 2
+  if way == :head_first { push(touches) - drag } else { push(touches) + drag }
+}
+
 // A squeeze by itself never sends the fish the wrong way.
 pub proof fn goes_the_right_way(touches: [Touch]) {
   claim if touches.all(touch => is_behind_thickest(touch.place)) {
@@ -92,16 +103,10 @@ pub proof fn goes_the_right_way(touches: [Touch]) {
   }
 }
 
-// However dry it is, the fish shoots out of a full squeeze on one side of its thickest part.
+// However dry it is, the fish gets out of a full squeeze by one mitt or by both, wherever they are.
 pub proof fn squirts_out_of_a_full_squeeze(one: Touch, other: Touch) {
-  require one.squeeze == full_squeeze
-
-  spec way = if is_behind_thickest(one.place) { Way.head_first } else { Way.tail_first }
-  claim judge([one], 0) == :slips(way)
-  claim if other.squeeze == full_squeeze
-      and is_behind_thickest(other.place) == is_behind_thickest(one.place) {
-    judge([one, other], 0) == :slips(way)
-  }
+  require one.squeeze == full_squeeze and other.squeeze == full_squeeze
+  claim judge([one], 0) != :holds and judge([one, other], 0) != :holds
 }
 
 // However slimy it is, a gentle squeeze behind the thickest part doesn't push it out.

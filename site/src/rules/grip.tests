@@ -3,10 +3,10 @@ fn fresh(place: Place, squeeze: Squeeze) -> Touch {
 }
 
 test "a fresh fish is held up to the squeeze at which the taper wins" {
-  // The taper here is 16, and the traction is 40. At 62 the push is 992 against 26 * 40 = 1,040,
-  // and at 63 it's 1,008 against 25 * 40 = 1,000.
-  expect judge([fresh(10, 62)], 0) == :holds
-  expect judge([fresh(10, 63)], 0) == :slips(:head_first)
+  // The taper here is 16, and the traction is 40. At 60 the push is 960 against 24 * 40 = 960, and
+  // at 61 it's 976 against 23 * 40 = 920.
+  expect judge([fresh(10, 60)], 0) == :holds
+  expect judge([fresh(10, 61)], 0) == :slips(:head_first)
 }
 
 test "a squeeze on the nose shoots the fish back at once" {

@@ -1,0 +1,78 @@
+// Mitts that have closed on the fish. They keep its spine between their pads, and the rules of the
+// grip decide whether it can slide through them.
+import ../rules/grip { Touch, Verdict, fish_weight, full_squeeze }
+import ../rules/slime { Slime }
+import ./fish { Fish, mass, mass_at, place_at, radius_at, tail_end }
+import ./hands { Hands, Mitt }
+import ./space { Vector, at, gravity, ice_level, tick }
+
+// A mitt can close on skin that's this far away, and keeps its hold until it's twice as far.
+const grasp = 26.0
+
+// How far one unit of the grip's force moves one unit of mass in a tick.
+const shift_per_force = mass * gravity * tick * tick / F64(fish_weight)
+
+// The point of the fish that a mitt would have hold of, if it were closed.
+pub fn within_grasp(mitt: Mitt, fish: Fish) -> F64? {
+  along = fish.nearest(mitt.position)
+  gap = (fish.point_at(along) - mitt.position).length() - radius_at(along)
+  (end, limit) = if mitt.pinched is none { (0.4, grasp) } else { (0.0, grasp * 2.0) }
+  if end < along < tail_end - end and gap < limit { along } else { none }
+}
+
+pub fn touch(mitt: Mitt, along: F64, slime: Slime) -> Touch {
+  place = place_at(along)
+  Touch {
+    place,
+    fish_slime: slime.fish[place],
+    mitt_slime: slime.on_mitt(mitt.side),
+    squeeze: mitt.squeeze.to_int_clamped(0, full_squeeze),
+  }
+}
+
+pub fn touches(hands: Hands, slime: Slime) -> List<Touch> {
+  hands.mitts.filter_map(mitt => touch(mitt, try mitt.pinched, slime))
+}
+
+// Returns none if neither mitt has hold of the fish.
+pub fn resolve(edit hands: Hands, edit fish: Fish, slime: Slime) -> Verdict? {
+  for edit mitt in hands.mitts {
+    mitt.pinched = if mitt.is_closed() { within_grasp(mitt, fish) } else { none }
+  }
+
+  pinches = hands.mitts.filter_map(mitt => (mitt, try mitt.pinched))
+  if pinches.is_empty() { return none }
+
+  for (mitt, along) in pinches { keep_between_pads(mitt, along, edit fish) }
+
+  // The load is the force that it would take to stop the fish from sliding in this tick.
+  momentum = pinches.sum(((mitt, along)) => slide_through(mitt, along, fish) * mass_at(along))
+  held_by = touches(hands, slime)
+  verdict = grip.judge(held_by, (momentum / shift_per_force).to_int_clamped())
+  match verdict {
+    :holds => for (mitt, along) in pinches {
+      fish.nudge(along, fish.heading_at(along) * -slide_through(mitt, along, fish))
+    }
+    :slips(way) => {
+      var heading = Vector {}
+      for (_, along) in pinches { heading += fish.heading_at(along) }
+      force = F64(grip.sliding_force(held_by, way))
+      fish.slide(heading.direction() * (force * shift_per_force / mass))
+    }
+  }
+
+  verdict
+}
+
+// How far the fish has moved head first through a mitt in this tick.
+fn slide_through(mitt: Mitt, along: F64, fish: Fish) -> F64 {
+  (fish.shift_at(along) - mitt.shift).dot(fish.heading_at(along))
+}
+
+fn keep_between_pads(mitt: Mitt, along: F64, edit fish: Fish) {
+  across = fish.heading_at(along).turned()
+  goal = at(mitt.position.x, min(mitt.position.y, ice_level - radius_at(along)))
+  wanted = (goal - fish.point_at(along)) * (20.0 * tick) + mitt.shift - fish.shift_at(along)
+  strongest = 7.0 * F64(fish_weight) * shift_per_force / mass_at(along)
+  fish.nudge(along, across * wanted.dot(across).clamp(-strongest, strongest))
+}
