@@ -2,7 +2,10 @@
 import ./physics/contact
 import ./physics/fish { Fish, place_at }
 import ./physics/hands { Hands, Wish }
+import ./physics/mate { Mate }
+import ./physics/paper { Paper }
 import ./physics/pinch
+import ./rules/body { Place }
 import ./rules/grip { Touch, Verdict, Way }
 import ./physics/space { at }
 import ./rules/slime { Slime }
@@ -13,6 +16,8 @@ const ticks_per_dab = 80
 pub type Stall {
   pub readonly fish: Fish = Fish(at(680.0, 560.0)),
   pub readonly hands: Hands = Hands(Wish {}),
+  pub readonly mate: Mate = Mate(),
+  pub readonly paper: Paper = Paper(Mate().sheet()),
   pub readonly slime: Slime = Slime(),
   pub readonly is_on_ice: Bool = false,
   // What the mitts that are squeezing the fish are doing to it, if any are.
@@ -34,19 +39,25 @@ pub fn Stall.tick(edit self, wish: Wish) {
   @ticks += 1
   @hands.follow(wish)
   @hands.squeeze(wish, @squirting() is not none)
-  @move_fish()
+  @mate.work(edit @fish, @paper, @is_on_ice, @hands.center)
+  is_paper_out = @paper.follow(@mate.sheet()) and @mate.is_catching()
+  on_paper = @move_fish(is_paper_out)
+  for place in @paper.note_touches(on_paper, @is_on_ice) { @slime.wipe_fish(place) }
   if @ticks % ticks_per_dab == 0 { @trade_slime() }
 }
 
-fn Stall.move_fish(edit self) {
+// Returns the places that touch the paper.
+fn Stall.move_fish(edit self, is_paper_out: Bool) -> List<Place> {
   @fish.begin_tick()
   @hands.cradle(edit @fish, @slime)
   @verdict = pinch.resolve(edit @hands, edit @fish, @slime)
+  on_paper = if is_paper_out { @paper.support(edit @fish, @slime) } else { List<Place>() }
   @is_on_ice = contact.lie_on_ice(edit @fish, @slime)
   contact.stay_between_walls(edit @fish)
   @fish.end_tick()
-  if @is_on_ice or @hands.is_touching() { @fish.settle() }
+  if @is_on_ice or @hands.is_touching() or @paper.is_touching { @fish.settle() }
   if @is_on_ice { @fish.roll_upright() }
+  on_paper
 }
 
 fn Stall.trade_slime(edit self) {

@@ -95,3 +95,33 @@ test "a squeeze of thin air leaves the fish alone" {
   play(edit stall, squeezing(540.0, 400.0), 2.0)
   expect stall.verdict is none and stall.slime.on_fish() == 96
 }
+
+// Picks the fish up behind its thickest part, and carries it up and forward until it squirts.
+fn thrown_to_morag() -> Stall {
+  var stall = squeezed_at(500.0, 0.1)
+  for step in 0..10 {
+    play(edit stall, squeezing(500.0 + F64(step) * 15.0, 590.0 - F64(step) * 32.0), 0.05)
+  }
+
+  play(edit stall, squeezing(635.0, 302.0), 1.6)
+  stall
+}
+
+test "Morag catches a good throw, and the paper wipes one dab from each place that it touches" {
+  stall = thrown_to_morag()
+  expect stall.mate.task == :holding and stall.paper.catches == 1
+  expect 8 <= stall.slime.paper <= 16 and stall.slime.total() == 96
+}
+
+test "she lobs it back to the player's hands" {
+  var stall = thrown_to_morag()
+  while stall.mate.task == :holding { stall.tick(hands_at(500.0, 450.0)) }
+  play(edit stall, hands_at(500.0, 450.0), 1.15)
+  expect stall.hands.is_touching() and stall.paper.catches == 1
+}
+
+test "wherever it stops on her side of the ice, she slides it back within reach" {
+  var stall = Stall { fish: Fish(at(each(1000.0, 1150.0, 1370.0), 590.0)) }
+  play(edit stall, hands_at(200.0, 200.0), 6.0)
+  expect 250.0 < stall.fish.center().x < 700.0 and stall.paper.catches == 0
+}

@@ -38,6 +38,16 @@ pub fn Pen.faded(self, opacity: F64, draw: fn()) {
   @context.restore()
 }
 
+// Keeps what `draw` paints above and to the left of `corner`.
+pub fn Pen.clipped(self, corner: Vector, draw: fn()) {
+  @context.save()
+  @context.begin_path()
+  @context.rect(0, 0, corner.x, corner.y)
+  @context.clip()
+  draw()
+  @context.restore()
+}
+
 // A curve from the first point to the last, which rounds off the corners between them.
 fn Pen.trace(self, points: [Vector]) {
   @context.begin_path()

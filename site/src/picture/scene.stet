@@ -1,13 +1,18 @@
 // Everything that moves, from the back of the stall to the front.
 import ../stall { Stall }
 import ./mitts
+import ./morag
 import ./pen { Pen }
 import ./salmon
 
 pub fn draw(pen: Pen, stall: Stall) {
+  morag.draw_body(pen, stall.mate, stall.fish.center())
   salmon.draw_shadow(pen, stall.fish)
   mitts.draw_backs(pen, stall.hands, stall.fish)
+  morag.draw_back_of_paper(pen, stall.paper)
   salmon.draw(pen, stall.fish, stall.slime, alarm(stall))
+  morag.draw_front_of_paper(pen, stall.paper, stall.slime.paper)
+  morag.draw_gloves(pen, stall.mate)
   mitts.draw_pads(pen, stall.hands, stall.fish, stall.slime)
 }
 

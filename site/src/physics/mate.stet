@@ -1,0 +1,102 @@
+// Morag, who works at the far end of the stall. She catches what she can, and sends it all back.
+import ./fish { Fish }
+import ./hands { reach_to }
+import ./paper { Paper, Sheet, paper_width }
+import ./space { Vector, approach, at, gravity, ice_level, tick }
+
+const home = at(1140.0, 420.0)
+
+// A fish whose middle is past here is on her side of the stall.
+pub const her_side = reach_to.x + 70.0
+
+const lob_time = 1.1
+
+pub type Task = watching | holding | fetching | sending
+
+pub type Mate {
+  pub readonly task: Task = :watching,
+  // The point between her hands, and how far apart they are.
+  pub readonly center: Vector = home,
+  spread: F64 = paper_width,
+  velocity: Vector = Vector {},
+  time_on_task: F64 = 0.0,
+}
+
+pub fn Mate.new() -> Mate { Mate {} }
+
+// She holds the far end higher, to stop a fish that's coming fast.
+pub fn Mate.sheet(self) -> Sheet {
+  half = at(0.5, if @task == :watching { -0.1 } else { 0.0 }) * @spread
+  Sheet { left: @center - half, right: @center + half }
+}
+
+pub fn Mate.is_catching(self) -> Bool { @task is :watching | :holding }
+
+// `player` is where the player's hands are.
+pub fn Mate.work(edit self, edit fish: Fish, paper: Paper, is_on_ice: Bool, player: Vector) {
+  @time_on_task += tick
+  is_hers = fish.center().x > her_side
+  match @task {
+    :watching => {
+      @move_to(catching_point(fish), paper_width)
+      if is_hers and paper.has_caught() { @start(:holding) }
+      if is_hers and is_on_ice and fish.velocity().length() < 150.0 { @start(:fetching) }
+    }
+    :holding => {
+      @move_to(home + at(0.0, @time_on_task * 40.0), paper_width)
+      if not paper.has_caught() {
+        @start(:watching)
+      } else if @time_on_task > 1.2 {
+        @send(edit fish, lob(fish, player))
+      }
+    }
+    :fetching => {
+      @move_to(at(min(fish.center().x + 60.0, 1300.0), ice_level - 70.0), 110.0)
+      if not is_hers {
+        @start(:watching)
+      } else if @time_on_task > 0.8 {
+        @send(edit fish, shove(fish))
+      }
+    }
+    :sending => {
+      @velocity = @velocity * (1.0 - 9.0 * tick)
+      @center += @velocity * tick
+      if @time_on_task > 0.5 { @start(:watching) }
+    }
+  }
+}
+
+fn Mate.start(edit self, next: Task) { (@task, @time_on_task) = (next, 0.0) }
+
+fn Mate.send(edit self, edit fish: Fish, velocity: Vector) {
+  fish.launch(velocity)
+  @velocity = velocity
+  @start(:sending)
+}
+
+fn Mate.move_to(edit self, goal: Vector, spread: F64) {
+  wanted = ((goal - @center) * 8.0).limited_to(600.0)
+  @velocity += (wanted - @velocity).limited_to(4000.0 * tick)
+  @center += @velocity * tick
+  @spread = approach(@spread, spread, 600.0)
+}
+
+// Where to hold the paper for a fish that's in the air and coming her way.
+fn catching_point(fish: Fish) -> Vector {
+  (position, velocity) = (fish.center(), fish.velocity())
+  if velocity.x < 150.0 or position.y > ice_level - 60.0 { return home }
+  level = 470.0
+  fall = max(level - position.y, 0.0)
+  landing_speed = (velocity.y * velocity.y + 2.0 * gravity * fall).sqrt()
+  time = (landing_speed - velocity.y) / gravity
+  at((position.x + velocity.x * time).clamp(1020.0, 1190.0), level)
+}
+
+// The throw that comes down in the player's hands.
+fn lob(fish: Fish, player: Vector) -> Vector {
+  target = at(max(player.x, 400.0), max(player.y, 350.0))
+  (target - fish.center()) / lob_time - at(0.0, gravity * lob_time / 2.0)
+}
+
+// The push that slides the fish back to about the middle of the player's side.
+fn shove(fish: Fish) -> Vector { at(450.0 - fish.center().x, 0.0) }

@@ -1,0 +1,98 @@
+// A sheet of paper that hangs between two hands like a hammock.
+import ../rules/body { Place, place_count }
+import ../rules/slime { Slime }
+import ./contact { Contact }
+import ./fish { Fish, radius_at }
+import ./space { Vector, approach, at, ice_level, mix, tick }
+
+pub const paper_width = 330.0
+pub const slack = 80.0
+
+// The fish is caught once it has lain in the paper for this long, clear of the ice.
+const catch_time = 0.4
+
+// After this long away from the paper, the fish's next touch is a new landing.
+const absence = 0.25
+
+// `sag` is how far the middle hangs below the line between the ends.
+pub data Sheet { left: Vector, right: Vector, sag: F64 = slack }
+
+pub fn Sheet.point(self, share: F64) -> Vector {
+  straight = @left.mix(@right, share)
+  at(straight.x, min(straight.y + @sag * 4.0 * share * (1.0 - share), ice_level + 20.0))
+}
+
+pub type Paper {
+  pub readonly sheet: Sheet,
+  previous: Sheet,
+  pub readonly catches: Size = 0,
+  pub readonly is_touching: Bool = false,
+  // The places that have been wiped in this landing, and how long the paper has borne the fish.
+  wiped: List<Place> = [],
+  pub readonly time_held: F64 = 0.0,
+  time_empty: F64 = 0.0,
+}
+
+pub fn Paper.new(sheet: Sheet) -> Paper { Paper { sheet, previous: sheet } }
+
+pub fn Paper.has_caught(self) -> Bool { @time_held >= catch_time }
+
+// Moves toward the way that it's being held, and returns whether it has got there.
+pub fn Paper.follow(edit self, held: Sheet) -> Bool {
+  @previous = @sheet
+  @sheet.left += (held.left - @sheet.left).limited_to(2400.0 * tick)
+  @sheet.right += (held.right - @sheet.right).limited_to(2400.0 * tick)
+  @sheet.sag = approach(@sheet.sag, held.sag, 900.0)
+  (held.left - @sheet.left).length() + (held.right - @sheet.right).length() < 1.0
+}
+
+// Holds up whatever lies on the paper, and returns the places that touch it.
+pub fn Paper.support(self, edit fish: Fish, slime: Slime) -> List<Place> {
+  var touched = List<Place>()
+  for joint in 0..=place_count {
+    contact = @contact(fish, F64(joint)) else continue
+    contact.resolve(edit fish, slime)
+    touched.push(contact.place())
+  }
+
+  touched
+}
+
+// Paper only pushes upward, so a fish that comes from below or from the side passes it.
+fn Paper.contact(self, fish: Fish, along: F64) -> Contact? {
+  point = fish.point_at(along)
+  share = (point.x - @sheet.left.x) / (@sheet.right.x - @sheet.left.x)
+  if not (0.0 <= share <= 1.0) { return none }
+  below = @sheet.point(share)
+  normal = (@sheet.point(share + 0.01) - @sheet.point(share - 0.01)).direction().turned()
+  clearance = (point - below).dot(normal)
+  if not (-4.0 < clearance < radius_at(along)) { return none }
+  depth = radius_at(along) - clearance
+  Contact { along, normal, depth, surface: :paper(@catches), shift: below - @previous.point(share) }
+}
+
+// Counts the catches, and returns the places that are touching for the first time in this landing.
+pub fn Paper.note_touches(edit self, touched: [Place], is_on_ice: Bool) -> List<Place> {
+  claim @catches == old @catches + (if @has_caught() and not old @has_caught() { 1 } else { 0 })
+
+  had_caught = @has_caught()
+  @is_touching = not touched.is_empty()
+  @time_empty = if @is_touching { 0.0 } else { @time_empty + tick }
+  if @time_empty > absence {
+    @wiped = []
+    @time_held = 0.0
+  } else if touched.size >= 4 and not is_on_ice {
+    @time_held += tick
+  }
+
+  if @has_caught() and not had_caught { @catches += 1 }
+
+  var fresh = List<Place>()
+  for place in touched {
+    if @wiped.has(place) { continue }
+    @wiped.push(place)
+    fresh.push(place)
+  }
+
+  fresh
+}

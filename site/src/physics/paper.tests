@@ -1,0 +1,43 @@
+// How far to the right a fresh fish gets, sliding down paper that has made this many catches.
+fn slide_down(catches: Size) -> F64 {
+  sheet = Sheet { left: at(100.0, 200.0), right: at(1100.0, 400.0), sag: 0.0 }
+  paper = Paper { ..Paper(sheet), catches }
+  var fish = Fish(at(600.0, 250.0))
+  for _ in 0..720 {
+    fish.begin_tick()
+    _ = paper.support(edit fish, Slime())
+    fish.end_tick()
+  }
+
+  fish.center().x
+}
+
+test "the fish slides less on paper that has made more catches" {
+  catches = each(0..3)
+  expect slide_down(catches + 1) < slide_down(catches) - 10.0
+}
+
+fn touch_for(edit paper: Paper, places: [Place], ticks: Int, is_on_ice: Bool = false) -> Int {
+  var wipes = 0
+  for _ in 0..ticks { wipes += paper.note_touches(places, is_on_ice).size }
+  wipes
+}
+
+fn new_paper() -> Paper { Paper(Sheet { left: at(0.0, 0.0), right: at(330.0, 0.0) }) }
+
+test "a fish that stays in the paper is one catch and one wipe, even if it bounces" {
+  var paper = new_paper()
+  expect touch_for(edit paper, [4, 5, 6, 7], 480) == 4
+  _ = touch_for(edit paper, [], 48)
+  expect touch_for(edit paper, [4, 5, 6, 7], 480) == 0 and paper.catches == 1
+  _ = touch_for(edit paper, [], 240)
+  expect touch_for(edit paper, [4, 5, 6, 7], 480) == 4 and paper.catches == 2
+}
+
+test "a brush, a corner or a fish that's still on the ice isn't a catch" {
+  var paper = new_paper()
+  _ = touch_for(edit paper, [4, 5, 6, 7], 100)
+  _ = touch_for(edit paper, [0, 1], 480)
+  _ = touch_for(edit paper, [4, 5, 6, 7], 480, is_on_ice: true)
+  expect paper.catches == 0
+}
