@@ -5,6 +5,7 @@ import ./physics/hands { Hands, Wish }
 import ./physics/mate { Mate }
 import ./physics/paper { Paper }
 import ./physics/pinch
+import ./physics/tap
 import ./rules/body { Place }
 import ./rules/grip { Touch, Verdict, Way }
 import ./physics/space { at }
@@ -20,12 +21,15 @@ pub type Stall {
   pub readonly paper: Paper = Paper(Mate().sheet()),
   pub readonly slime: Slime = Slime(),
   pub readonly is_on_ice: Bool = false,
+  pub readonly is_tap_running: Bool = false,
   // What the mitts that are squeezing the fish are doing to it, if any are.
   pub readonly verdict: Verdict? = none,
   ticks: Int = 0,
 }
 
 pub fn Stall.new() -> Stall { Stall {} }
+
+pub fn Stall.seconds(self) -> F64 { F64(@ticks) * space.tick }
 
 pub fn Stall.touches(self) -> List<Touch> { pinch.touches(@hands, @slime) }
 
@@ -36,6 +40,8 @@ pub fn Stall.squirting(self) -> Way? {
 }
 
 pub fn Stall.tick(edit self, wish: Wish) {
+  claim @is_tap_running or @slime.total() == old @slime.total()
+
   @ticks += 1
   @hands.follow(wish)
   @hands.squeeze(wish, @squirting() is not none)
@@ -43,7 +49,12 @@ pub fn Stall.tick(edit self, wish: Wish) {
   is_paper_out = @paper.follow(@mate.sheet()) and @mate.is_catching()
   on_paper = @move_fish(is_paper_out)
   for place in @paper.note_touches(on_paper, @is_on_ice) { @slime.wipe_fish(place) }
-  if @ticks % ticks_per_dab == 0 { @trade_slime() }
+  @is_tap_running = tap.is_running(@hands)
+  if @ticks % ticks_per_dab != 0 { return }
+  @trade_slime()
+  if @is_tap_running {
+    for rinsed in tap.soaked(@hands, @fish, @paper.sheet) { @slime.rinse(rinsed) }
+  }
 }
 
 // Returns the places that touch the paper.

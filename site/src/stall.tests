@@ -125,3 +125,21 @@ test "wherever it stops on her side of the ice, she slides it back within reach"
   play(edit stall, hands_at(200.0, 200.0), 6.0)
   expect 250.0 < stall.fish.center().x < 700.0 and stall.paper.catches == 0
 }
+
+test "rinsing the mitts takes their dabs out of the total, and leaves the fish as it was" {
+  var stall = squeezed_at(490.0, 1.5)
+  on_fish = stall.slime.on_fish()
+  expect on_fish < 96 and not stall.is_tap_running
+  play(edit stall, hands_at(165.0, 350.0), 2.0)
+  expect stall.is_tap_running and stall.slime.left_mitt + stall.slime.right_mitt == 0
+  expect stall.slime.on_fish() == on_fish and stall.slime.total() == on_fish + stall.slime.paper
+}
+
+test "a wiped fish gets its slime back just where the water falls, and only while it runs" {
+  var stall = Stall { fish: Fish(at(375.0, 590.0)) }
+  for place in 0..16 { stall.slime.wipe_fish(place) }
+  play(edit stall, hands_at(600.0, 300.0), 1.0)
+  expect stall.slime.on_fish() == 80
+  play(edit stall, hands_at(165.0, 300.0), 1.0)
+  expect stall.slime.fish == [5, 5, 5, 5, 5, 5, 5, 6, 6, 6, 6, 6, 6, 6, 5, 5]
+}

@@ -4,6 +4,7 @@ import ./mitts
 import ./morag
 import ./pen { Pen }
 import ./salmon
+import ./water
 
 pub fn draw(pen: Pen, stall: Stall) {
   morag.draw_body(pen, stall.mate, stall.fish.center())
@@ -14,6 +15,7 @@ pub fn draw(pen: Pen, stall: Stall) {
   morag.draw_front_of_paper(pen, stall.paper, stall.slime.paper)
   morag.draw_gloves(pen, stall.mate)
   mitts.draw_pads(pen, stall.hands, stall.fish, stall.slime)
+  if stall.is_tap_running { water.draw_water(pen, stall.seconds()) }
 }
 
 fn alarm(stall: Stall) -> F64 {

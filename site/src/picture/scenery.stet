@@ -1,6 +1,7 @@
 // The parts of the stall that never move.
 import ../physics/space { Vector, at, height, width }
 import ./pen { Pen, ink, scatter }
+import ./water
 
 // Where the bed of ice meets the wall, and where it meets the front of the counter.
 pub const back_of_ice = 575.0
@@ -10,6 +11,7 @@ pub fn draw(pen: Pen) {
   draw_tiles(pen)
   for x in [370.0, 870.0] { draw_lamp(pen, x) }
   draw_sign(pen, at(620.0, 150.0))
+  water.draw_sprayer(pen)
   draw_awning(pen)
   draw_ice(pen)
   for x in [52.0, 292.0, 905.0, 1345.0] { draw_garnish(pen, at(x, front_of_ice - 10.0)) }
