@@ -29,13 +29,28 @@ test "it slithers further head first than tail first" {
   expect distance_slid(-250.0) > 150.0
 }
 
-test "it stays in the stall and keeps its length, however it's thrown" (x: i8, y: i8) {
-  var fish = Fish(at(800.0, 300.0))
-  fish.launch(at(F64(x), F64(y)) * 15.0)
-  fall_and_slide(edit fish, 0.8)
+fn expect_whole(fish: Fish, give: F64) {
   for place in 0..place_count {
     (ahead, behind) = (fish.beads[place].position, fish.beads[place + 1].position)
     expect 0.0 < ahead.x < space.width and ahead.y < ice_level
-    expect (ahead - behind).length().is_near(20.0, 2.0)
+    expect (ahead - behind).length().is_near(20.0, give)
   }
 }
+
+fn throw(velocity: Vector) {
+  var fish = Fish(at(800.0, 300.0))
+  fish.launch(velocity)
+  fall_and_slide(edit fish, 0.8)
+
+  // A wall stops a bead after the spine has had its say, so an impact can squash a place by as much
+  // as a bead travels in one tick.
+  expect_whole(fish, 4.6)
+  fall_and_slide(edit fish, 6.0)
+  expect_whole(fish, 0.5)
+}
+
+test "it stays in the stall and keeps its length, however it's thrown" (x: i8, y: i8) {
+  throw(at(F64(x), F64(y)) * 15.0)
+}
+
+test "it springs back after it's squashed against a wall" { throw(at(-585.0, 0.0)) }
