@@ -2,7 +2,7 @@
 import ./physics/contact
 import ./physics/fish { Fish, place_at }
 import ./physics/hands { Hands, Wish }
-import ./physics/mate { Mate }
+import ./physics/mate { Holding, Mate }
 import ./physics/paper { Paper }
 import ./physics/pinch
 import ./physics/tap
@@ -45,8 +45,8 @@ pub fn Stall.tick(edit self, wish: Wish) {
   @ticks += 1
   @hands.follow(wish)
   @hands.squeeze(wish, @squirting() is not none)
-  @mate.work(edit @fish, @paper, @is_on_ice, @hands.center)
-  is_paper_out = @paper.follow(@mate.sheet()) and @mate.is_catching()
+  @mate.work(edit @fish, @what_mate_holds(), @is_on_ice, @hands.center)
+  is_paper_out = @carry_paper(wish)
   on_paper = @move_fish(is_paper_out)
   for place in @paper.note_touches(on_paper, @is_on_ice) { @slime.wipe_fish(place) }
   @is_tap_running = tap.is_running(@hands)
@@ -55,6 +55,17 @@ pub fn Stall.tick(edit self, wish: Wish) {
   if @is_tap_running {
     for rinsed in tap.soaked(@hands, @fish, @paper.sheet) { @slime.rinse(rinsed) }
   }
+}
+
+fn Stall.what_mate_holds(self) -> Holding {
+  if @hands.has_paper { return :nothing }
+  if @paper.has_caught() { :fish_in_paper } else { :empty_paper }
+}
+
+// Returns whether the paper is held out for the fish, which it isn't while it's being handed over.
+fn Stall.carry_paper(edit self, wish: Wish) -> Bool {
+  if @hands.has_paper { return @paper.follow(@hands.sheet(wish)) }
+  @paper.follow(@mate.sheet()) and @mate.is_catching()
 }
 
 // Returns the places that touch the paper.
@@ -74,5 +85,6 @@ fn Stall.move_fish(edit self, is_paper_out: Bool) -> List<Place> {
 fn Stall.trade_slime(edit self) {
   for mitt in @hands.mitts {
     if mitt.touched() is some(along) { @slime.smear(place_at(along), mitt.side) }
+    if @hands.has_paper { @slime.wipe_mitt(mitt.side) }
   }
 }

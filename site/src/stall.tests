@@ -143,3 +143,70 @@ test "a wiped fish gets its slime back just where the water falls, and only whil
   play(edit stall, hands_at(165.0, 300.0), 1.0)
   expect stall.slime.fish == [5, 5, 5, 5, 5, 5, 5, 6, 6, 6, 6, 6, 6, 6, 5, 5]
 }
+
+fn paper_at(x: F64, y: F64) -> Wish { Wish { target: at(x, y), has_paper: true } }
+
+// Takes the paper from Morag, and scoops the fish up in it.
+fn in_own_paper() -> Stall {
+  var stall = Stall()
+  play(edit stall, paper_at(530.0, 400.0), 1.0)
+  play(edit stall, paper_at(530.0, 620.0), 1.0)
+  for step in 0..=20 {
+    play(edit stall, paper_at(530.0, 620.0 - F64(step) * 10.0), 0.04)
+  }
+
+  play(edit stall, paper_at(530.0, 420.0), 1.0)
+  stall
+}
+
+test "the player can scoop the fish up in the paper, flip it and catch it again" {
+  var stall = in_own_paper()
+
+  // The paper has wiped all 16 places twice: on its way down past the fish, and coming up.
+  expect (stall.paper.catches, stall.slime.paper, stall.mate.task) == (1, 32, :watching)
+  play(edit stall, Wish { ..paper_at(530.0, 420.0), squeezing: [:left, :right] }, 0.4)
+  expect not stall.paper.is_touching and stall.verdict is none
+  play(edit stall, paper_at(530.0, 420.0), 2.0)
+  expect (stall.paper.catches, stall.slime.paper, stall.slime.total()) == (2, 48, 96)
+}
+
+test "taking the paper drops the fish, and wipes the mitts" {
+  var stall = cradled()
+  play(edit stall, paper_at(540.0, 200.0), 0.1)
+  expect not stall.hands.is_touching()
+  play(edit stall, paper_at(200.0, 130.0), 2.0)
+  expect stall.slime.left_mitt + stall.slime.right_mitt == 0 and stall.slime.paper >= 6
+}
+
+test "Morag throws the fish to a player who has the paper" {
+  var stall = Stall { fish: Fish(at(1250.0, 590.0)) }
+  play(edit stall, paper_at(500.0, 420.0), 3.5)
+  expect stall.paper.has_caught() and stall.fish.center().x < 700.0
+}
+
+data Move { x: u8, y: u8, tilt: i8, is_left: Bool, is_right: Bool, has_paper: Bool, tenths: u8 }
+
+test "however the hands move, the fish stays whole and in the stall, and can be reached again" (
+  moves: List<Move>,
+) {
+  var stall = Stall()
+  for move in moves[..min(moves.size, 8)] {
+    var wish = hands_at(F64(move.x) * 3.0 + 150.0, 620.0 - F64(move.y) * 2.0)
+    (wish.tilt, wish.has_paper) = (Int(move.tilt) % 46, move.has_paper)
+    if move.is_left { wish.squeezing.push(:left) }
+    if move.is_right { wish.squeezing.push(:right) }
+    play(edit stall, wish, F64(move.tenths % 8 + 1) / 10.0)
+    for place in 0..16 {
+      (ahead, behind) = (stall.fish.point_at(F64(place)), stall.fish.point_at(F64(place + 1)))
+      expect 0.0 < ahead.x < space.width and ahead.y < ice_level
+      expect (ahead - behind).length().is_near(20.0, 5.0)
+    }
+  }
+
+  var waited = 0.0
+  while stall.fish.center().x > mate.her_side {
+    play(edit stall, hands_at(400.0, 130.0), 0.5)
+    waited += 0.5
+    expect waited < 10.0
+  }
+}

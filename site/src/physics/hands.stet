@@ -2,6 +2,7 @@
 import ../rules/slime { Side, Slime }
 import ./contact { Contact }
 import ./fish { Fish, radius_at }
+import ./paper { Sheet, paper_width, slack }
 import ./space { Vector, approach, at, ice_level, tick }
 import ../rules/grip
 
@@ -26,6 +27,7 @@ pub data Wish {
   // The mitts that are to squeeze, and how hard they may get.
   squeezing: List<Side> = [],
   strength: Int = 100,
+  has_paper: Bool = false,
 }
 
 pub data Mitt {
@@ -46,11 +48,17 @@ pub fn Mitt.touched(self) -> F64? {
   if @pinched is none { @cradled } else { @pinched }
 }
 
+fn Mitt.wanted_squeeze(self, wish: Wish) -> F64 {
+  if not wish.squeezing.has(@side) { return 0.0 }
+  if @pinched is none { first_squeeze } else { F64(wish.strength) }
+}
+
 pub data Hands {
   center: Vector,
   velocity: Vector = Vector {},
   tilt: F64,
   spread: F64,
+  has_paper: Bool = false,
   mitts: List<Mitt> = [Mitt { side: :left }, Mitt { side: :right }],
 }
 
@@ -67,29 +75,31 @@ pub fn within_reach(point: Vector) -> Vector {
 // The direction from the left hand to the right one.
 pub fn Hands.axis(self) -> Vector { at(@tilt.to_radians().cos(), -@tilt.to_radians().sin()) }
 
+// How the hands hold the paper. A squeeze snaps it taut, which flips up whatever is in it.
+pub fn Hands.sheet(self, wish: Wish) -> Sheet {
+  sag = if wish.squeezing.is_empty() { slack } else { 6.0 }
+  Sheet { left: @mitts[0].position, right: @mitts[1].position, sag }
+}
+
 pub fn Hands.is_touching(self) -> Bool { @mitts.any(mitt => mitt.touched() is not none) }
 
 // A mitt snaps shut, and then tightens slowly on the fish. Once it feels the fish going, it
 // clenches, as anyone's hand would, and that's what makes the squirt.
 pub fn Hands.squeeze(edit self, wish: Wish, is_squirting: Bool) {
   for edit mitt in @mitts {
-    goal = if not wish.squeezing.has(mitt.side) {
-      0.0
-    } else if mitt.pinched is none {
-      first_squeeze
-    } else {
-      F64(wish.strength)
-    }
-
+    goal = if @has_paper { first_squeeze } else { mitt.wanted_squeeze(wish) }
     is_tightening = first_squeeze <= mitt.squeeze < goal and not is_squirting
     mitt.squeeze = approach(mitt.squeeze, goal, if is_tightening { 50.0 } else { 700.0 })
   }
 }
 
 pub fn Hands.follow(edit self, wish: Wish) {
-  // Hands with a fish in them are slower to start and stop.
-  strongest = if @is_touching() { 8000.0 } else { 30000.0 }
-  gap = within_reach(wish.target) - @center
+  @has_paper = wish.has_paper
+
+  // Hands with something in them are slower to start and stop.
+  strongest = if @is_touching() or @has_paper { 8000.0 } else { 30000.0 }
+  target = within_reach(at(max(wish.target.x, @spread / 2.0 + 55.0), wish.target.y))
+  gap = target - @center
   stoppable = (1.5 * strongest * gap.length()).sqrt()
   wanted = (gap * 22.0).limited_to(min(stoppable, top_speed))
   @velocity += (wanted - @velocity).limited_to(strongest * tick)
@@ -98,7 +108,7 @@ pub fn Hands.follow(edit self, wish: Wish) {
 
   // Two mitts that both have hold of the fish can't pull it apart.
   if @mitts.any(mitt => mitt.pinched is none) {
-    @spread = approach(@spread, F64(wish.spread), 500.0)
+    @spread = approach(@spread, if @has_paper { paper_width } else { F64(wish.spread) }, 500.0)
   }
 
   @place_mitts()
@@ -120,7 +130,7 @@ pub fn Hands.cradle(edit self, edit fish: Fish, slime: Slime) {
   axis = @axis()
   for edit mitt in @mitts {
     mitt.cradled = none
-    if mitt.pinched is not none { continue }
+    if @has_paper or mitt.pinched is not none { continue }
     for offset in [-14.0, 14.0] {
       pad = mitt.position + axis * offset - axis.turned() * palm_drop
       along = fish.nearest(pad)

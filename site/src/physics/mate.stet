@@ -1,7 +1,7 @@
 // Morag, who works at the far end of the stall. She catches what she can, and sends it all back.
 import ./fish { Fish }
 import ./hands { reach_to }
-import ./paper { Paper, Sheet, paper_width }
+import ./paper { Sheet, paper_width }
 import ./space { Vector, approach, at, gravity, ice_level, tick }
 
 const home = at(1140.0, 420.0)
@@ -32,31 +32,35 @@ pub fn Mate.sheet(self) -> Sheet {
 
 pub fn Mate.is_catching(self) -> Bool { @task is :watching | :holding }
 
+pub type Holding = nothing | empty_paper | fish_in_paper
+
 // `player` is where the player's hands are.
-pub fn Mate.work(edit self, edit fish: Fish, paper: Paper, is_on_ice: Bool, player: Vector) {
+pub fn Mate.work(edit self, edit fish: Fish, holding: Holding, is_on_ice: Bool, player: Vector) {
   @time_on_task += tick
   is_hers = fish.center().x > her_side
   match @task {
     :watching => {
-      @move_to(catching_point(fish), paper_width)
-      if is_hers and paper.has_caught() { @start(:holding) }
+      if holding == :nothing {
+        @move_to(home + at(0.0, 60.0), 190.0)
+      } else {
+        @move_to(catching_point(fish), paper_width)
+      }
+
+      if is_hers and holding == :fish_in_paper { @start(:holding) }
       if is_hers and is_on_ice and fish.velocity().length() < 150.0 { @start(:fetching) }
     }
     :holding => {
       @move_to(home + at(0.0, @time_on_task * 40.0), paper_width)
-      if not paper.has_caught() {
-        @start(:watching)
-      } else if @time_on_task > 1.2 {
-        @send(edit fish, lob(fish, player))
-      }
+      if holding != :fish_in_paper { return @start(:watching) }
+      if @time_on_task > 1.2 { @send(edit fish, lob(fish, player)) }
     }
     :fetching => {
       @move_to(at(min(fish.center().x + 60.0, 1300.0), ice_level - 70.0), 110.0)
-      if not is_hers {
-        @start(:watching)
-      } else if @time_on_task > 0.8 {
-        @send(edit fish, shove(fish))
-      }
+      if not is_hers { return @start(:watching) }
+
+      // A player who has the paper gets a throw to catch in it.
+      velocity = if holding == :nothing { lob(fish, player) } else { shove(fish) }
+      if @time_on_task > 0.8 { @send(edit fish, velocity) }
     }
     :sending => {
       @velocity = @velocity * (1.0 - 9.0 * tick)

@@ -40,8 +40,8 @@ pub fn Paper.has_caught(self) -> Bool { @time_held >= catch_time }
 // Moves toward the way that it's being held, and returns whether it has got there.
 pub fn Paper.follow(edit self, held: Sheet) -> Bool {
   @previous = @sheet
-  @sheet.left += (held.left - @sheet.left).limited_to(2400.0 * tick)
-  @sheet.right += (held.right - @sheet.right).limited_to(2400.0 * tick)
+  @sheet.left += (held.left - @sheet.left).limited_to(3000.0 * tick)
+  @sheet.right += (held.right - @sheet.right).limited_to(3000.0 * tick)
   @sheet.sag = approach(@sheet.sag, held.sag, 900.0)
   (held.left - @sheet.left).length() + (held.right - @sheet.right).length() < 1.0
 }

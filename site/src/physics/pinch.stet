@@ -37,7 +37,11 @@ pub fn touches(hands: Hands, slime: Slime) -> List<Touch> {
 // Returns none if neither mitt has hold of the fish.
 pub fn resolve(edit hands: Hands, edit fish: Fish, slime: Slime) -> Verdict? {
   for edit mitt in hands.mitts {
-    mitt.pinched = if mitt.is_closed() { within_grasp(mitt, fish) } else { none }
+    mitt.pinched = if mitt.is_closed() and not hands.has_paper {
+      within_grasp(mitt, fish)
+    } else {
+      none
+    }
   }
 
   pinches = hands.mitts.filter_map(mitt => (mitt, try mitt.pinched))

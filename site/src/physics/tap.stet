@@ -12,7 +12,7 @@ pub const spout = at(165.0, 215.0)
 pub const spray = 62.0
 
 pub fn is_running(hands: Hands) -> Bool {
-  hands.mitts.any(mitt => is_under(mitt.position, spray + 25.0))
+  hands.mitts.any(mitt => mitt.position.x <= spout.x + spray + 25.0 and mitt.position.y >= spout.y)
 }
 
 fn is_under(point: Vector, margin: F64) -> Bool {
