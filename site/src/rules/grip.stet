@@ -1,6 +1,6 @@
 // Whether a grip holds or slips. Forces act along the spine, and are positive toward the head.
 import ./body { Place, is_behind_thickest, taper }
-import ./slime { Coat }
+import ./slime { Coat, full_coat }
 
 // The fish's weight, which sets the unit of force.
 pub const fish_weight = 700
@@ -16,9 +16,11 @@ pub type Surface = ice | mitt(slime: Coat) | paper(catches: Size)
 pub fn traction(surface: Surface, slime: Coat, way: Way) -> Int {
   claim result > 0
 
+  // For a mitt, the last few dabs to be wiped off make the most difference.
+  dryness = full_coat - slime
   with_the_scales = match surface {
     :ice => 8 - slime
-    :mitt(on_mitt) => 64 - 4 * slime - 2 * on_mitt
+    :mitt(on_mitt) => 40 + 2 * dryness * dryness - 2 * on_mitt
     :paper(catches) => 28 - 4 * slime + 6 * Int(catches)
   }
 

@@ -1,0 +1,127 @@
+// Watches the stall tick by tick, and calls out what happens.
+import ./physics/space { tick }
+import ./rules/grip { Way }
+import ./stall { Stall }
+
+// Anything less than this many seconds in the air is only a bounce.
+const shortest_flight = 0.3
+
+// The mitts have caught the fish once they've kept it for this long.
+const catch_time = 0.4
+
+pub const cradle_time = 3.0
+pub const dangle_time = 2.0
+
+// A mitt on this place or behind it has the fish by the tail.
+const start_of_tail = 12
+
+pub type Holder = ice | mitts | own_paper | morag
+
+pub type Call =
+  | grabbed
+  | squirted(Way)
+  | dropped
+  | caught(from: Holder, by: Holder)
+  | cradled
+  | dangled
+  | rinsed
+  | sent_back
+
+pub type Umpire {
+  // The catches between the player and Morag since the fish last touched the ice.
+  pub readonly passes: Int = 0,
+  last_holder: Holder = :ice,
+  // The time in the air since `last_holder` had it, and in the mitts since it came down.
+  flight: F64 = 0.0,
+  time_in_mitts: F64 = 0.0,
+  time_cradled: F64 = 0.0,
+  time_dangled: F64 = 0.0,
+  was_gripped: Bool = false,
+  was_sending: Bool = false,
+  has_squirted: Bool = false,
+  net_rinsed: Int = 0,
+}
+
+pub fn Umpire.new() -> Umpire { Umpire {} }
+
+pub fn Umpire.watch(edit self, stall: Stall) -> List<Call> {
+  var calls = List<Call>()
+  if @watch_grip(stall) is some(call) { calls.push(call) }
+  if @watch_flight(stall) is some(call) { calls.push(call) }
+  if has_just_lasted(edit @time_cradled, is_cradled(stall), cradle_time) { calls.push(:cradled) }
+  if has_just_lasted(edit @time_dangled, is_dangling(stall), dangle_time) { calls.push(:dangled) }
+  if stall.slime.net_rinsed != @net_rinsed { calls.push(:rinsed) }
+  if stall.mate.task == :sending and not @was_sending { calls.push(:sent_back) }
+  (@net_rinsed, @was_sending) = (stall.slime.net_rinsed, stall.mate.task == :sending)
+  calls
+}
+
+fn Umpire.watch_grip(edit self, stall: Stall) -> Call? {
+  was_gripped = replace(edit @was_gripped, stall.verdict is not none)
+  if @was_gripped and not was_gripped {
+    @has_squirted = false
+    return :grabbed
+  }
+
+  way = try stall.squirting()
+  speed = (stall.fish.velocity() - stall.hands.velocity).length()
+  if @has_squirted or speed < 300.0 { return none }
+  @has_squirted = true
+  :squirted(way)
+}
+
+fn Umpire.watch_flight(edit self, stall: Stall) -> Call? {
+  holder = holder_in(stall) else {
+    @flight += tick
+    @time_in_mitts = max(@time_in_mitts - tick, 0.0)
+    return none
+  }
+
+  (from, has_flown) = (@last_holder, @flight >= shortest_flight)
+  is_arriving = has_flown or from is not :ice and holder != from
+  if is_arriving and not @has_settled(holder, stall) { return none }
+  (@last_holder, @flight, @time_in_mitts) = (holder, 0.0, 0.0)
+  if holder == :ice {
+    @passes = 0
+    return if has_flown { :dropped } else { none }
+  }
+
+  if not is_arriving { return none }
+  if from != :ice and (from == :morag) != (holder == :morag) { @passes += 1 }
+  :caught(from, holder)
+}
+
+fn Umpire.has_settled(edit self, holder: Holder, stall: Stall) -> Bool {
+  match holder {
+    :ice => true
+    :own_paper | :morag => stall.paper.has_caught()
+    :mitts => {
+      @time_in_mitts += tick
+      @time_in_mitts >= catch_time
+    }
+  }
+}
+
+// None means that the fish is in the air.
+fn holder_in(stall: Stall) -> Holder? {
+  if stall.is_on_ice { return :ice }
+  if stall.hands.is_touching() { return :mitts }
+  if stall.mate.task == :sending { return :morag }
+  if not stall.paper.is_touching { return none }
+  if stall.hands.has_paper { :own_paper } else { :morag }
+}
+
+fn is_cradled(stall: Stall) -> Bool { holder_in(stall) == :mitts and stall.verdict is none }
+
+fn is_dangling(stall: Stall) -> Bool {
+  [touch] = stall.touches() else return false
+  is_propped = stall.is_on_ice or stall.hands.mitts.any(mitt => mitt.cradled is not none)
+  touch.place >= start_of_tail and not is_propped
+}
+
+// Times how long something has been true, and is true in the one tick when that reaches `goal`.
+fn has_just_lasted(edit time: F64, is_true: Bool, goal: F64) -> Bool {
+  before = time
+  time = if is_true { time + tick } else { 0.0 }
+  before < goal <= time
+}

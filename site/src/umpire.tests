@@ -1,0 +1,126 @@
+import ./physics/hands { Wish }
+import ./physics/space { at }
+
+// A player who moves smoothly, and the calls that the umpire has made about them.
+data Player {
+  wish: Wish = Wish {},
+  stall: Stall = Stall(),
+  umpire: Umpire = Umpire(),
+  calls: List<Call> = [],
+}
+
+fn Player.move(edit self, x: F64, y: F64, seconds: F64) {
+  (start, ticks) = (@wish.target, (seconds / tick).to_int_clamped())
+  for i in 1..=ticks {
+    @wish.target = start.mix(at(x, y), F64(i) / F64(ticks))
+    @stall.tick(@wish)
+    @calls.append(@umpire.watch(@stall))
+  }
+}
+
+fn Player.wait(edit self, seconds: F64) { @move(@wish.target.x, @wish.target.y, seconds) }
+fn Player.squeeze(edit self) { @wish.squeezing = [:left, :right] }
+
+fn Player.grab(edit self, x: F64) {
+  @move(x, 590.0, 0.6)
+  @wait(0.4)
+  @squeeze()
+  @wait(0.1)
+}
+
+fn Player.scoop(edit self) {
+  @move(540.0, 620.0, 1.0)
+  @wait(0.5)
+  @move(540.0, 440.0, 0.8)
+}
+
+fn Player.flip(edit self) {
+  @squeeze()
+  @wait(0.2)
+  @wish.squeezing = []
+  @wait(2.0)
+}
+
+test "a fish that's left alone gets no calls" {
+  var player = Player {}
+  player.wait(5.0)
+  expect player.calls == []
+}
+
+test "a squirt is called once, with the way that it went" {
+  (x, way) = each((490.0, Way.head_first), (690.0, Way.tail_first))
+  var player = Player {}
+  player.grab(x)
+  player.wait(1.2)
+  expect player.calls[..2] == [:grabbed, :squirted(way)]
+  expect player.calls.count(call => call is :squirted(_)) == 1
+}
+
+test "a cradle takes three seconds" {
+  var player = Player {}
+  player.scoop()
+  player.wait(2.0)
+  expect player.calls == []
+  player.wait(4.0)
+  expect player.calls == [:cradled]
+}
+
+test "a toss is caught, or else dropped, and neither is a pass" {
+  is_missed = each(false, true)
+  var player = Player {}
+  player.scoop()
+  player.wait(1.0)
+  player.move(540.0, 350.0, 0.12)
+  player.wait(0.2)
+  player.move(if is_missed { 770.0 } else { 540.0 }, 430.0, 0.2)
+  player.wait(1.2)
+  expect player.calls[0] == if is_missed { Call.dropped } else { Call.caught(:mitts, :mitts) }
+  expect player.umpire.passes == 0
+}
+
+test "passes add up until the fish touches the ice" {
+  var player = Player {}
+  player.grab(500.0)
+  player.move(650.0, 270.0, 0.5)
+  player.wait(2.1)
+  expect player.calls.has(:caught(:mitts, :morag)) and player.umpire.passes == 1
+  player.wish.strength = 50
+  player.move(550.0, 400.0, 0.3)
+  player.wait(2.8)
+  expect player.calls.has(:caught(:morag, :mitts)) and player.umpire.passes == 2
+  player.move(550.0, 616.0, 0.6)
+  expect player.umpire.passes == 0
+}
+
+test "a flip in the player's own paper is a catch" {
+  var player = Player { wish: Wish { has_paper: true } }
+  player.scoop()
+  player.wait(1.0)
+  expect player.calls == []
+  player.flip()
+  expect player.calls == [:caught(:own_paper, :own_paper)]
+}
+
+fn dangles(flips: Int) -> Bool {
+  var player = Player { wish: Wish { strength: 45 } }
+  if flips > 0 {
+    player.wish.has_paper = true
+    player.scoop()
+    for _ in 0..flips { player.flip() }
+    player.move(540.0, 620.0, 1.0)
+    player.wish.has_paper = false
+    player.wait(1.0)
+  }
+
+  // One mitt is on the tail, and the other is clear of the fish.
+  fish = player.stall.fish
+  player.grab(fish.point_at(13.5).x - 55.0 * fish.heading_at(13.5).x)
+  player.wait(0.5)
+  player.move(player.wish.target.x, 200.0, 2.0)
+  player.wait(3.0)
+  player.calls.has(:dangled)
+}
+
+test "it can be dangled by the tail once it's been wiped, but not before" {
+  expect dangles(2) and not dangles(0)
+}
