@@ -2,7 +2,90 @@
 
 @palette { color: #f4876e; gray: cool }
 
-body { background: #0c262d }
+:root {
+  --font-heading: ui-rounded, "Arial Rounded MT Bold", "Trebuchet MS", system-ui, sans-serif;
+  --salmon: #f9a58f;
+  --slime: #a9e07a;
+  --chalk: #e6f1ee;
+  --faint: #9dbcbd;
+  --board: #143740;
+}
 
-.stage { display: grid; border-radius: 14px; overflow: hidden }
+body, main { background: #0b242b; color: var(--chalk) }
+
+/* The stall is as large as it can be while everything still fits in the window. */
+main {
+  display: grid;
+  grid-template-columns: minmax(0, max(36rem, (100dvh - 13.5rem) * 1400 / 740)) 16rem;
+  gap: 0.75rem 1rem;
+  place-content: center;
+  min-height: 100dvh;
+  padding: 0.75rem 1rem;
+}
+
+main > header { grid-column: 1 / -1; display: flex; align-items: center; gap: 0.5rem }
+hgroup { display: flex; flex: 1; flex-wrap: wrap; align-items: baseline; gap: 0 1rem }
+h1 { color: var(--salmon); font-size: 1.7rem }
+hgroup p { margin: 0; color: var(--faint) }
+
+.stage { display: grid; border-radius: 14px 14px 0 0; overflow: hidden }
 .stage canvas { grid-area: 1 / 1; width: 100% }
+#stall { cursor: grab; touch-action: none; user-select: none; outline-offset: -3px }
+
+.advice {
+  min-height: 2.75rem;
+  margin: 0;
+  padding: 0.65rem 1rem;
+  border-radius: 0 0 14px 14px;
+  background: #fff4e2;
+  color: #15323b;
+  text-align: center;
+}
+
+.advice strong { color: #b23f31 }
+
+aside { display: grid; grid-template-rows: 1fr auto; gap: 0.75rem }
+
+.board {
+  display: flex;
+  flex-direction: column;
+  gap: 0.5rem;
+  padding: 0.8rem 1rem;
+  border-radius: 14px;
+  background: var(--board);
+  font-variant-numeric: tabular-nums;
+}
+
+.board h2, .board dl > div { display: flex; align-items: baseline; justify-content: space-between }
+.board h2 { font-size: 1.1rem }
+.board h2 span { color: var(--salmon); font-size: 0.95rem }
+.board dl { display: block; margin: 0 }
+.board dt { color: var(--faint); font-size: 0.85rem }
+.board dd { margin: 0; font-weight: 600 }
+
+.tricks ul { display: grid; flex: 1; margin: 0 -0.5rem; padding: 0; list-style: none }
+.tricks li { display: grid; margin: 0 }
+.tricks button { display: flex; justify-content: start; align-items: center; gap: 0.6rem; padding: 0.2rem 0.5rem; border-radius: 8px }
+.tricks button:hover { background: #ffffff12 }
+.tricks button[aria-pressed="true"] { background: #f9a58f26; color: var(--salmon); font-weight: 600 }
+.tricks .done { color: var(--faint) }
+.tricks .done svg { color: var(--slime) }
+
+.fish { --swatch: var(--slime) }
+.mitts { --swatch: #ffc933 }
+.paper { --swatch: #f7ecd2 }
+.shares { display: flex; height: 0.7rem; border-radius: 1rem; background: #0b242b; overflow: hidden }
+.shares div { background: var(--swatch); transition: flex-grow 0.2s }
+.board .dabs { display: grid; grid-template-columns: repeat(3, 1fr) }
+.board .dabs > div { display: block }
+.dabs dt::before { content: "● " / ""; color: var(--swatch) }
+.dabs dd { font-size: 1.2rem }
+
+.toasts { --toasts-inset: 0.5rem 1rem auto auto }
+
+@media (max-width: 58rem) {
+  main { grid-template-columns: minmax(0, 1fr); align-content: start; padding: 0.5rem }
+  h1 { font-size: 1.25rem }
+  hgroup p { display: none }
+  aside { grid-template: none / repeat(auto-fit, minmax(15rem, 1fr)); align-items: start }
+}

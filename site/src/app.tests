@@ -1,11 +1,108 @@
-import test_tabs { css, open_tab, wait }
+import test_tabs { BrowserTab, becomes_true, css, open_tab, wait }
 
 with test_tabs
 
-test "the salmon is dropped on the ice" {
+const stall = css("#stall")
+
+// The fish starts with its nose at 680, its thickest part at 580 and the end of its spine at 360.
+fn open_stall() -> BrowserTab {
   tab = open_tab("/")
+  tab.resize(1280, 720)
+  tab.set_frame_rate(20)
+  wait(1s)
+  tab
+}
+
+fn scale(tab: BrowserTab) -> F64 { tab.bounding_box(stall).width / 1400.0 }
+fn point(tab: BrowserTab, x: F64, y: F64) { tab.point_at(stall, x * scale(tab), y * scale(tab)) }
+
+fn is_painted(tab: BrowserTab, x: F64, y: F64) -> Bool {
+  tab.color_at(stall, x * scale(tab), y * scale(tab)).a == 255
+}
+
+fn grab(tab: BrowserTab, x: F64) {
+  point(tab, x, 590.0)
+  wait(1s)
+  tab.pointer_down()
+  wait(100ms)
+}
+
+fn sweep(tab: BrowserTab, from: (F64, F64), by: (F64, F64), steps: Int) {
+  for step in 1..=steps {
+    point(tab, from.0 + by.0 * F64(step), from.1 + by.1 * F64(step))
+    wait(50ms)
+  }
+}
+
+fn done(tab: BrowserTab) -> List<Text> {
+  tab.texts(css(".done")).map(text => text.replace("(done)", "").trim())
+}
+
+fn dabs(tab: BrowserTab) -> List<Int> {
+  tab.texts(css(".dabs dd")).map(text => text.to_int() else panic("a count isn't a number"))
+}
+
+test "at first a fresh salmon lies on the ice, and the page says what to try" {
+  tab = open_stall()
+  expect is_painted(tab, 540.0, 585.0) and not is_painted(tab, 840.0, 585.0)
+  expect tab.has_text(css(".advice"), "Squirt it forward. Put your mitts behind")
+  expect dabs(tab) == [96, 0, 0] and done(tab) == []
+  expect tab.texts(css("h2 span")) == ["0 of 10", "96 dabs"]
+}
+
+test "a squeeze behind the thickest part shoots it forward, and that's remembered" {
+  tab = open_stall()
+  grab(tab, 490.0)
+  wait(1600ms)
+  expect not is_painted(tab, 620.0, 560.0) and tab.is_visible("Done: Squirt it forward")
+  expect done(tab) == ["Squirt it forward"] and tab.has_text(css(".advice"), "Squirt it backward.")
+  [fish, mitts, paper] = dabs(tab) else panic("there should be three counts")
+  expect mitts >= 6 and fish + mitts + paper == 96 and tab.is_visible("96 dabs")
+  tab.reload()
+  expect done(tab) == ["Squirt it forward"] and tab.is_visible("1 of 10")
+}
+
+test "a squeeze on the nose shoots it back" {
+  tab = open_stall()
+  grab(tab, 690.0)
+  wait(1500ms)
+  expect done(tab) == ["Squirt it backward"]
+}
+
+test "a throw to Morag is a pass, and makes the paper grip better" {
+  tab = open_stall()
+  expect tab.texts(css("#paper-grip")) == ["+0% (0 catches)"]
+  grab(tab, 500.0)
+  sweep(tab, (500.0, 590.0), (15.0, -32.0), 10)
+  expect becomes_true(4s, () => done(tab).has("Throw it to Morag"))
+  expect tab.texts(css("#passes")) == ["1 (best 1)"] and dabs(tab)[2] >= 8
+
+  // One catch takes the traction from 28 to 34.
+  expect tab.texts(css("#paper-grip")) == ["+21% (1 catch)"]
+  tab.pointer_up()
+  point(tab, 770.0, 610.0)
+  expect becomes_true(6s, () => tab.texts(css("#passes")) == ["0 (best 1)"])
+}
+
+test "the total falls by just what's rinsed off the mitts" {
+  tab = open_stall()
+  grab(tab, 490.0)
+  wait(1600ms)
+  tab.pointer_up()
+  before = dabs(tab)
+  point(tab, 165.0, 350.0)
   wait(2s)
-  scale = tab.bounding_box(css("#stall")).width / 1400.0
-  expect tab.color_at(css("#stall"), 540.0 * scale, 585.0 * scale).a == 255
-  expect tab.color_at(css("#stall"), 840.0 * scale, 585.0 * scale).a == 0
+  expect dabs(tab) == [before[0], 0, before[2]] and tab.is_visible("{96 - before[1]} dabs")
+  expect done(tab).has("Have a rinse")
+}
+
+test "choosing a trick shows its hint until it's done" {
+  tab = open_stall()
+  tab.click("Cradle it")
+  expect tab.has_text(css(".advice"), "Cradle it. Don't squeeze.")
+  point(tab, 540.0, 620.0)
+  wait(1s)
+  sweep(tab, (540.0, 620.0), (0.0, -10.0), 18)
+  wait(3s)
+  expect done(tab) == ["Cradle it"] and tab.has_text(css(".advice"), "Squirt it forward.")
 }

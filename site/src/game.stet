@@ -1,17 +1,46 @@
 // The game that's being played, and the clock that drives it.
+import storage
+import widgets/toasts
 import ./controls
 import ./physics/space { tick }
 import ./stall { Stall }
+import ./tricks { Progress, Trick }
+import ./umpire { Call, Umpire }
 
 pub var stall = Stall()
+var judge = Umpire()
 
 // Time that has passed, but is too short for another tick.
 var spare_time = 0.0
+
+// A trick that the player has asked about, in place of the next one on the board.
+var chosen: Trick? = none
+
+live saved = storage.slot("progress", Progress {})
+
+pub live progress = @saved.value
+pub live passes = @judge.passes
+pub live current_trick = if @chosen is none { @progress.next() } else { @chosen }
+
+pub fn choose(trick: Trick) { @chosen = trick }
 
 pub fn advance(seconds: F64) {
   @spare_time += seconds
   while @spare_time >= tick {
     @spare_time -= tick
     @stall.tick(controls.wish)
+    for call in @judge.watch(@stall) { score(call) }
+  }
+}
+
+fn score(call: Call) {
+  rally = @passes
+  completed = tricks.completed_by(call, rally)
+  if @chosen is some(trick) and completed.has(trick) { @chosen = none }
+  new_tricks = completed.filter(trick => not @progress.done.has(trick))
+  if new_tricks.is_empty() and rally <= @progress.most_passes { return }
+  @saved.change(it => it.record(new_tricks, rally))
+  for trick in new_tricks {
+    toasts.show("Done: {trick.title}", kind: :success, duration: 3s)
   }
 }

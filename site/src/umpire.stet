@@ -29,7 +29,7 @@ pub type Call =
 
 pub type Umpire {
   // The catches between the player and Morag since the fish last touched the ice.
-  pub readonly passes: Int = 0,
+  pub readonly passes: Size = 0,
   last_holder: Holder = :ice,
   // The time in the air since `last_holder` had it, and in the mitts since it came down.
   flight: F64 = 0.0,
@@ -48,7 +48,8 @@ pub fn Umpire.watch(edit self, stall: Stall) -> List<Call> {
   var calls = List<Call>()
   if @watch_grip(stall) is some(call) { calls.push(call) }
   if @watch_flight(stall) is some(call) { calls.push(call) }
-  if has_just_lasted(edit @time_cradled, is_cradled(stall), cradle_time) { calls.push(:cradled) }
+  is_cradled = @is_cradled(stall)
+  if has_just_lasted(edit @time_cradled, is_cradled, cradle_time) { calls.push(:cradled) }
   if has_just_lasted(edit @time_dangled, is_dangling(stall), dangle_time) { calls.push(:dangled) }
   if stall.slime.net_rinsed != @net_rinsed { calls.push(:rinsed) }
   if stall.mate.task == :sending and not @was_sending { calls.push(:sent_back) }
@@ -111,7 +112,10 @@ fn holder_in(stall: Stall) -> Holder? {
   if stall.hands.has_paper { :own_paper } else { :morag }
 }
 
-fn is_cradled(stall: Stall) -> Bool { holder_in(stall) == :mitts and stall.verdict is none }
+// A fish that jiggles off the palms for a moment is still being cradled.
+fn Umpire.is_cradled(self, stall: Stall) -> Bool {
+  @last_holder == :mitts and @flight < shortest_flight and stall.verdict is none
+}
 
 fn is_dangling(stall: Stall) -> Bool {
   [touch] = stall.touches() else return false

@@ -27,6 +27,12 @@ pub fn traction(surface: Surface, slime: Coat, way: Way) -> Int {
   if way == :head_first { with_the_scales } else { with_the_scales * 3 / 2 }
 }
 
+// How much better than a new sheet the paper grips a clean fish, in percent.
+pub fn paper_gain(catches: Size) -> Int {
+  new = traction(:paper(0), 0, :head_first)
+  (traction(:paper(catches), 0, :head_first) - new) * 100 / new
+}
+
 pub proof fn scales_slide_more_easily_head_first(surface: Surface, slime: Coat) {
   claim traction(surface, slime, :head_first) < traction(surface, slime, :tail_first)
 }

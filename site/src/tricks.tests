@@ -1,0 +1,22 @@
+test "a catch completes the trick for who threw and who caught" {
+  expect completed_by(:caught(:mitts, :mitts), 0) == [:toss]
+  expect completed_by(:caught(:mitts, :morag), 1) == [:throw]
+  expect completed_by(:caught(:morag, :own_paper), 1) == [:catch_throw]
+  expect completed_by(:caught(:own_paper, :own_paper), 0) == [:flip]
+  expect completed_by(:caught(:morag, :morag), 0) == []
+  expect completed_by(:caught(:ice, :mitts), 0) == []
+}
+
+test "the fifth pass completes the rally" {
+  expect completed_by(:caught(:morag, :mitts), 4) == [:catch_throw]
+  expect completed_by(:caught(:mitts, :morag), 5) == [:throw, :rally]
+}
+
+test "a trick that's done twice counts once, and the next is the first that's missing" {
+  var progress = Progress {}
+  progress.record([:squirt_forward, :cradle], 3)
+  progress.record([:cradle], 1)
+  expect (progress.count(), progress.next(), progress.most_passes) == (2, :squirt_back, 3)
+  progress.record(Trick.all, 0)
+  expect progress.count() == 10 and progress.next() is none
+}
