@@ -81,11 +81,30 @@ aside { display: grid; grid-template-rows: 1fr auto; gap: 0.75rem }
 .dabs dt::before { content: "● " / ""; color: var(--swatch) }
 .dabs dd { font-size: 1.2rem }
 
+.toolbar { display: flex; flex-wrap: wrap; align-items: center; gap: 0.6rem 1.5rem; margin-top: 0.75rem }
+.toolbar button { min-width: 11.5rem; height: 2.75rem }
+.toolbar label { flex: 1 1 6rem; gap: 0.15rem }
+.toolbar label span { display: flex; justify-content: space-between; color: var(--faint) }
+.toolbar label b { color: var(--chalk); font-variant-numeric: tabular-nums }
+.toolbar input { width: 100%; min-width: 0 }
+.toolbar .squeeze { display: none; touch-action: none; user-select: none; -webkit-user-select: none }
+
+@media (any-pointer: coarse) {
+  .toolbar .squeeze { display: inline-flex }
+}
+
+.help { width: 36rem; background: var(--board) }
+.help .moves { display: grid; gap: 0.5rem }
+.help .moves > div { display: flex; justify-content: space-between; gap: 1rem }
+.help .moves dd { margin: 0; color: var(--faint); text-align: end }
+
 .toasts { --toasts-inset: 0.5rem 1rem auto auto }
 
 @media (max-width: 58rem) {
   main { grid-template-columns: minmax(0, 1fr); align-content: start; padding: 0.5rem }
   h1 { font-size: 1.25rem }
   hgroup p { display: none }
+  .toolbar { column-gap: 0.75rem }
+  .toolbar button { flex: 1 1 40%; min-width: 0 }
   aside { grid-template: none / repeat(auto-fit, minmax(15rem, 1fr)); align-items: start }
 }

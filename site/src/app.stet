@@ -1,24 +1,61 @@
 // A game about trying to hold a wet salmon.
+import icons { Icon }
+import widgets/shortcuts
 import widgets/toasts
 import ./boards { Advice, SlimeBoard, TrickBoard }
+import ./controls
+import ./game
+import ./help { Help, Shortcut }
 import ./stage { Stage }
+import ./toolbar { Toolbar }
+
+var listener = shortcuts.Listener()
+
+fn press_key(event: KeyEvent) {
+  if @listener.press(event, help.commands) is some(shortcut) { return run(shortcut, event.repeat) }
+
+  // A button or a slider that has the focus keeps its keys. The stall listens for itself.
+  if event.target_is_self { controls.hold_key(event) }
+}
+
+fn run(shortcut: Shortcut, is_repeat: Bool) {
+  match shortcut {
+    :swap_paper => if not is_repeat { controls.swap_paper() }
+    :weaker => controls.set_strength(controls.strength - 10)
+    :stronger => controls.set_strength(controls.strength + 10)
+    :help => game.pause()
+  }
+}
 
 view Page() {
-  <main class="dark">
+  <main class="dark" on.keydown={press_key(event)} on.keyup={controls.release_key(event)}>
     <header>
       <hgroup>
         <h1>"A Very Slippery Salmon"</h1>
         <p>"Fishmongers make it look simple."</p>
       </hgroup>
+      <button class="ghost" aria-label="How to play" on.click={game.pause()}>
+        <Icon name={icons.circle_question_mark}/>
+        <span class="wide-only">"How to play"</span>
+      </button>
     </header>
     <div class="play">
       <Stage/>
       <Advice/>
+      <Toolbar/>
     </div>
     <aside>
       <TrickBoard/>
       <SlimeBoard/>
     </aside>
+    if game.is_paused {
+      <Help
+        on.close={
+          game.resume()
+          Window.focus("stall")
+        }
+      />
+    }
     <toasts.ToastList/>
   </main>
 }

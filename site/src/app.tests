@@ -1,4 +1,4 @@
-import test_tabs { BrowserTab, becomes_true, css, open_tab, wait }
+import test_tabs { BrowserTab, becomes_true, css, open_blank_tab, open_tab, wait }
 
 with test_tabs
 
@@ -105,4 +105,129 @@ test "choosing a trick shows its hint until it's done" {
   sweep(tab, (540.0, 620.0), (0.0, -10.0), 18)
   wait(3s)
   expect done(tab) == ["Cradle it"] and tab.has_text(css(".advice"), "Squirt it forward.")
+}
+
+fn hold(tab: BrowserTab, key: Str, time: Duration) {
+  tab.key_down(key)
+  wait(time)
+  tab.key_up(key)
+}
+
+// Empty hands at (470, 400) are drawn here only while the left one is a fist.
+fn is_left_fist(tab: BrowserTab) -> Bool { is_painted(tab, 410.0, 395.0) }
+fn is_right_fist(tab: BrowserTab) -> Bool { is_painted(tab, 530.0, 395.0) }
+
+test "it can be played with the keyboard alone" {
+  tab = open_stall()
+  hold(tab, "down", 350ms)
+  wait(500ms)
+  hold(tab, "space", 2s)
+  expect done(tab) == ["Squirt it forward"]
+}
+
+test "A and D each close one mitt, and the right mouse button closes neither" {
+  tab = open_stall()
+  for (key, fists) in [("a", (true, false)), ("d", (false, true))] {
+    tab.key_down(key)
+    wait(200ms)
+    expect (is_left_fist(tab), is_right_fist(tab)) == fists
+    tab.key_up(key)
+  }
+
+  point(tab, 470.0, 400.0)
+  tab.right_click(stall)
+  wait(200ms)
+  expect not is_left_fist(tab) and not is_right_fist(tab)
+}
+
+test "the wheel and the keys move the sliders, and stop at their ends" {
+  tab = open_stall()
+  expect tab.texts(css(".toolbar b")) == ["100%", "0°", "28 cm"]
+  tab.scroll_by(stall, 0.0, -60.0)
+  tab.press("s")
+  tab.type("Spread", "40")
+  expect tab.texts(css(".toolbar b")) == ["90%", "5°", "40 cm"]
+  point(tab, 470.0, 300.0)
+  tab.click(stall)
+  hold(tab, "e", 1s)
+  for _ in 0..9 { tab.press("s") }
+  expect tab.texts(css(".toolbar b")) == ["30%", "-45°", "40 cm"]
+}
+
+test "a slider that has the focus keeps the arrow keys" {
+  tab = open_stall()
+  tab.press_in("Strength", "left")
+  expect tab.value("Strength") == "99"
+}
+
+test "a squeeze at half strength keeps hold" {
+  tab = open_stall()
+  tab.type("Strength", "50")
+  grab(tab, 530.0)
+  sweep(tab, (530.0, 590.0), (0.0, -15.0), 18)
+  wait(3s)
+  expect is_painted(tab, 530.0, 320.0) and not is_painted(tab, 540.0, 585.0) and done(tab) == []
+}
+
+test "the paper can be taken, flipped and given back" {
+  tab = open_stall()
+  tab.click("Take the paper")
+  expect tab.is_disabled("Strength") and tab.is_focused(stall)
+  point(tab, 540.0, 620.0)
+  wait(1500ms)
+  sweep(tab, (540.0, 620.0), (0.0, -10.0), 18)
+  wait(1s)
+  hold(tab, "space", 200ms)
+  wait(2s)
+  expect done(tab) == ["Flip it in paper"] and tab.texts(css("#paper-grip")) == ["+42% (2 catches)"]
+  tab.key_down("p")
+  tab.key_repeat("p")
+  tab.key_up("p")
+  expect tab.is_visible("Take the paper") and tab.is_enabled("Strength")
+}
+
+fn open_on_phone() -> BrowserTab {
+  tab = open_blank_tab()
+  tab.add_touch_screen()
+  tab.resize(390, 800)
+  tab.set_frame_rate(20)
+  tab.visit("/")
+  wait(1s)
+  tab
+}
+
+test "on a phone, one finger moves the hands, and a second finger or the button squeezes" {
+  tab = open_on_phone()
+  expect not tab.overflows_horizontally(css("html"))
+  tab.finger_down(stall, 490.0 * scale(tab), 670.0 * scale(tab))
+  wait(2s)
+  expect done(tab) == []
+  tab.finger_down(each(stall, "Hold to squeeze"), 20.0, 20.0, finger: 2)
+  wait(2s)
+  expect done(tab) == ["Squirt it forward"]
+}
+
+test "an interrupted touch opens the mitts" {
+  tab = open_on_phone()
+  tab.finger_down("Hold to squeeze", 20.0, 20.0)
+  wait(200ms)
+  expect is_left_fist(tab)
+  tab.cancel_touch()
+  wait(200ms)
+  expect not is_left_fist(tab)
+}
+
+test "the help pauses the game, and no key is left held after it" {
+  tab = open_stall()
+  hold(tab, "down", 350ms)
+  wait(500ms)
+  tab.key_down("space")
+  wait(300ms)
+  tab.press("?")
+  before = dabs(tab)
+  wait(2s)
+  expect tab.is_visible("Back to the fish") and dabs(tab) == before
+  tab.press("escape")
+  wait(2s)
+  expect not tab.is_visible("Back to the fish") and done(tab) == []
 }

@@ -26,7 +26,10 @@ pub view TrickBoard() {
           <button
             class="plain"
             aria-pressed={game.current_trick == trick}
-            on.click={game.choose(trick)}
+            on.click={
+              game.choose(trick)
+              Window.focus("stall")
+            }
           >
             <Icon name={if is_done { icons.circle_check } else { icons.circle }}/>
             {trick.title}

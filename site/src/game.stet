@@ -9,6 +9,7 @@ import ./umpire { Call, Umpire }
 
 pub var stall = Stall()
 var judge = Umpire()
+pub var is_paused = false
 
 // Time that has passed, but is too short for another tick.
 var spare_time = 0.0
@@ -24,7 +25,16 @@ pub live current_trick = if @chosen is none { @progress.next() } else { @chosen 
 
 pub fn choose(trick: Trick) { @chosen = trick }
 
+pub fn pause() {
+  @is_paused = true
+  controls.let_go()
+}
+
+pub fn resume() { @is_paused = false }
+
 pub fn advance(seconds: F64) {
+  if @is_paused { return }
+  controls.follow_keys(seconds)
   @spare_time += seconds
   while @spare_time >= tick {
     @spare_time -= tick

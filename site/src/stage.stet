@@ -47,12 +47,16 @@ pub view Stage() {
       id="stall"
       width={@pixels_across}
       height={@pixels_down}
-      role="img"
-      aria-label="The fish stall"
-      on.pointerdown={controls.press(event)}
-      on.pointerup={controls.lift()}
-      on.pointercancel={controls.lift()}
+      role="application"
+      aria-label="The fish stall. The arrow keys move your hands, and Space squeezes."
+      tabindex="0"
+      on.pointerdown={controls.press_stall(event)}
+      on.pointerup={controls.lift(event)}
+      on.pointercancel={controls.lift(event)}
       on.pointermove={controls.point(event)}
+      on.wheel={controls.turn_wheel(event)}
+      on.keydown={controls.hold_key(event)}
+      on.contextmenu.prevent={}
       on.mount={await animate(element)}
     ></canvas>
   </div>

@@ -23,7 +23,7 @@ const top_speed = 1500.0
 pub data Wish {
   target: Vector = at(470.0, 400.0),
   tilt: Int = 0,
-  spread: Int = 110,
+  spread: Int = 112,
   // The mitts that are to squeeze, and how hard they may get.
   squeezing: List<Side> = [],
   strength: Int = 100,
