@@ -87,16 +87,20 @@ aside { display: grid; grid-template-rows: 1fr auto; gap: 0.75rem }
 .toolbar label span { display: flex; justify-content: space-between; color: var(--faint) }
 .toolbar label b { color: var(--chalk); font-variant-numeric: tabular-nums }
 .toolbar input { width: 100%; min-width: 0 }
+.toolbar .swap { border-color: #ffffff26; background: var(--board) }
+.toolbar .swap:hover { background: #1d4b57 }
 .toolbar .squeeze { display: none; touch-action: none; user-select: none; -webkit-user-select: none }
 
 @media (any-pointer: coarse) {
   .toolbar .squeeze { display: inline-flex }
 }
 
-.help { width: 36rem; background: var(--board) }
-.help .moves { display: grid; gap: 0.5rem }
-.help .moves > div { display: flex; justify-content: space-between; gap: 1rem }
-.help .moves dd { margin: 0; color: var(--faint); text-align: end }
+.help { width: 38rem; background: var(--board) }
+.help p, .help dt { color: var(--chalk); font-size: inherit }
+.help dl { display: grid; gap: 0; margin-block: 0.75rem 0 }
+.help dl + dl { margin-top: 0 }
+.help dl > div { display: flex; justify-content: space-between; gap: 1rem; padding: 0.3rem 0; border: 0 }
+.help dd, .help kbd { margin: 0; color: var(--salmon); font-size: inherit; text-align: end }
 
 .toasts { --toasts-inset: 0.5rem 1rem auto auto }
 
@@ -107,4 +111,15 @@ aside { display: grid; grid-template-rows: 1fr auto; gap: 0.75rem }
   .toolbar { column-gap: 0.75rem }
   .toolbar button { flex: 1 1 40%; min-width: 0 }
   aside { grid-template: none / repeat(auto-fit, minmax(15rem, 1fr)); align-items: start }
+}
+
+/* On a phone that's on its side, the controls go beside the stall, under the other thumb. */
+@media (max-width: 58rem) and (max-height: 30rem) {
+  main > header { order: 1 }
+  aside { order: 2 }
+  .play { display: grid; grid-template-columns: 11rem minmax(0, calc((100dvh - 4.25rem) * 1400 / 740)); column-gap: 0.75rem; justify-content: center }
+  .toolbar { grid-area: 1 / 1 / 3; flex-flow: column; align-items: stretch; margin: 0 }
+  .toolbar button, .toolbar label { flex: none }
+  .toolbar .squeeze { order: 1; flex: 1 }
+  .advice { padding: 0.3rem 0.6rem; font-size: 0.85rem }
 }

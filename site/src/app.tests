@@ -1,4 +1,4 @@
-import test_tabs { BrowserTab, becomes_true, css, open_blank_tab, open_tab, wait }
+import test_tabs { BrowserTab, TestColor, becomes_true, css, open_blank_tab, open_tab, wait }
 
 with test_tabs
 
@@ -16,9 +16,11 @@ fn open_stall() -> BrowserTab {
 fn scale(tab: BrowserTab) -> F64 { tab.bounding_box(stall).width / 1400.0 }
 fn point(tab: BrowserTab, x: F64, y: F64) { tab.point_at(stall, x * scale(tab), y * scale(tab)) }
 
-fn is_painted(tab: BrowserTab, x: F64, y: F64) -> Bool {
-  tab.color_at(stall, x * scale(tab), y * scale(tab)).a == 255
+fn color_at(tab: BrowserTab, x: F64, y: F64) -> TestColor {
+  tab.color_at(stall, x * scale(tab), y * scale(tab))
 }
+
+fn is_painted(tab: BrowserTab, x: F64, y: F64) -> Bool { color_at(tab, x, y).a == 255 }
 
 fn grab(tab: BrowserTab, x: F64) {
   point(tab, x, 590.0)
@@ -230,4 +232,33 @@ test "the help pauses the game, and no key is left held after it" {
   tab.press("escape")
   wait(2s)
   expect not tab.is_visible("Back to the fish") and done(tab) == []
+}
+
+// Whether the chevrons pass through any of these points, which are a few steps apart.
+fn has_chevrons(tab: BrowserTab, from: F64, y: F64) -> Bool {
+  List
+    .filled_by(8, step => from + F64(step) * 5.0)
+    .any(x => color_at(tab, x, y) == TestColor { r: 255, g: 138, b: 92, a: 255 })
+}
+
+test "chevrons show which way a squeeze would send the fish" {
+  tab = open_stall()
+  for (x, expected) in [(490.0, (true, false)), (690.0, (false, true)), (150.0, (false, false))] {
+    point(tab, x, 590.0)
+    wait(1s)
+    expect (has_chevrons(tab, 705.0, 622.0), has_chevrons(tab, 245.0, 622.0)) == expected
+  }
+}
+
+test "the gauge is green up to the squeeze that will shoot the fish" {
+  tab = open_stall()
+  tab.type("Strength", "30")
+  grab(tab, 340.0)
+  wait(2s)
+
+  // One mitt is on place 14, whose taper is 12. It has three dabs and the place has four, so the
+  // traction is 42, and it slips at 71. The gauge starts at 255, and is 1.7 long for each step.
+  before = color_at(tab, 255.0 + 1.7 * 68.0, 486.0)
+  after = color_at(tab, 255.0 + 1.7 * 74.0, 486.0)
+  expect before.g > before.r and after.r > after.g
 }

@@ -13,14 +13,14 @@ const grasp = 26.0
 const shift_per_force = mass * gravity * tick * tick / F64(fish_weight)
 
 // The point of the fish that a mitt would have hold of, if it were closed.
-pub fn within_grasp(mitt: Mitt, fish: Fish) -> F64? {
+fn within_grasp(mitt: Mitt, fish: Fish) -> F64? {
   along = fish.nearest(mitt.position)
   gap = (fish.point_at(along) - mitt.position).length() - radius_at(along)
   (end, limit) = if mitt.pinched is none { (0.4, grasp) } else { (0.0, grasp * 2.0) }
   if end < along < tail_end - end and gap < limit { along } else { none }
 }
 
-pub fn touch(mitt: Mitt, along: F64, slime: Slime) -> Touch {
+fn touch(mitt: Mitt, along: F64, slime: Slime) -> Touch {
   place = place_at(along)
   Touch {
     place,
@@ -32,6 +32,11 @@ pub fn touch(mitt: Mitt, along: F64, slime: Slime) -> Touch {
 
 pub fn touches(hands: Hands, slime: Slime) -> List<Touch> {
   hands.mitts.filter_map(mitt => touch(mitt, try mitt.pinched, slime))
+}
+
+// The touches that the mitts would make if they closed now.
+pub fn possible_touches(hands: Hands, fish: Fish, slime: Slime) -> List<Touch> {
+  hands.mitts.filter_map(mitt => touch(mitt, try within_grasp(mitt, fish), slime))
 }
 
 // Returns none if neither mitt has hold of the fish.

@@ -1,5 +1,6 @@
 // Everything that moves, from the back of the stall to the front.
 import ../stall { Stall }
+import ./guides
 import ./mitts
 import ./morag
 import ./pen { Pen }
@@ -15,6 +16,7 @@ pub fn draw(pen: Pen, stall: Stall) {
   morag.draw_front_of_paper(pen, stall.paper, stall.slime.paper)
   morag.draw_gloves(pen, stall.mate)
   mitts.draw_pads(pen, stall.hands, stall.fish, stall.slime)
+  guides.draw(pen, stall)
   if stall.is_tap_running { water.draw_water(pen, stall.seconds()) }
 }
 

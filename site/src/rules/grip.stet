@@ -100,6 +100,24 @@ pub fn sliding_force(touches: [Touch], way: Way) -> Int {
   if way == :head_first { push(touches) - drag } else { push(touches) + drag }
 }
 
+fn squeezed(touches: [Touch], squeeze: Squeeze) -> List<Touch> {
+  touches.map(touch => Touch { ..touch, squeeze })
+}
+
+// The lightest squeeze, from `least` upward, that drives the fish out, and the way that it goes.
+pub fn breaking_point(touches: [Touch], least: Squeeze) -> (Squeeze, Way)? {
+  claim if result is some((squeeze, way)) {
+    judge(squeezed(touches, squeeze), 0) == :slips(way)
+      and every lighter in least..squeeze { judge(squeezed(touches, lighter), 0) == :holds }
+  }
+
+  for squeeze in least..=full_squeeze {
+    if judge(squeezed(touches, squeeze), 0) is :slips(way) { return (squeeze, way) }
+  }
+
+  none
+}
+
 // A squeeze by itself never sends the fish the wrong way.
 pub proof fn goes_the_right_way(touches: [Touch]) {
   claim if touches.all(touch => is_behind_thickest(touch.place)) {

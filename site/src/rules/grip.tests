@@ -28,3 +28,9 @@ test "only a wiped fish can dangle by its tail" {
 test "too light a squeeze lets the fish's own weight pull it out" {
   expect judge([Touch { ..fresh(14, 10), fish_slime: 1 }], fish_weight) == :slips(:head_first)
 }
+
+test "the breaking point is the first squeeze that slips, and there's none without a touch" {
+  expect breaking_point([fresh(10, 0)], 58) == (61, Way.head_first)
+  expect breaking_point([fresh(0, 0)], 30) == (30, Way.tail_first)
+  expect breaking_point([], 30) is none
+}
