@@ -16,7 +16,7 @@ body, main { background: #0b242b; color: var(--chalk) }
 /* The stall is as large as it can be while everything still fits in the window. */
 main {
   display: grid;
-  grid-template-columns: minmax(0, max(36rem, (100dvh - 13.5rem) * 1400 / 740)) 16rem;
+  grid-template-columns: minmax(0, max(36rem, (100dvh - 13.25rem) * 1400 / 740)) 16rem;
   gap: 0.75rem 1rem;
   place-content: center;
   min-height: 100dvh;
@@ -32,10 +32,14 @@ hgroup p { margin: 0; color: var(--faint) }
 .stage canvas { grid-area: 1 / 1; width: 100% }
 #stall { cursor: grab; touch-action: none; user-select: none; outline-offset: -3px }
 
+/* There's room for two lines, so that a longer hint doesn't move the stall under the pointer. */
 .advice {
-  min-height: 2.75rem;
+  align-content: center;
+  min-height: 3.25rem;
   margin: 0;
-  padding: 0.65rem 1rem;
+  padding: 0.25rem 1rem;
+  font-size: 0.95rem;
+  line-height: 1.35;
   border-radius: 0 0 14px 14px;
   background: #fff4e2;
   color: #15323b;
@@ -102,12 +106,15 @@ aside { display: grid; grid-template-rows: 1fr auto; gap: 0.75rem }
 .help dl > div { display: flex; justify-content: space-between; gap: 1rem; padding: 0.3rem 0; border: 0 }
 .help dd, .help kbd { margin: 0; color: var(--salmon); font-size: inherit; text-align: end }
 
-.toasts { --toasts-inset: 0.5rem 1rem auto auto }
+.toasts { --toasts-inset: 0.5rem calc(50vw - 22rem) auto auto; width: 17rem }
+.toast { border: 0; background: var(--slime); color: #15323b; font-weight: 700 }
+.toast button { color: inherit }
 
 @media (max-width: 58rem) {
   main { grid-template-columns: minmax(0, 1fr); align-content: start; padding: 0.5rem }
   h1 { font-size: 1.25rem }
   hgroup p { display: none }
+  .toasts { --toasts-inset: auto 0.5rem 0.5rem auto }
   .toolbar { column-gap: 0.75rem }
   .toolbar button { flex: 1 1 40%; min-width: 0 }
   aside { grid-template: none / repeat(auto-fit, minmax(15rem, 1fr)); align-items: start }
@@ -121,5 +128,5 @@ aside { display: grid; grid-template-rows: 1fr auto; gap: 0.75rem }
   .toolbar { grid-area: 1 / 1 / 3; flex-flow: column; align-items: stretch; margin: 0 }
   .toolbar button, .toolbar label { flex: none }
   .toolbar .squeeze { order: 1; flex: 1 }
-  .advice { padding: 0.3rem 0.6rem; font-size: 0.85rem }
+  .advice { min-height: 2.75rem; padding: 0.2rem 0.6rem; font-size: 0.85rem }
 }

@@ -2,6 +2,7 @@
 import storage
 import widgets/toasts
 import ./controls
+import ./flourishes { Flourishes }
 import ./physics/space { tick }
 import ./stall { Stall }
 import ./tricks { Progress, Trick }
@@ -9,6 +10,7 @@ import ./umpire { Call, Umpire }
 
 pub var stall = Stall()
 var judge = Umpire()
+pub var flourishes = Flourishes()
 pub var is_paused = false
 
 // Time that has passed, but is too short for another tick.
@@ -35,11 +37,15 @@ pub fn resume() { @is_paused = false }
 pub fn advance(seconds: F64) {
   if @is_paused { return }
   controls.follow_keys(seconds)
+  @flourishes.age(seconds)
   @spare_time += seconds
   while @spare_time >= tick {
     @spare_time -= tick
     @stall.tick(controls.wish)
-    for call in @judge.watch(@stall) { score(call) }
+    for call in @judge.watch(@stall) {
+      @flourishes.react(call, @stall, @passes)
+      score(call)
+    }
   }
 }
 

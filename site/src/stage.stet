@@ -30,7 +30,7 @@ fn animate(canvas: HTMLCanvasElement) {
     now = await Window.next_frame()
     game.advance(min(now - last_frame, longest_frame) / 1000.0)
     last_frame = now
-    if Pen(canvas) is some(pen) { scene.draw(pen, game.stall) }
+    if Pen(canvas) is some(pen) { scene.draw(pen, game.stall, game.flourishes) }
   }
 }
 

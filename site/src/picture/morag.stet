@@ -15,6 +15,8 @@ fn neck(mate: Mate) -> Vector {
   at(mix(1140.0, mate.center.x, 0.85), 335.0 + (mate.center.y - 420.0) * 0.45)
 }
 
+pub fn above_head(mate: Mate) -> Vector { neck(mate) - at(24.0, 134.0) }
+
 pub fn draw_body(pen: Pen, mate: Mate, looking_at: Vector) {
   // She stands behind the counter, which hides her legs.
   pen.clipped(at(width, back_of_ice - 4.0), () => {

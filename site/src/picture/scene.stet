@@ -1,5 +1,7 @@
 // Everything that moves, from the back of the stall to the front.
+import ../flourishes { Flourishes }
 import ../stall { Stall }
+import ./bursts
 import ./guides
 import ./mitts
 import ./morag
@@ -7,8 +9,12 @@ import ./pen { Pen }
 import ./salmon
 import ./water
 
-pub fn draw(pen: Pen, stall: Stall) {
+pub fn draw(pen: Pen, stall: Stall, flourishes: Flourishes) {
   morag.draw_body(pen, stall.mate, stall.fish.center())
+  if flourishes.remark is some(remark) {
+    bursts.draw_remark(pen, remark, morag.above_head(stall.mate))
+  }
+
   salmon.draw_shadow(pen, stall.fish)
   mitts.draw_backs(pen, stall.hands, stall.fish)
   morag.draw_back_of_paper(pen, stall.paper)
@@ -18,6 +24,7 @@ pub fn draw(pen: Pen, stall: Stall) {
   mitts.draw_pads(pen, stall.hands, stall.fish, stall.slime)
   guides.draw(pen, stall)
   if stall.is_tap_running { water.draw_water(pen, stall.seconds()) }
+  for burst in flourishes.bursts { bursts.draw(pen, burst) }
 }
 
 fn alarm(stall: Stall) -> F64 {

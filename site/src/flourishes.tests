@@ -1,0 +1,17 @@
+test "a burst and a remark each go away by themselves" {
+  var flourishes = Flourishes()
+  flourishes.react(:dropped, Stall(), 0)
+  flourishes.age(0.5)
+  expect flourishes.bursts.size == 1 and flourishes.remark == "That's tenderized."
+  flourishes.age(0.5)
+  expect flourishes.bursts.is_empty() and flourishes.remark is not none
+  flourishes.age(1.5)
+  expect flourishes.remark is none
+}
+
+test "a catch gives the length of the rally" {
+  var flourishes = Flourishes()
+  flourishes.react(:caught(:mitts, :morag), Stall(), 1)
+  flourishes.react(:caught(:morag, :mitts), Stall(), 2)
+  expect flourishes.bursts.map(burst => burst.word) == ["CAUGHT!", "2 IN A ROW!"]
+}
