@@ -6,12 +6,14 @@ import ./boards { Advice, SlimeBoard, TrickBoard }
 import ./controls
 import ./game
 import ./help { Help, Shortcut }
+import ./sound
 import ./stage { Stage }
 import ./toolbar { Toolbar }
 
 var listener = shortcuts.Listener()
 
 fn press_key(event: KeyEvent) {
+  sound.wake()
   if @listener.press(event, help.commands) is some(shortcut) { return run(shortcut, event.repeat) }
 
   // A button or a slider that has the focus keeps its keys. The stall listens for itself.
@@ -23,17 +25,31 @@ fn run(shortcut: Shortcut, is_repeat: Bool) {
     :swap_paper => if not is_repeat { controls.swap_paper() }
     :weaker => controls.set_strength(controls.strength - 10)
     :stronger => controls.set_strength(controls.strength + 10)
+    :mute => if not is_repeat { sound.toggle() }
     :help => game.pause()
   }
 }
 
 view Page() {
-  <main class="dark" on.keydown={press_key(event)} on.keyup={controls.release_key(event)}>
+  <main
+    class="dark"
+    on.pointerdown={if not event.touch { sound.wake() }}
+    on.pointerup={sound.wake()}
+    on.keydown={press_key(event)}
+    on.keyup={controls.release_key(event)}
+  >
     <header>
       <hgroup>
         <h1>"A Very Slippery Salmon"</h1>
         <p>"Fishmongers make it look simple."</p>
       </hgroup>
+      <button
+        class="ghost icon"
+        aria-label={if sound.is_on { "Turn the sound off" } else { "Turn the sound on" }}
+        on.click={sound.toggle()}
+      >
+        <Icon name={if sound.is_on { icons.volume_2 } else { icons.volume_x }}/>
+      </button>
       <button class="ghost" aria-label="How to play" on.click={game.pause()}>
         <Icon name={icons.circle_question_mark}/>
         <span class="wide-only">"How to play"</span>

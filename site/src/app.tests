@@ -262,3 +262,11 @@ test "the gauge is green up to the squeeze that will shoot the fish" {
   after = color_at(tab, 255.0 + 1.7 * 74.0, 486.0)
   expect before.g > before.r and after.r > after.g
 }
+
+test "the sound can be turned off and on" {
+  tab = open_stall()
+  tab.click("Turn the sound off")
+  expect tab.is_visible("Turn the sound on")
+  tab.press("m")
+  expect tab.is_visible("Turn the sound off")
+}

@@ -4,6 +4,7 @@ import widgets/toasts
 import ./controls
 import ./flourishes { Flourishes }
 import ./physics/space { tick }
+import ./sound
 import ./stall { Stall }
 import ./tricks { Progress, Trick }
 import ./umpire { Call, Umpire }
@@ -44,6 +45,7 @@ pub fn advance(seconds: F64) {
     @stall.tick(controls.wish)
     for call in @judge.watch(@stall) {
       @flourishes.react(call, @stall, @passes)
+      sound.play(call)
       score(call)
     }
   }
@@ -56,6 +58,7 @@ fn score(call: Call) {
   new_tricks = completed.filter(trick => not @progress.done.has(trick))
   if new_tricks.is_empty() and rally <= @progress.most_passes { return }
   @saved.change(it => it.record(new_tricks, rally))
+  if not new_tricks.is_empty() { sound.chime() }
   for trick in new_tricks {
     toasts.show("Done: {trick.title}", kind: :success, duration: 3s)
   }

@@ -2,12 +2,13 @@
 import widgets/dialog
 import widgets/shortcuts { Command }
 
-pub type Shortcut = swap_paper | weaker | stronger | help
+pub type Shortcut = swap_paper | weaker | stronger | mute | help
 
 pub const commands: List<Command<Shortcut>> = [
   Command { id: Shortcut.swap_paper, label: "Take the paper, or give it back", keys: "p" },
   Command { id: Shortcut.weaker, label: "Less strength", keys: "s" },
   Command { id: Shortcut.stronger, label: "More strength", keys: "w" },
+  Command { id: Shortcut.mute, label: "Sound on or off", keys: "m" },
   Command { id: Shortcut.help, label: "How to play", keys: "?" },
 ]
 
