@@ -1,4 +1,6 @@
+import json
 import test_tabs { BrowserTab, TestColor, becomes_true, css, open_blank_tab, open_tab, wait }
+import ./tricks { Progress, Trick }
 
 with test_tabs
 
@@ -269,4 +271,35 @@ test "the sound can be turned off and on" {
   expect tab.is_visible("Turn the sound on")
   tab.press("m")
   expect tab.is_visible("Turn the sound off")
+}
+
+test "the last trick makes the player a fishmonger" {
+  tab = open_stall()
+  others = Trick.all.filter(trick => trick != :squirt_back)
+  tab.store(:local, "progress", json.encode(Progress { done: others, most_passes: 7 }))
+  tab.reload()
+  wait(1s)
+  expect tab.is_visible("9 of 10") and tab.texts(css("#passes")) == ["0 (best 7)"]
+  grab(tab, 690.0)
+  wait(1500ms)
+  expect tab.is_visible("10 of 10") and tab.has_text(css(".advice"), "You're a fishmonger!")
+}
+
+test "damaged progress is an empty board, and tricks still count when storage is full" {
+  tab = open_stall()
+  tab.store(:local, "progress", `{"done": ["juggle"], "most_passes": -3}`)
+  tab.reload()
+  tab.set_storage_full(true)
+  wait(1s)
+  expect tab.is_visible("0 of 10")
+  grab(tab, 690.0)
+  wait(1500ms)
+  expect done(tab) == ["Squirt it backward"]
+}
+
+test "nothing that a person does at random breaks the page" {
+  set_time_limit(120s)
+  tab = open_stall()
+  tab.set_frame_rate(2)
+  tab.run_random_steps(30)
 }

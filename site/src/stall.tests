@@ -116,7 +116,7 @@ test "Morag catches a good throw, and the paper wipes one dab from each place th
 test "she lobs it back to the player's hands" {
   var stall = thrown_to_morag()
   while stall.mate.task == :holding { stall.tick(hands_at(500.0, 450.0)) }
-  play(edit stall, hands_at(500.0, 450.0), 1.15)
+  play(edit stall, hands_at(500.0, 450.0), 2.0)
   expect stall.hands.is_touching() and stall.paper.catches == 1
 }
 

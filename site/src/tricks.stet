@@ -12,7 +12,7 @@ pub table Trick  | title: Str              | hint: Str {
   flip           | "Flip it in paper"      | "Take the paper and scoop the fish up. Squeeze to snap it taut, and let go to catch."
   rinse          | "Have a rinse"          | "Go under the sprayer. Water cleans mitts and paper, but brings out fresh slime on the fish."
   dangle         | "Dangle it by the tail" | "Wipe it in the paper first. Then lift its tail in one mitt, at about 45% strength, for two seconds."
-  rally          | "Make five passes"      | "Throw it to and fro with Morag, and don't let it touch the ice."
+  rally          | "Make five passes"      | "Keep it off the ice. Catch it at about 45% strength, swing it smoothly toward Morag, and let go."
 }
 
 Trick is Json

@@ -82,11 +82,11 @@ test "passes add up until the fish touches the ice" {
   var player = Player {}
   player.grab(500.0)
   player.move(650.0, 270.0, 0.5)
-  player.wait(2.1)
+  player.wait_for_passes(1)
   expect player.calls.has(:caught(:mitts, :morag)) and player.umpire.passes == 1
   player.wish.strength = 50
   player.move(550.0, 400.0, 0.3)
-  player.wait(2.8)
+  player.wait_for_passes(2)
   expect player.calls.has(:caught(:morag, :mitts)) and player.umpire.passes == 2
   player.move(550.0, 616.0, 0.6)
   expect player.umpire.passes == 0
@@ -123,4 +123,42 @@ fn dangles(flips: Int) -> Bool {
 
 test "it can be dangled by the tail once it's been wiped, but not before" {
   expect dangles(2) and not dangles(0)
+}
+
+// Swings the fish up toward Morag, gathering speed, and lets go near the end.
+fn Player.swing(edit self) {
+  start = @wish.target
+  for step in 1..=20 {
+    share = F64(step) / 20.0
+    if share > 0.85 { @wish.squeezing = [] }
+    point = start.mix(at(800.0, 280.0), share * share * (3.0 - 2.0 * share))
+    @move(point.x, point.y, 0.03)
+  }
+}
+
+fn Player.wait_for_passes(edit self, passes: Int) {
+  for _ in 0..60 {
+    if @umpire.passes == passes { return }
+    @wait(0.1)
+  }
+
+  expect @umpire.passes == passes
+}
+
+test "a gentle catch and a smooth swing can keep up five passes" {
+  var player = Player {}
+  player.grab(500.0)
+  player.move(650.0, 270.0, 0.5)
+  player.wait_for_passes(1)
+  player.wish.strength = 45
+  for passes in [2, 4] {
+    player.squeeze()
+    player.move(500.0, 450.0, 0.3)
+    player.wait_for_passes(passes)
+    player.wait(0.5)
+    player.swing()
+    player.wait_for_passes(passes + 1)
+  }
+
+  expect player.umpire.passes == 5 and not player.calls.has(:dropped)
 }

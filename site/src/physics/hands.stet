@@ -96,8 +96,8 @@ pub fn Hands.squeeze(edit self, wish: Wish, is_squirting: Bool) {
 pub fn Hands.follow(edit self, wish: Wish) {
   @has_paper = wish.has_paper
 
-  // Hands with something in them are slower to start and stop.
-  strongest = if @is_touching() or @has_paper { 8000.0 } else { 30000.0 }
+  // Hands with something in them are slower to start and stop, or any swing would tear it loose.
+  strongest = if @is_touching() or @has_paper { 5000.0 } else { 30000.0 }
   target = within_reach(at(max(wish.target.x, @spread / 2.0 + 55.0), wish.target.y))
   gap = target - @center
   stoppable = (1.5 * strongest * gap.length()).sqrt()
