@@ -16,8 +16,9 @@ fn press_key(event: KeyEvent) {
   sound.wake()
   if @listener.press(event, help.commands) is some(shortcut) { return run(shortcut, event.repeat) }
 
-  // A button or a slider that has the focus keeps its keys. The stall listens for itself.
-  if event.target_is_self { controls.hold_key(event) }
+  // A button or a slider that has the focus keeps Space and the arrow keys. The stall listens for
+  // those itself.
+  if event.target_is_self or event.code.starts_with("Key") { controls.hold_key(event) }
 }
 
 fn run(shortcut: Shortcut, is_repeat: Bool) {

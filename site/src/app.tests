@@ -158,10 +158,13 @@ test "the wheel and the keys move the sliders, and stop at their ends" {
   expect tab.texts(css(".toolbar b")) == ["30%", "-45°", "40 cm"]
 }
 
-test "a slider that has the focus keeps the arrow keys" {
+test "a slider that has the focus keeps the arrow keys, but not the letters" {
   tab = open_stall()
   tab.press_in("Strength", "left")
   expect tab.value("Strength") == "99"
+  tab.key_down("a")
+  wait(200ms)
+  expect is_left_fist(tab)
 }
 
 test "a squeeze at half strength keeps hold" {

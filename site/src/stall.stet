@@ -5,10 +5,10 @@ import ./physics/hands { Hands, Wish }
 import ./physics/mate { Holding, Mate }
 import ./physics/paper { Paper }
 import ./physics/pinch
+import ./physics/space { at }
 import ./physics/tap
 import ./rules/body { Place }
 import ./rules/grip { Touch, Verdict, Way }
-import ./physics/space { at }
 import ./rules/slime { Slime }
 
 // Things that touch trade a dab of slime about six times a second.

@@ -196,6 +196,7 @@ test "however the hands move, the fish stays whole and in the stall, and can be 
     if move.is_left { wish.squeezing.push(:left) }
     if move.is_right { wish.squeezing.push(:right) }
     play(edit stall, wish, F64(move.tenths % 8 + 1) / 10.0)
+    expect stall.hands.center == hands.within_reach(stall.hands.center)
     for place in 0..16 {
       (ahead, behind) = (stall.fish.point_at(F64(place)), stall.fish.point_at(F64(place + 1)))
       expect 0.0 < ahead.x < space.width and ahead.y < ice_level
@@ -209,4 +210,31 @@ test "however the hands move, the fish stays whole and in the stall, and can be 
     waited += 0.5
     expect waited < 10.0
   }
+}
+
+test "hands that take the paper at full speed don't overshoot their reach" {
+  var stall = Stall()
+  play(edit stall, hands_at(150.0, 300.0), 1.0)
+  play(edit stall, hands_at(770.0, 300.0), 0.38)
+  for _ in 0..240 {
+    stall.tick(paper_at(770.0, 300.0))
+    expect stall.hands.center.x <= 770.0
+  }
+}
+
+test "however the fish lands on Morag's side, it comes back" {
+  (x, y, across, down) = (
+    each(950.0, 1150.0, 1370.0),
+    each(150.0, 400.0),
+    each(0.0, 500.0, 1400.0),
+    each(-600.0, 0.0, 900.0),
+  )
+  var stall = Stall { fish: Fish(at(x, y)) }
+  stall.fish.launch(at(across, down))
+  play(edit stall, hands_at(400.0, 130.0), 1.0)
+  while stall.fish.center().x > mate.her_side and stall.seconds() < 10.0 {
+    stall.tick(hands_at(400.0, 130.0))
+  }
+
+  expect stall.seconds() < 10.0
 }

@@ -1,18 +1,18 @@
 // The player's two padded hands, which move together and follow what the player asks of them.
+import ../rules/grip { Surface }
 import ../rules/slime { Side, Slime }
 import ./contact { Contact }
 import ./fish { Fish, radius_at }
 import ./paper { Sheet, paper_width, slack }
 import ./space { Vector, approach, at, ice_level, tick }
-import ../rules/grip
 
 // The middle of the hands stays between these two corners.
-pub const reach_from = at(110.0, 130.0)
+const reach_from = at(110.0, 130.0)
 pub const reach_to = at(770.0, ice_level - 4.0)
 
 // A mitt's position is the middle of its open jaws, and its palm is this far below that.
 pub const palm_drop = 46.0
-pub const pad_radius = 16.0
+const pad_radius = 16.0
 
 // The squeeze of a mitt that has only just closed.
 pub const first_squeeze = 30.0
@@ -103,7 +103,8 @@ pub fn Hands.follow(edit self, wish: Wish) {
   stoppable = (1.5 * strongest * gap.length()).sqrt()
   wanted = (gap * 22.0).limited_to(min(stoppable, top_speed))
   @velocity += (wanted - @velocity).limited_to(strongest * tick)
-  @center += @velocity * tick
+  reached = within_reach(@center + @velocity * tick)
+  (@center, @velocity) = (reached, (reached - @center) / tick)
   @tilt = approach(@tilt, F64(wish.tilt), 240.0)
 
   // Two mitts that both have hold of the fish can't pull it apart.
@@ -137,11 +138,9 @@ pub fn Hands.cradle(edit self, edit fish: Fish, slime: Slime) {
       gap = fish.point_at(along) - pad
       depth = radius_at(along) + pad_radius - gap.length()
       if depth <= 0.0 or gap.y >= 0.0 { continue }
-      surface = grip.Surface.mitt(slime.on_mitt(mitt.side))
-      Contact { along, normal: gap.direction(), depth, surface, shift: mitt.shift }.resolve(
-        edit fish,
-        slime,
-      )
+      surface = Surface.mitt(slime.on_mitt(mitt.side))
+      contact = Contact { along, normal: gap.direction(), depth, surface, shift: mitt.shift }
+      contact.resolve(edit fish, slime)
       mitt.cradled = along
     }
   }
