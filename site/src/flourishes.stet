@@ -6,7 +6,8 @@ import ./umpire { Call }
 pub const burst_time = 0.9
 const remark_time = 2.2
 
-// A word that pops up, with drops of water flying from under it.
+// A word that pops up, with drops of water flying from under it. It waits while its age is
+// negative.
 pub data Burst { origin: Vector, word: Text, drops: Int, age: F64 = 0.0 }
 
 pub type Flourishes {
@@ -58,6 +59,16 @@ pub fn Flourishes.react(edit self, call: Call, stall: Stall, passes: Int) {
     :dangled => @say(["Hold it for the photo!"])
     :grabbed | :rinsed => {}
   }
+}
+
+// Fountains go up one after another along the counter, for the last trick on the board.
+pub fn Flourishes.celebrate(edit self) {
+  for step, word in ["HIP!", "HIP!", "HOORAY!", "FISHMONGER!"] {
+    origin = at(230.0 + F64(step) * 190.0, ice_level - F64(step) * 50.0)
+    @bursts.push(Burst { origin, word, drops: 60, age: F64(step) * -0.45 })
+  }
+
+  @say(["You're hired!"])
 }
 
 fn Flourishes.burst(edit self, origin: Vector, words: [Str], drops: Int = 0) {

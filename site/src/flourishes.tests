@@ -15,3 +15,11 @@ test "a catch gives the length of the rally" {
   flourishes.react(:caught(:morag, :mitts), Stall(), 2)
   expect flourishes.bursts.map(burst => burst.word) == ["CAUGHT!", "2 IN A ROW!"]
 }
+
+test "a celebration plays out one fountain after another" {
+  var flourishes = Flourishes()
+  flourishes.celebrate()
+  flourishes.age(1.9)
+  expect flourishes.bursts.map(burst => burst.word) == ["FISHMONGER!"]
+  expect flourishes.remark == "You're hired!"
+}

@@ -58,7 +58,9 @@ fn score(call: Call) {
   new_tricks = completed.filter(trick => not @progress.done.has(trick))
   if new_tricks.is_empty() and rally <= @progress.most_passes { return }
   @saved.change(it => it.record(new_tricks, rally))
-  if not new_tricks.is_empty() { sound.chime() }
+  if new_tricks.is_empty() { return }
+  sound.chime()
+  if @progress.next() is none { @flourishes.celebrate() }
   for trick in new_tricks {
     toasts.show("Done: {trick.title}", kind: :success, duration: 3s)
   }

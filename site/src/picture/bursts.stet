@@ -5,6 +5,7 @@ import ../physics/space { Vector, at, gravity, width }
 import ./pen { Pen, ink, scatter }
 
 pub fn draw(pen: Pen, burst: Burst) {
+  if burst.age < 0.0 { return }
   pen.faded((1.0 - burst.age / burst_time) * 3.0, () => {
     for drop in 0..burst.drops {
       angle = -pi * scatter(drop + 11)

@@ -1,4 +1,5 @@
 // The parts of the stall that never move.
+import ../physics/mate { her_side }
 import ../physics/space { Vector, at, height, width }
 import ./pen { Pen, ink, scatter }
 import ./water
@@ -16,6 +17,7 @@ pub fn draw(pen: Pen) {
   draw_ice(pen)
   for x in [52.0, 292.0, 905.0, 1345.0] { draw_garnish(pen, at(x, front_of_ice - 10.0)) }
   draw_counter(pen)
+  draw_sides(pen)
 }
 
 fn draw_tiles(pen: Pen) {
@@ -98,4 +100,12 @@ fn draw_counter(pen: Pen) {
   pen.box(at(-5.0, front_of_ice), at(width + 10.0, 18.0), "#b5c6cd")
   pen.outline()
   pen.box(at(0.0, front_of_ice + 3.0), at(width, 4.0), "#f2f8fa")
+}
+
+// Paint on the counter shows how far the player can reach.
+fn draw_sides(pen: Pen) {
+  paint = "#ffe9c9b0"
+  pen.dashes([at(her_side, front_of_ice + 28.0), at(her_side, height)], 4.0, paint)
+  pen.words("YOUR SIDE", at(her_side - 105.0, 716.0), 24.0, paint)
+  pen.words("MORAG'S SIDE", at(her_side + 128.0, 716.0), 24.0, paint)
 }
