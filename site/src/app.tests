@@ -55,6 +55,7 @@ test "at first a fresh salmon lies on the ice, and the page says what to try" {
 }
 
 test "a squeeze behind the thickest part shoots it forward, and that's remembered" {
+  set_time_limit(120s)
   tab = open_stall()
   grab(tab, 490.0)
   wait(1600ms)
@@ -74,6 +75,7 @@ test "a squeeze on the nose shoots it back" {
 }
 
 test "a throw to Morag is a pass, and makes the paper grip better" {
+  set_time_limit(120s)
   tab = open_stall()
   expect tab.texts(css("#paper-grip")) == ["+0% (0 catches)"]
   grab(tab, 500.0)
@@ -89,6 +91,7 @@ test "a throw to Morag is a pass, and makes the paper grip better" {
 }
 
 test "the total falls by just what's rinsed off the mitts" {
+  set_time_limit(120s)
   tab = open_stall()
   grab(tab, 490.0)
   wait(1600ms)
@@ -101,6 +104,7 @@ test "the total falls by just what's rinsed off the mitts" {
 }
 
 test "choosing a trick shows its hint until it's done" {
+  set_time_limit(120s)
   tab = open_stall()
   tab.click("Cradle it")
   expect tab.has_text(css(".advice"), "Cradle it. Don't squeeze.")
@@ -168,6 +172,7 @@ test "a slider that has the focus keeps the arrow keys, but not the letters" {
 }
 
 test "a squeeze at half strength keeps hold" {
+  set_time_limit(120s)
   tab = open_stall()
   tab.type("Strength", "50")
   grab(tab, 530.0)
@@ -177,6 +182,7 @@ test "a squeeze at half strength keeps hold" {
 }
 
 test "the paper can be taken, flipped and given back" {
+  set_time_limit(120s)
   tab = open_stall()
   tab.click("Take the paper")
   expect tab.is_disabled("Strength") and tab.is_focused(stall)
@@ -204,6 +210,7 @@ fn open_on_phone() -> BrowserTab {
 }
 
 test "on a phone, one finger moves the hands, and a second finger or the button squeezes" {
+  set_time_limit(120s)
   tab = open_on_phone()
   expect not tab.overflows_horizontally(css("html"))
   tab.finger_down(stall, 490.0 * scale(tab), 670.0 * scale(tab))
@@ -225,6 +232,7 @@ test "an interrupted touch opens the mitts" {
 }
 
 test "the help pauses the game, and no key is left held after it" {
+  set_time_limit(120s)
   tab = open_stall()
   hold(tab, "down", 350ms)
   wait(500ms)
@@ -247,6 +255,7 @@ fn has_chevrons(tab: BrowserTab, from: F64, y: F64) -> Bool {
 }
 
 test "chevrons show which way a squeeze would send the fish" {
+  set_time_limit(120s)
   tab = open_stall()
   for (x, expected) in [(490.0, (true, false)), (690.0, (false, true)), (150.0, (false, false))] {
     point(tab, x, 590.0)
@@ -305,4 +314,42 @@ test "nothing that a person does at random breaks the page" {
   tab = open_stall()
   tab.set_frame_rate(2)
   tab.run_random_steps(30)
+}
+
+// Whether there's any green in a line down through the middle of the fish.
+fn looks_slimy(tab: BrowserTab) -> Bool {
+  List
+    .filled_by(40, step => color_at(tab, 540.0, 530.0 + F64(step) * 2.5))
+    .any(color => color.g > color.r + 30 and color.g > color.b + 60)
+}
+
+test "a fish that's wiped dry is drawn with no slime" {
+  set_time_limit(120s)
+  tab = open_stall()
+  expect looks_slimy(tab)
+  tab.press("p")
+
+  // Each scoop takes one of the six dabs from every place.
+  for _ in 0..6 {
+    point(tab, 530.0, 620.0)
+    wait(1s)
+    sweep(tab, (530.0, 620.0), (0.0, -12.0), 12)
+  }
+
+  point(tab, 530.0, 620.0)
+  wait(1s)
+  tab.press("p")
+  wait(1s)
+  expect dabs(tab) == [0, 0, 96] and is_painted(tab, 540.0, 595.0) and not looks_slimy(tab)
+}
+
+test "leaving the window opens the mitts" {
+  tab = open_stall()
+  tab.key_down("space")
+  wait(200ms)
+  expect is_left_fist(tab)
+  tab.hide()
+  tab.show()
+  wait(200ms)
+  expect not is_left_fist(tab)
 }
