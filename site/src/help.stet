@@ -23,9 +23,10 @@ pub view Help(on.close) {
   <dialog.Dialog class="help" aria-label="How to play" on.close={on.close()}>
     <h2>"How to play"</h2>
     <p>
-      "A salmon is two wedges, back to back. Squeeze behind its thickest part and it shoots forward. "
-      "Squeeze ahead of that and it shoots back. The longer you hold, the harder you squeeze, up to "
-      "the strength that you've set. About half strength grips best, and full strength never holds."
+      "A salmon is two wedges, back to back. Squeeze behind its thickest part and it shoots "
+      "forward. Squeeze ahead of that and it shoots back. The longer you hold, the harder you "
+      "squeeze, up to the strength that you've set. A little under half strength holds best, and "
+      "full strength never holds."
     </p>
     <p>
       "Slime makes everything worse. It rubs off on your mitts, and paper wipes it away and grips "
