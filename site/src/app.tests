@@ -199,6 +199,43 @@ test "the paper can be taken, flipped and given back" {
   expect tab.is_visible("Take the paper") and tab.is_enabled("Strength")
 }
 
+// Scoops the fish up in the paper, flips it, puts it down and gives the paper back.
+fn wipe(tab: BrowserTab, flips: Int) {
+  tab.press("p")
+  for y in [400.0, 620.0] {
+    point(tab, 530.0, y)
+    wait(1s)
+  }
+
+  sweep(tab, (530.0, 620.0), (0.0, -10.0), 20)
+  wait(1s)
+  for _ in 0..flips {
+    hold(tab, "space", 400ms)
+    wait(2s)
+  }
+
+  sweep(tab, (530.0, 420.0), (0.0, 10.0), 20)
+  wait(1s)
+  tab.press("p")
+  wait(2s)
+}
+
+test "a fish that arches in Morag's paper is counted, and she sends it back" {
+  set_time_limit(120s)
+  tab = open_stall()
+  wipe(tab, 0)
+  grab(tab, 470.0)
+  sweep(tab, (470.0, 590.0), (25.0, -30.0), 10)
+  wait(4s)
+  tab.pointer_up()
+  point(tab, 300.0, 130.0)
+
+  // The rally ends when her throw lands on the ice.
+  expect becomes_true(5s, () => tab.texts(css("#passes")) == ["0 (best 1)"])
+  expect tab.texts(css("#paper-grip")) == ["+42% (2 catches)"]
+  expect done(tab).has("Throw it to Morag")
+}
+
 fn open_on_phone() -> BrowserTab {
   tab = open_blank_tab()
   tab.add_touch_screen()

@@ -1,4 +1,5 @@
 import ./physics/hands { Wish }
+import ./physics/mate { her_side }
 import ./physics/space { at, tick }
 import ./stall { Stall }
 import ./umpire { Call, Umpire }
@@ -9,6 +10,10 @@ pub data Player {
   stall: Stall = Stall(),
   umpire: Umpire = Umpire(),
   calls: List<Call> = [],
+  most_passes: Int = 0,
+  // How long the fish has been on Morag's side, and the longest that it has stayed there.
+  time_away: F64 = 0.0,
+  longest_away: F64 = 0.0,
 }
 
 pub fn Player.move(edit self, x: F64, y: F64, seconds: F64) {
@@ -17,6 +22,9 @@ pub fn Player.move(edit self, x: F64, y: F64, seconds: F64) {
     @wish.target = start.mix(at(x, y), F64(i) / F64(ticks))
     @stall.tick(@wish)
     @calls.append(@umpire.watch(@stall))
+    @most_passes = max(@most_passes, @umpire.passes)
+    @time_away = if @stall.fish.center().x > her_side { @time_away + tick } else { 0.0 }
+    @longest_away = max(@longest_away, @time_away)
   }
 }
 
@@ -41,4 +49,39 @@ pub fn Player.flip(edit self) {
   @wait(0.2)
   @wish.squeezing = []
   @wait(2.0)
+}
+
+// The pointer jumps to a point and stays there, as it does in a page test.
+pub fn Player.point(edit self, x: F64, y: F64, seconds: F64) {
+  @wish.target = at(x, y)
+  @wait(seconds)
+}
+
+pub fn Player.sweep(edit self, across: F64, down: F64, steps: Int) {
+  for _ in 0..steps { @point(@wish.target.x + across, @wish.target.y + down, 0.05) }
+}
+
+// Scoops the fish up in the paper, flips it, puts it down and gives the paper back.
+pub fn after_wiping(flips: Int) -> Player {
+  var player = Player {}
+  player.wait(1.0)
+  player.wish.has_paper = true
+  player.point(530.0, 400.0, 1.0)
+  player.point(530.0, 620.0, 1.0)
+  player.sweep(0.0, -10.0, 20)
+  player.wait(1.0)
+  for _ in 0..flips {
+    player.squeeze()
+    player.wait(0.4)
+    player.wish.squeezing = []
+    player.wait(2.0)
+  }
+
+  player.sweep(0.0, 10.0, 20)
+  player.wait(1.0)
+  player.wish.has_paper = false
+  player.wait(2.0)
+  expect player.stall.paper.catches == flips + 1
+  player.calls = []
+  player
 }
