@@ -1,5 +1,10 @@
 // Whole games, in which the paper has to count its catches and Morag has to return the fish.
-import ./player { Player, after_wiping }
+import random { Rng }
+import ./physics/fish { Fish, posed }
+import ./physics/hands { Wish }
+import ./physics/space { at, tick }
+import ./player { Player, after_wiping, between }
+import ./stall { put_in, stall_with }
 
 // Picks the fish up at `x`, and carries it up and forward until it squirts. Then stands clear until
 // it's back, or has been away for ten seconds.
@@ -28,4 +33,63 @@ test "so is one that skids into it off the ice, or hangs its tail through it, bu
   throw(edit player, x, across, up)
   expect player.stall.paper.catches == 3 and player.most_passes == 0
   expect player.calls.has(:sent_back) and player.longest_away < 10.0
+}
+
+test "no throw of a wiped fish stays on her side" {
+  set_time_limit(120s)
+  wiped = after_wiping(each(0..=3))
+  x = each(44..=53) * 10
+  for across in 0..=25 by 5 {
+    for up in 15..=45 by 5 {
+      var player = copy wiped
+      throw(edit player, x, across, up)
+      expect player.longest_away < 10.0
+    }
+  }
+}
+
+// The hands settle at `wish`. Then a fish of any shape and dryness comes flying from above `x`, at
+// a paper that has made any number of catches.
+fn landing(edit rng: Rng, wish: Wish, x: F64) -> Player {
+  (dabs, catches) = (rng.below(7), [0, 1, 2, 3, 5, 10, 50, 1000][rng.below(8)])
+  var player = Player { wish, stall: stall_with(Fish(at(400.0, -3000.0)), dabs, catches: catches) }
+  player.wait(1.0)
+  center = at(x + between(edit rng, -200.0, 200.0), between(edit rng, 0.0, 300.0))
+  var fish = posed(center, between(edit rng, 0.0, 6.3), between(edit rng, -0.2, 0.2))
+  velocity = at(between(edit rng, -200.0, 1000.0), between(edit rng, -800.0, 800.0))
+  fish.launch(velocity * rng.float())
+  put_in(edit player.stall, fish)
+  player
+}
+
+const out_of_the_way = Wish { target: at(300.0, 130.0) }
+
+test "however it lands in either paper, a fish that stays off the ice is caught" (seed: u32) {
+  var rng = random.new(seed)
+  own_paper = Wish { target: at(500.0, 450.0), has_paper: true }
+  for (wish, x) in [(out_of_the_way, 1020.0), (own_paper, 450.0)] {
+    var player = landing(edit rng, wish, x)
+    before = player.stall.paper.catches
+    while player.stall.seconds() < 8.0 and not player.calls.has(:sent_back) {
+      if player.stall.is_on_ice { break }
+      player.wait(tick)
+    }
+
+    if not player.stall.is_on_ice {
+      expect player.stall.paper.catches > before
+      expect player.calls.any(call => call is :caught(_, :morag | :own_paper))
+    }
+  }
+}
+
+fn expect_it_back(edit player: Player) {
+  player.wait(2.0)
+  while 0.0 < player.time_away < 10.0 { player.wait(0.1) }
+  expect player.longest_away < 10.0
+}
+
+test "however it lands on her side, it's back within ten seconds" (seed: u32) {
+  var rng = random.new(seed)
+  var player = landing(edit rng, out_of_the_way, 1020.0)
+  expect_it_back(edit player)
 }

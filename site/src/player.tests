@@ -1,6 +1,7 @@
+import random { Rng }
 import ./physics/hands { Wish }
 import ./physics/mate { her_side }
-import ./physics/space { at, tick }
+import ./physics/space { at, mix, tick }
 import ./stall { Stall }
 import ./umpire { Call, Umpire }
 
@@ -85,3 +86,5 @@ pub fn after_wiping(flips: Int) -> Player {
   player.calls = []
   player
 }
+
+pub fn between(edit rng: Rng, low: F64, high: F64) -> F64 { mix(low, high, rng.float()) }

@@ -4,6 +4,19 @@ fn play(edit stall: Stall, wish: Wish, seconds: F64) {
   for _ in 0..(seconds / tick).to_int_clamped() { stall.tick(wish) }
 }
 
+// A stall with this fish in it, which has been wiped down to `dabs` on every place.
+pub fn stall_with(fish: Fish, dabs: Int, catches: Size = 0) -> Stall {
+  var stall = Stall { fish }
+  paper.wear_in(edit stall.paper, catches)
+  for place in 0..16 {
+    for _ in dabs..slime.full_coat { stall.slime.wipe_fish(place) }
+  }
+
+  stall
+}
+
+pub fn put_in(edit stall: Stall, fish: Fish) { stall.fish = fish }
+
 fn hands_at(x: F64, y: F64) -> Wish { Wish { target: at(x, y) } }
 
 // Scoops the fish up by its middle, and holds it in the air.

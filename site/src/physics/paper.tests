@@ -41,3 +41,5 @@ test "a brush, a corner or a fish that's still on the ice isn't a catch" {
   _ = touch_for(edit paper, [4, 5, 6, 7], 480, is_on_ice: true)
   expect paper.catches == 0
 }
+
+pub fn wear_in(edit paper: Paper, catches: Size) { paper.catches = catches }
