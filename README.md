@@ -29,8 +29,9 @@ was emulated. Nobody has listened to the sounds.
   slippery again without starting over. The sprayer runs while your hands are under it.
 - **"Squirts out of any squeeze" means any squeeze at full strength,** which is where the strength
   starts. A gentler one can hold.
-- **A catch in paper** is 0.4 seconds of lying in it, clear of the ice. Each landing wipes one dab
-  from each place that it touches. Slime that the paper has soaked up doesn't make it slippery.
+- **A catch in paper** is 0.4 seconds of lying in it, clear of the ice, or 0.6 seconds at rest there,
+  in any shape and however little of the fish touches. Each landing wipes one dab from each place
+  that it touches. Slime that the paper has soaked up doesn't make it slippery.
 - **The ice takes no slime.** The drops that fly about are water.
 
 ## The rules, and how they're checked

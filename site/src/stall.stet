@@ -48,7 +48,10 @@ pub fn Stall.tick(edit self, wish: Wish) {
   @mate.work(edit @fish, @what_mate_holds(), @is_on_ice, @hands.center)
   is_paper_out = @carry_paper(wish)
   on_paper = @move_fish(is_paper_out)
-  for place in @paper.note_touches(on_paper, @is_on_ice) { @slime.wipe_fish(place) }
+  for place in @paper.note_touches(on_paper, @fish.velocity(), @is_on_ice) {
+    @slime.wipe_fish(place)
+  }
+
   @is_tap_running = tap.is_running(@hands)
   if @ticks % ticks_per_dab != 0 { return }
   @trade_slime()

@@ -11,6 +11,11 @@ pub const slack = 80.0
 // The fish is caught once it has lain in the paper for this long, clear of the ice.
 const catch_time = 0.4
 
+// If only a little of it touches, it may be brushing past. So then it has to stay slower than this
+// against the paper, for this long.
+const resting_speed = 60.0
+const rest_time = 0.6
+
 // After this long away from the paper, the fish's next touch is a new landing.
 const absence = 0.25
 
@@ -31,6 +36,7 @@ pub type Paper {
   wiped: List<Place> = [],
   pub readonly time_held: F64 = 0.0,
   time_empty: F64 = 0.0,
+  time_at_rest: F64 = 0.0,
 }
 
 pub fn Paper.new(sheet: Sheet) -> Paper { Paper { sheet, previous: sheet } }
@@ -72,8 +78,15 @@ fn Paper.contact(self, fish: Fish, along: F64) -> Contact? {
 }
 
 // Counts the catches, and returns the places that are touching for the first time in this landing.
-pub fn Paper.note_touches(edit self, touched: [Place], is_on_ice: Bool) -> List<Place> {
+// `velocity` is the fish's.
+pub fn Paper.note_touches(
+  edit self,
+  touched: [Place],
+  velocity: Vector,
+  is_on_ice: Bool,
+) -> List<Place> {
   claim @catches == old @catches + (if @has_caught() and not old @has_caught() { 1 } else { 0 })
+  claim if is_on_ice { @catches == old @catches }
 
   had_caught = @has_caught()
   @is_touching = not touched.is_empty()
@@ -85,6 +98,10 @@ pub fn Paper.note_touches(edit self, touched: [Place], is_on_ice: Bool) -> List<
     @time_held += tick
   }
 
+  drift = velocity - (@sheet.point(0.5) - @previous.point(0.5)) / tick
+  is_at_rest = @time_empty <= absence and not is_on_ice and drift.length() < resting_speed
+  @time_at_rest = if is_at_rest { @time_at_rest + tick } else { 0.0 }
+  if @time_at_rest >= rest_time and not @has_caught() { @time_held = catch_time }
   if @has_caught() and not had_caught { @catches += 1 }
 
   var fresh = List<Place>()

@@ -17,9 +17,18 @@ test "the fish slides less on paper that has made more catches" {
   expect slide_down(catches + 1) < slide_down(catches) - 10.0
 }
 
-fn touch_for(edit paper: Paper, places: [Place], ticks: Int, is_on_ice: Bool = false) -> Int {
+fn touch_for(
+  edit paper: Paper,
+  places: [Place],
+  ticks: Int,
+  speed: F64 = 0.0,
+  is_on_ice: Bool = false,
+) -> Int {
   var wipes = 0
-  for _ in 0..ticks { wipes += paper.note_touches(places, is_on_ice).size }
+  for _ in 0..ticks {
+    wipes += paper.note_touches(places, at(speed, 0.0), is_on_ice).size
+  }
+
   wipes
 }
 
@@ -34,10 +43,28 @@ test "a fish that stays in the paper is one catch and one wipe, even if it bounc
   expect touch_for(edit paper, [4, 5, 6, 7], 480) == 4 and paper.catches == 2
 }
 
-test "a brush, a corner or a fish that's still on the ice isn't a catch" {
+test "a fish at rest is one catch, however little of it touches" {
+  var paper = new_paper()
+  _ = touch_for(edit paper, each<List<Place>>([0], [0, 15], [0, 1, 15]), 2400)
+  expect paper.catches == 1
+}
+
+test "so is one that's being carried along in the paper" {
+  var paper = new_paper()
+  for _ in 0..480 {
+    step = at(300.0 * tick, 0.0)
+    _ = paper.follow(Sheet { left: paper.sheet.left + step, right: paper.sheet.right + step })
+    _ = touch_for(edit paper, [0, 15], 1, speed: 300.0)
+  }
+
+  expect paper.catches == 1
+}
+
+test "a brush, a corner that's sliding past or a fish that's still on the ice isn't a catch" {
   var paper = new_paper()
   _ = touch_for(edit paper, [4, 5, 6, 7], 100)
-  _ = touch_for(edit paper, [0, 1], 480)
+  _ = touch_for(edit paper, [0, 1], 480, speed: 100.0)
+  _ = touch_for(edit paper, [0, 1], 480, is_on_ice: true)
   _ = touch_for(edit paper, [4, 5, 6, 7], 480, is_on_ice: true)
   expect paper.catches == 0
 }
