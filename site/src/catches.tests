@@ -35,6 +35,13 @@ test "so is one that skids into it off the ice, or hangs its tail through it, bu
   expect player.calls.has(:sent_back) and player.longest_away < 10.0
 }
 
+test "a fish that bounces as she catches it is one catch" {
+  var player = after_wiping(1)
+  throw(edit player, 520, 15, 40)
+  expect player.stall.paper.catches == 3
+  expect player.calls.filter(call => call is :caught(_, _)) == [:caught(:mitts, :morag)]
+}
+
 test "no throw of a wiped fish stays on her side" {
   set_time_limit(120s)
   wiped = after_wiping(each(0..=3))
