@@ -42,7 +42,7 @@ test "a fish that bounces as she catches it is one catch" {
   expect player.calls.filter(call => call is :caught(_, _)) == [:caught(:mitts, :morag)]
 }
 
-test "no throw of a wiped fish stays on her side" {
+test "no throw of a wiped fish stays on her side, or counts twice" {
   set_time_limit(120s)
   wiped = after_wiping(each(0..=3))
   x = each(44..=53) * 10
@@ -51,6 +51,8 @@ test "no throw of a wiped fish stays on her side" {
       var player = copy wiped
       throw(edit player, x, across, up)
       expect player.longest_away < 10.0
+      catches = player.stall.paper.catches - wiped.stall.paper.catches
+      expect catches <= max(player.calls.count(call => call == :sent_back), 1)
     }
   }
 }
@@ -71,7 +73,7 @@ fn landing(edit rng: Rng, wish: Wish, x: F64) -> Player {
 
 const out_of_the_way = Wish { target: at(300.0, 130.0) }
 
-test "however it lands in either paper, a fish that stays off the ice is caught" (seed: u32) {
+test "however it lands in either paper, a fish that stays off the ice is one catch" (seed: u32) {
   var rng = random.new(seed)
   own_paper = Wish { target: at(500.0, 450.0), has_paper: true }
   for (wish, x) in [(out_of_the_way, 1020.0), (own_paper, 450.0)] {
@@ -83,8 +85,8 @@ test "however it lands in either paper, a fish that stays off the ice is caught"
     }
 
     if not player.stall.is_on_ice {
-      expect player.stall.paper.catches > before
-      expect player.calls.any(call => call is :caught(_, :morag | :own_paper))
+      expect player.stall.paper.catches == before + 1
+      expect player.calls.count(call => call is :caught(_, _)) == 1
     }
   }
 }
