@@ -31,7 +31,8 @@ was emulated. Nobody has listened to the sounds.
   starts. A gentler one can hold.
 - **A catch in paper** is 0.4 seconds of lying in it, clear of the ice, or 0.6 seconds at rest there,
   in any shape and however little of the fish touches. Each landing wipes one dab from each place
-  that it touches. Slime that the paper has soaked up doesn't make it slippery.
+  that it touches. Slime that the paper has soaked up doesn't make it slippery. Once Morag has
+  caught the fish, a bounce is part of the same catch.
 - **The ice takes no slime.** The drops that fly about are water.
 
 ## The rules, and how they're checked

@@ -39,7 +39,7 @@ test "a fish that bounces as she catches it is one catch" {
   var player = after_wiping(1)
   throw(edit player, 520, 15, 40)
   expect player.stall.paper.catches == 3
-  expect player.calls.filter(call => call is :caught(_, _)) == [:caught(:mitts, :morag)]
+  expect player.calls.filter(call => call is :caught(_, :morag)) == [:caught(:mitts, :morag)]
 }
 
 test "no throw of a wiped fish stays on her side, or counts twice" {

@@ -48,6 +48,9 @@ pub fn Stall.tick(edit self, wish: Wish) {
   @mate.work(edit @fish, @what_mate_holds(), @is_on_ice, @hands.center)
   is_paper_out = @carry_paper(wish)
   on_paper = @move_fish(is_paper_out)
+
+  // Once Morag has the fish, a bounce isn't another catch.
+  if @mate.task == :holding and not @is_on_ice { @paper.prolong_landing() }
   for place in @paper.note_touches(on_paper, @fish.velocity(), @is_on_ice) {
     @slime.wipe_fish(place)
   }

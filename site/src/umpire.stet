@@ -107,7 +107,7 @@ fn Umpire.has_settled(edit self, holder: Holder, stall: Stall) -> Bool {
 fn holder_in(stall: Stall) -> Holder? {
   if stall.is_on_ice { return :ice }
   if stall.hands.is_touching() { return :mitts }
-  if stall.mate.task == :sending { return :morag }
+  if stall.mate.task is :holding | :sending { return :morag }
   if not stall.paper.is_touching { return none }
   if stall.hands.has_paper { :own_paper } else { :morag }
 }

@@ -51,7 +51,7 @@ pub fn Mate.work(edit self, edit fish: Fish, holding: Holding, is_on_ice: Bool, 
     }
     :holding => {
       @move_to(home + at(0.0, @time_on_task * 40.0), paper_width)
-      if holding != :fish_in_paper { return @start(:watching) }
+      if holding != :fish_in_paper or not is_hers { return @start(:watching) }
       if @time_on_task > 1.2 { @send(edit fish, lob(fish, player)) }
     }
     :fetching => {

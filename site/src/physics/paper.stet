@@ -43,6 +43,9 @@ pub fn Paper.new(sheet: Sheet) -> Paper { Paper { sheet, previous: sheet } }
 
 pub fn Paper.has_caught(self) -> Bool { @time_held >= catch_time }
 
+// Makes the fish's next touch part of the same landing, however long it has been in the air.
+pub fn Paper.prolong_landing(edit self) { @time_empty = 0.0 }
+
 // Moves toward the way that it's being held, and returns whether it has got there.
 pub fn Paper.follow(edit self, held: Sheet) -> Bool {
   @previous = @sheet
