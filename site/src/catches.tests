@@ -102,3 +102,13 @@ test "however it lands on her side, it's back within ten seconds" (seed: u32) {
   var player = landing(edit rng, out_of_the_way, 1020.0)
   expect_it_back(edit player)
 }
+
+test "it gets past open mitts that were left in the way of her throw, or of her shove" {
+  (fish_y, hands_y) = each((350.0, 150.0), (590.0, 570.0))
+  var player = Player {
+    wish: Wish { target: at(770.0, hands_y) },
+    stall: stall_with(Fish(at(1200.0, fish_y)), 6),
+  }
+
+  expect_it_back(edit player)
+}
