@@ -93,7 +93,7 @@ test "however it lands in either paper, a fish that stays off the ice is one cat
 
 fn expect_it_back(edit player: Player) {
   player.wait(2.0)
-  while 0.0 < player.time_away < 10.0 { player.wait(0.1) }
+  while 0.0 < player.time_away < 10.0 and player.stall.seconds() < 20.0 { player.wait(0.1) }
   expect player.longest_away < 10.0
 }
 
@@ -111,4 +111,23 @@ test "it gets past open mitts that were left in the way of her throw, or of her 
   }
 
   expect_it_back(edit player)
+}
+
+test "it's back within ten seconds wherever the hands are, and whatever they're doing" (seed: u32) {
+  var rng = random.new(seed)
+
+  // The hands are only in her way at the very end of their reach, so they're mostly put there.
+  for x in [between(edit rng, 110.0, 770.0), 770.0, 770.0, 770.0] {
+    wish = Wish {
+      target: at(x, between(edit rng, 130.0, 616.0)),
+      tilt: rng.between(-45, 45),
+      spread: rng.between(72, 220),
+      squeezing: if rng.chance(0.3) { [:left, :right] } else { [] },
+      strength: if rng.chance(0.5) { 45 } else { 100 },
+      has_paper: rng.chance(0.2),
+    }
+
+    var player = landing(edit rng, wish, 1020.0)
+    expect_it_back(edit player)
+  }
 }

@@ -12,7 +12,8 @@ pub data Player {
   umpire: Umpire = Umpire(),
   calls: List<Call> = [],
   most_passes: Int = 0,
-  // How long the fish has been on Morag's side, and the longest that it has stayed there.
+  // How long the fish has been on Morag's side, and the longest that it has stayed there. Time
+  // that it spends in the player's own mitts or paper doesn't count.
   time_away: F64 = 0.0,
   longest_away: F64 = 0.0,
 }
@@ -24,9 +25,16 @@ pub fn Player.move(edit self, x: F64, y: F64, seconds: F64) {
     @stall.tick(@wish)
     @calls.append(@umpire.watch(@stall))
     @most_passes = max(@most_passes, @umpire.passes)
-    @time_away = if @stall.fish.center().x > her_side { @time_away + tick } else { 0.0 }
+    if not @has_the_fish() { @time_away += tick }
+    if @stall.fish.center().x <= her_side { @time_away = 0.0 }
     @longest_away = max(@longest_away, @time_away)
   }
+}
+
+fn Player.has_the_fish(self) -> Bool {
+  if @stall.verdict is not none { return true }
+  (in_mitts, in_paper) = (@stall.hands.is_touching(), @stall.paper.is_touching)
+  not @stall.is_on_ice and if @wish.has_paper { in_paper } else { in_mitts and not in_paper }
 }
 
 pub fn Player.wait(edit self, seconds: F64) { @move(@wish.target.x, @wish.target.y, seconds) }
