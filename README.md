@@ -33,6 +33,9 @@ was emulated. Nobody has listened to the sounds.
   in any shape and however little of the fish touches. Each landing wipes one dab from each place
   that it touches. Slime that the paper has soaked up doesn't make it slippery. Once Morag has
   caught the fish, a bounce is part of the same catch.
+- **Morag has the fish back on your side within 10 seconds.** If it's still loose on hers after 6,
+  say because it keeps glancing off your mitts, she heaves it high over them. A fish that's in your
+  own mitts or paper is yours, even if you hold it out over her side, and that time doesn't count.
 - **The ice takes no slime.** The drops that fly about are water.
 
 ## The rules, and how they're checked

@@ -45,7 +45,7 @@ pub fn Stall.tick(edit self, wish: Wish) {
   @ticks += 1
   @hands.follow(wish)
   @hands.squeeze(wish, @squirting() is not none)
-  @mate.work(edit @fish, @what_mate_holds(), @is_on_ice, @hands.center)
+  @mate.work(edit @fish, @what_mate_holds(), @is_on_ice, @is_fish_loose(), @hands.center)
   is_paper_out = @carry_paper(wish)
   on_paper = @move_fish(is_paper_out)
 
@@ -66,6 +66,13 @@ pub fn Stall.tick(edit self, wish: Wish) {
 fn Stall.what_mate_holds(self) -> Holding {
   if @hands.has_paper { return :nothing }
   if @paper.has_caught() { :fish_in_paper } else { :empty_paper }
+}
+
+// A fish that's only propped on a mitt, and lies on the ice or in Morag's paper, is loose too.
+fn Stall.is_fish_loose(self) -> Bool {
+  if @verdict is not none { return false }
+  if @is_on_ice { return true }
+  if @hands.has_paper { not @paper.is_touching } else { @paper.is_touching or not @hands.is_touching() }
 }
 
 // Returns whether the paper is held out for the fish, which it isn't while it's being handed over.

@@ -11,6 +11,10 @@ pub const her_side = reach_to.x + 70.0
 
 const lob_time = 1.1
 
+// Once the fish has been loose on her side for this long, she stops trying to catch it or to aim.
+// That's time for a high throw to rock to rest, and still leaves time to get it back within ten.
+const patience = 6.0
+
 pub type Task = watching | holding | fetching | sending
 
 pub type Mate {
@@ -20,6 +24,7 @@ pub type Mate {
   spread: F64 = paper_width,
   velocity: Vector = Vector {},
   time_on_task: F64 = 0.0,
+  time_waited: F64 = 0.0,
 }
 
 pub fn Mate.new() -> Mate { Mate {} }
@@ -34,10 +39,11 @@ pub fn Mate.is_catching(self) -> Bool { @task is :watching | :holding }
 
 pub type Holding = nothing | empty_paper | fish_in_paper
 
-// `player` is where the player's hands are.
-pub fn Mate.work(edit self, edit fish: Fish, holding: Holding, is_on_ice: Bool, player: Vector) {
+// The fish is loose unless the player has it, and `player` is where the player's hands are.
+pub fn Mate.work(edit self, edit fish: Fish, holding: Holding, is_on_ice: Bool, is_loose: Bool, player: Vector) {
   @time_on_task += tick
   is_hers = fish.center().x > her_side
+  if not is_hers { @time_waited = 0.0 } else if is_loose { @time_waited += tick }
   match @task {
     :watching => {
       if holding == :nothing {
@@ -46,6 +52,7 @@ pub fn Mate.work(edit self, edit fish: Fish, holding: Holding, is_on_ice: Bool, 
         @move_to(catching_point(fish), paper_width)
       }
 
+      if is_loose and @is_out_of_patience() { @start(:fetching) }
       if is_hers and holding == :fish_in_paper { @start(:holding) }
       if is_hers and is_on_ice and fish.velocity().length() < 150.0 { @start(:fetching) }
     }
@@ -72,7 +79,10 @@ pub fn Mate.work(edit self, edit fish: Fish, holding: Holding, is_on_ice: Bool, 
 
 fn Mate.start(edit self, next: Task) { (@task, @time_on_task) = (next, 0.0) }
 
-fn Mate.send(edit self, edit fish: Fish, velocity: Vector) {
+fn Mate.is_out_of_patience(self) -> Bool { @time_waited > patience }
+
+fn Mate.send(edit self, edit fish: Fish, aimed: Vector) {
+  velocity = if @is_out_of_patience() { heave(fish) } else { aimed }
   fish.launch(velocity)
   @velocity = velocity
   @start(:sending)
@@ -98,8 +108,14 @@ fn catching_point(fish: Fish) -> Vector {
 
 // The throw that comes down in the player's hands.
 fn lob(fish: Fish, player: Vector) -> Vector {
-  target = at(max(player.x, 400.0), max(player.y, 350.0))
-  (target - fish.center()) / lob_time - at(0.0, gravity * lob_time / 2.0)
+  throw_to(fish, at(max(player.x, 400.0), max(player.y, 350.0)), lob_time)
+}
+
+// The throw that goes high over the player's hands, to the middle of their side.
+fn heave(fish: Fish) -> Vector { throw_to(fish, at(400.0, 560.0), 2.0) }
+
+fn throw_to(fish: Fish, target: Vector, time: F64) -> Vector {
+  (target - fish.center()) / time - at(0.0, gravity * time / 2.0)
 }
 
 // The push that slides the fish back to about the middle of the player's side.
