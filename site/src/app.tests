@@ -236,6 +236,18 @@ test "a fish that arches in Morag's paper is counted, and she sends it back" {
   expect done(tab).has("Throw it to Morag")
 }
 
+test "a half-wiped fish shoots out of a squeeze that has one mitt just off its nose" {
+  set_time_limit(120s)
+  tab = open_stall()
+  wipe(tab, 1)
+  grab(tab, 642.0)
+
+  // The gauge is drawn here for as long as a mitt has hold.
+  expect is_painted(tab, 642.0, 486.0)
+  expect becomes_true(4900ms, () => not is_painted(tab, 642.0, 486.0))
+  expect done(tab).has("Squirt it forward") and tab.is_visible("96 dabs")
+}
+
 fn open_on_phone() -> BrowserTab {
   tab = open_blank_tab()
   tab.add_touch_screen()
