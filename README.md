@@ -28,7 +28,12 @@ was emulated. Nobody has listened to the sounds.
   ones on the fish, up to six on each of its 16 places. So a fish that's been wiped dry can be made
   slippery again without starting over. The sprayer runs while your hands are under it.
 - **"Squirts out of any squeeze" means any squeeze at full strength,** which is where the strength
-  starts. A gentler one can hold.
+  starts. A gentler one can hold. With the hands still, the fish is out of both mitts within 5
+  seconds at the starting spread, and within 10 at any other.
+- **A full squeeze runs its course.** After 1.5 seconds on the fish, a mitt that has lost it can't
+  take it again. After 3, a fish that's still in the mitts is jammed, usually against the wall, and
+  springs out toward Morag whichever end was squeezed. The mitts grip afresh once you let go or ease
+  off, or the fish has been out of them for a second.
 - **A catch in paper** is 0.4 seconds of lying in it, clear of the ice, or 0.6 seconds at rest there,
   in any shape and however little of the fish touches. Each landing wipes one dab from each place
   that it touches. Slime that the paper has soaked up doesn't make it slippery. Once Morag has
@@ -48,8 +53,11 @@ These are proved for every input, short of a count overflowing 64 bits.
   fish slips the way that it's pushed.
 - **A squeeze by itself never goes the wrong way.** Behind the thickest part it can't send the fish
   back, and ahead of it, it can't send it forward.
-- **A full squeeze never holds,** with one mitt or two, however dry the fish is. One mitt at 10% to
-  40% behind the thickest part never pushes it out, however slimy it is.
+- **The fish slips at every moment of a full squeeze,** by one mitt or two, however dry it is. One
+  mitt at 10% to 40% behind the thickest part never pushes it out, however slimy it is.
+- **No squeeze at full strength has hold of the fish for more than 3 seconds on end,** and no gentler
+  one is timed. That the fish then shoots clear and stays out is only tested.
+- **The paper never counts a catch while the fish is on the ice.**
 - **The scales have less traction head first** on mitts, paper and ice, and every dab on the fish or
   on a mitt lowers the traction.
 - **Paper that has made more catches has more traction.**
@@ -57,8 +65,10 @@ These are proved for every input, short of a count overflowing 64 bits.
 Those are rules about whole numbers. The motion that feeds them and follows them is in floating
 point, and is only tested. That includes which places are touched, what the load is, when the sprayer
 runs and what it wets, what counts as a catch or a trick, and that the fish really does shoot, drape,
-slide and come back within reach. Page tests play it by mouse, keys and touch, and read back the
-figures, the slime on the fish, the arrows and the gauge. The rest of the picture was checked by eye.
+slide and come back within reach. Whole games are played on drawn landings and squeezes, to check that
+a fish at rest in the paper is one catch, and that Morag's return and the escape from a full squeeze
+come in time. Page tests play it by mouse, keys and touch, and read back the figures, the slime on the
+fish, the arrows and the gauge. The rest of the picture was checked by eye.
 
 ## The code
 
@@ -66,7 +76,7 @@ It's all in site/src.
 
 | Where | What |
 |-|-|
-| rules/ | The fish's shape, the slime and the grip, with their claims |
+| rules/ | The fish's shape, the slime, the grip and how a full squeeze ends, with their claims |
 | physics/ | The spine, the mitts, the paper, the sprayer and Morag |
 | stall.stet | One tick of all that, 480 times a second |
 | umpire.stet, tricks.stet, flourishes.stet | What happened, what it earns, and what's said about it |

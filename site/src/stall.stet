@@ -8,11 +8,15 @@ import ./physics/pinch
 import ./physics/space { at }
 import ./physics/tap
 import ./rules/body { Place }
+import ./rules/clench { Clench }
 import ./rules/grip { Touch, Verdict, Way }
 import ./rules/slime { Slime }
 
 // Things that touch trade a dab of slime about six times a second.
 const ticks_per_dab = 80
+
+// How a jammed fish springs off the near wall, which is the only one within reach.
+const rebound = at(700.0, -200.0)
 
 pub type Stall {
   pub readonly fish: Fish = Fish(at(680.0, 560.0)),
@@ -24,6 +28,7 @@ pub type Stall {
   pub readonly is_tap_running: Bool = false,
   // What the mitts that are squeezing the fish are doing to it, if any are.
   pub readonly verdict: Verdict? = none,
+  pub readonly clench: Clench = Clench(),
   ticks: Int = 0,
 }
 
@@ -42,9 +47,16 @@ pub fn Stall.squirting(self) -> Way? {
 pub fn Stall.tick(edit self, wish: Wish) {
   claim @is_tap_running or @slime.total() == old @slime.total()
 
+  // A full squeeze is timed while it has the fish, and no mitt has hold after three seconds of it.
+  // No other squeeze is timed.
+  spec is_full = wish.strength == 100 and wish.squeezing.size > 0 and not wish.has_paper
+  claim if is_full and old @verdict is not none { @clench.ticks == old @clench.ticks + 1 }
+  claim @verdict is none or @clench.ticks <= 3 * 480
+  claim is_full or @clench.ticks == 0
+
   @ticks += 1
   @hands.follow(wish)
-  @hands.squeeze(wish, @squirting() is not none)
+  @squeeze(wish)
   @mate.work(edit @fish, @what_mate_holds(), @is_on_ice, @is_fish_loose(), @hands.center)
   is_paper_out = @carry_paper(wish)
   on_paper = @move_fish(is_paper_out)
@@ -63,6 +75,13 @@ pub fn Stall.tick(edit self, wish: Wish) {
   }
 }
 
+fn Stall.squeeze(edit self, wish: Wish) {
+  @hands.squeeze(wish, @squirting() is not none or @clench.is_tight())
+  is_in_mitts = @verdict is not none or pinch.is_in_a_fist(@hands, @fish)
+  @clench.tick(wish.is_full_squeeze(), is_in_mitts)
+  if is_in_mitts and @clench.is_jammed() { @fish.launch(rebound) }
+}
+
 fn Stall.what_mate_holds(self) -> Holding {
   if @hands.has_paper { return :nothing }
   if @paper.has_caught() { :fish_in_paper } else { :empty_paper }
@@ -72,7 +91,11 @@ fn Stall.what_mate_holds(self) -> Holding {
 fn Stall.is_fish_loose(self) -> Bool {
   if @verdict is not none { return false }
   if @is_on_ice { return true }
-  if @hands.has_paper { not @paper.is_touching } else { @paper.is_touching or not @hands.is_touching() }
+  if @hands.has_paper {
+    not @paper.is_touching
+  } else {
+    @paper.is_touching or not @hands.is_touching()
+  }
 }
 
 // Returns whether the paper is held out for the fish, which it isn't while it's being handed over.
@@ -85,7 +108,7 @@ fn Stall.carry_paper(edit self, wish: Wish) -> Bool {
 fn Stall.move_fish(edit self, is_paper_out: Bool) -> List<Place> {
   @fish.begin_tick()
   @hands.cradle(edit @fish, @slime)
-  @verdict = pinch.resolve(edit @hands, edit @fish, @slime)
+  @verdict = pinch.resolve(edit @hands, edit @fish, @slime, @clench)
   on_paper = if is_paper_out { @paper.support(edit @fish, @slime) } else { List<Place>() }
   @is_on_ice = contact.lie_on_ice(edit @fish, @slime)
   contact.stay_between_walls(edit @fish)

@@ -1,5 +1,5 @@
 // The player's two padded hands, which move together and follow what the player asks of them.
-import ../rules/grip { Surface }
+import ../rules/grip { Surface, full_squeeze }
 import ../rules/slime { Side, Slime }
 import ./contact { Contact }
 import ./fish { Fish, radius_at }
@@ -28,6 +28,10 @@ pub data Wish {
   squeezing: List<Side> = [],
   strength: Int = 100,
   has_paper: Bool = false,
+}
+
+pub fn Wish.is_full_squeeze(self) -> Bool {
+  @strength == full_squeeze and not @squeezing.is_empty() and not @has_paper
 }
 
 pub data Mitt {
@@ -84,11 +88,12 @@ pub fn Hands.sheet(self, wish: Wish) -> Sheet {
 pub fn Hands.is_touching(self) -> Bool { @mitts.any(mitt => mitt.touched() is not none) }
 
 // A mitt snaps shut, and then tightens slowly on the fish. Once it feels the fish going, it
-// clenches, as anyone's hand would, and that's what makes the squirt.
-pub fn Hands.squeeze(edit self, wish: Wish, is_squirting: Bool) {
+// clenches, as anyone's hand would, and that's what makes the squirt. It also clenches once a full
+// squeeze has had time to tighten.
+pub fn Hands.squeeze(edit self, wish: Wish, is_clenching: Bool) {
   for edit mitt in @mitts {
     goal = if @has_paper { first_squeeze } else { mitt.wanted_squeeze(wish) }
-    is_tightening = first_squeeze <= mitt.squeeze < goal and not is_squirting
+    is_tightening = first_squeeze <= mitt.squeeze < goal and not is_clenching
     mitt.squeeze = approach(mitt.squeeze, goal, if is_tightening { 50.0 } else { 700.0 })
   }
 }

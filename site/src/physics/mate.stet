@@ -40,7 +40,14 @@ pub fn Mate.is_catching(self) -> Bool { @task is :watching | :holding }
 pub type Holding = nothing | empty_paper | fish_in_paper
 
 // The fish is loose unless the player has it, and `player` is where the player's hands are.
-pub fn Mate.work(edit self, edit fish: Fish, holding: Holding, is_on_ice: Bool, is_loose: Bool, player: Vector) {
+pub fn Mate.work(
+  edit self,
+  edit fish: Fish,
+  holding: Holding,
+  is_on_ice: Bool,
+  is_loose: Bool,
+  player: Vector,
+) {
   @time_on_task += tick
   is_hers = fish.center().x > her_side
   if not is_hers { @time_waited = 0.0 } else if is_loose { @time_waited += tick }

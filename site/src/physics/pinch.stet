@@ -1,5 +1,6 @@
 // Mitts that have closed on the fish. They keep its spine between their pads, and the rules of the
 // grip decide whether it can slide through them.
+import ../rules/clench { Clench }
 import ../rules/grip { Touch, Verdict, fish_weight, full_squeeze }
 import ../rules/slime { Slime }
 import ./fish { Fish, mass, mass_at, place_at, radius_at, tail_end }
@@ -39,10 +40,22 @@ pub fn possible_touches(hands: Hands, fish: Fish, slime: Slime) -> List<Touch> {
   hands.mitts.filter_map(mitt => touch(mitt, try within_grasp(mitt, fish), slime))
 }
 
+// Whether the fish lies through a closed mitt, which needn't have hold of it.
+pub fn is_in_a_fist(hands: Hands, fish: Fish) -> Bool {
+  hands.mitts.any(mitt => mitt.is_closed() and within_grasp(mitt, fish) is not none)
+}
+
 // Returns none if neither mitt has hold of the fish.
-pub fn resolve(edit hands: Hands, edit fish: Fish, slime: Slime) -> Verdict? {
-  for edit mitt in hands.mitts {
-    mitt.pinched = if mitt.is_closed() and not hands.has_paper {
+pub fn resolve(edit hands: Hands, edit fish: Fish, slime: Slime, clench: Clench) -> Verdict? {
+  claim if clench.is_jammed() { result is none }
+
+  for index, edit mitt in hands.mitts {
+    invariant if clench.is_jammed() {
+      every done in 0..index { hands.mitts[done].pinched is none }
+    }
+
+    is_allowed = clench.allows_hold(mitt.pinched is not none)
+    mitt.pinched = if is_allowed and mitt.is_closed() and not hands.has_paper {
       within_grasp(mitt, fish)
     } else {
       none

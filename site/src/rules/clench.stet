@@ -1,0 +1,39 @@
+// How a squeeze at full strength ends. The grip lets the fish slip at every moment of one, but a
+// fish that slips to and fro between the mitts, or against a wall, gets nowhere.
+
+// These are in ticks, of which there are 480 in a second. After a second and a half the mitts have
+// had time to tighten fully, and after three a fish that's still in them must be jammed.
+const tightening_ticks = 720
+const jam_ticks = 1440
+
+// The squeeze is over once the fish has been out of both mitts for a second.
+const getaway_ticks = 480
+
+pub type Clench {
+  // The time since the squeeze began on the fish, and since the fish was last in a mitt.
+  pub readonly ticks: Size = 0,
+  pub readonly ticks_out: Size = 0,
+}
+
+pub fn Clench.new() -> Clench { Clench {} }
+
+pub fn Clench.tick(edit self, is_full_squeeze: Bool, is_in_mitts: Bool) {
+  // Slipping out for a moment doesn't turn the clock back.
+  claim if is_full_squeeze and old @ticks > 0 and old @ticks_out < 480 { @ticks == old @ticks + 1 }
+  claim if is_in_mitts { @ticks_out == 0 } else { @ticks_out <= old @ticks_out + 1 }
+
+  @ticks_out = if is_in_mitts { 0 } else { @ticks_out + 1 }
+  is_under_way = is_in_mitts or @ticks > 0 and @ticks_out <= getaway_ticks
+  if is_full_squeeze and is_under_way { @ticks += 1 } else { self = Clench() }
+}
+
+pub fn Clench.is_tight(self) -> Bool { @ticks > tightening_ticks }
+pub fn Clench.is_jammed(self) -> Bool { @ticks > jam_ticks }
+
+// Once it's tight, a mitt that has lost the fish can't take it again, and so can't send it back
+// into the other.
+pub fn Clench.allows_hold(self, has_hold: Bool) -> Bool {
+  claim if @ticks == 0 { result }
+
+  not @is_jammed() and (has_hold or not @is_tight())
+}
