@@ -73,7 +73,7 @@ fn landing(edit rng: Rng, wish: Wish, x: F64) -> Player {
 
 const out_of_the_way = Wish { target: at(300.0, 130.0) }
 
-test "however it lands in either paper, a fish that stays off the ice is one catch" (seed: u32) {
+fn expect_one_catch_unless_dropped(seed: u32) {
   var rng = random.new(seed)
   own_paper = Wish { target: at(500.0, 450.0), has_paper: true }
   for (wish, x) in [(out_of_the_way, 1020.0), (own_paper, 450.0)] {
@@ -89,6 +89,14 @@ test "however it lands in either paper, a fish that stays off the ice is one cat
       expect player.calls.count(call => call is :caught(_, _)) == 1
     }
   }
+}
+
+test "however it lands in either paper, a fish that stays off the ice is one catch" (seed: u32) {
+  expect_one_catch_unless_dropped(seed)
+}
+
+test "a fish that somersaults in the player's paper, while that's held still, is one catch" {
+  expect_one_catch_unless_dropped(2277474651)
 }
 
 fn expect_it_back(edit player: Player) {
