@@ -36,8 +36,8 @@ was emulated. Nobody has listened to the sounds.
   off, or the fish has been out of them for a second.
 - **A catch in paper** is 0.4 seconds of lying in it, clear of the ice, or 0.6 seconds at rest there,
   in any shape and however little of the fish touches. Each landing wipes one dab from each place
-  that it touches. Slime that the paper has soaked up doesn't make it slippery. Once Morag has
-  caught the fish, a bounce is part of the same catch.
+  that it touches. Slime that the paper has soaked up doesn't make it slippery. A bounce is
+  part of the same catch, in Morag's paper or in yours while you hold it still.
 - **Morag has the fish back on your side within 10 seconds.** If it's still loose on hers after 6,
   say because it keeps glancing off your mitts, she heaves it high over them. A fish that's in your
   own mitts or paper is yours, even if you hold it out over her side, and that time doesn't count.

@@ -61,8 +61,9 @@ pub fn Stall.tick(edit self, wish: Wish) {
   is_paper_out = @carry_paper(wish)
   on_paper = @move_fish(is_paper_out)
 
-  // Once Morag has the fish, a bounce isn't another catch.
-  if @mate.task == :holding and not @is_on_ice { @paper.prolong_landing() }
+  // A bounce isn't another catch. It takes the player to toss the fish for that.
+  is_kept = @mate.task == :holding or @paper.is_holding_still()
+  if is_kept and not @is_on_ice and not @hands.is_touching() { @paper.prolong_landing() }
   for place in @paper.note_touches(on_paper, @fish.velocity(), @is_on_ice) {
     @slime.wipe_fish(place)
   }

@@ -40,6 +40,7 @@ pub type Umpire {
   was_sending: Bool = false,
   has_squirted: Bool = false,
   net_rinsed: Int = 0,
+  paper_catches: Size = 0,
 }
 
 pub fn Umpire.new() -> Umpire { Umpire {} }
@@ -87,7 +88,10 @@ fn Umpire.watch_flight(edit self, stall: Stall) -> Call? {
     return if has_flown { :dropped } else { none }
   }
 
-  if not is_arriving { return none }
+  // If the paper hasn't counted it, a fish that's back in the same paper has only bounced.
+  is_counted = replace(edit @paper_catches, stall.paper.catches) != stall.paper.catches
+  has_bounced = holder == from and holder != :mitts and not is_counted
+  if not is_arriving or has_bounced { return none }
   if from != :ice and (from == :morag) != (holder == :morag) { @passes += 1 }
   :caught(from, holder)
 }
@@ -107,7 +111,7 @@ fn Umpire.has_settled(edit self, holder: Holder, stall: Stall) -> Bool {
 fn holder_in(stall: Stall) -> Holder? {
   if stall.is_on_ice { return :ice }
   if stall.hands.is_touching() { return :mitts }
-  if stall.mate.task is :holding | :sending { return :morag }
+  if stall.mate.task == :sending { return :morag }
   if not stall.paper.is_touching { return none }
   if stall.hands.has_paper { :own_paper } else { :morag }
 }

@@ -37,11 +37,14 @@ pub type Paper {
   pub readonly time_held: F64 = 0.0,
   time_empty: F64 = 0.0,
   time_at_rest: F64 = 0.0,
+  has_moved_since_catch: Bool = false,
 }
 
 pub fn Paper.new(sheet: Sheet) -> Paper { Paper { sheet, previous: sheet } }
 
 pub fn Paper.has_caught(self) -> Bool { @time_held >= catch_time }
+
+pub fn Paper.is_holding_still(self) -> Bool { @has_caught() and not @has_moved_since_catch }
 
 // Makes the fish's next touch part of the same landing, however long it has been in the air.
 pub fn Paper.prolong_landing(edit self) { @time_empty = 0.0 }
@@ -101,11 +104,13 @@ pub fn Paper.note_touches(
     @time_held += tick
   }
 
-  drift = velocity - (@sheet.point(0.5) - @previous.point(0.5)) / tick
+  own_velocity = (@sheet.point(0.5) - @previous.point(0.5)) / tick
+  drift = velocity - own_velocity
   is_at_rest = @time_empty <= absence and not is_on_ice and drift.length() < resting_speed
   @time_at_rest = if is_at_rest { @time_at_rest + tick } else { 0.0 }
   if @time_at_rest >= rest_time and not @has_caught() { @time_held = catch_time }
   if @has_caught() and not had_caught { @catches += 1 }
+  @has_moved_since_catch = had_caught and (@has_moved_since_catch or own_velocity.length() > 1.0)
 
   var fresh = List<Place>()
   for place in touched {
