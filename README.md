@@ -53,11 +53,12 @@ These are proved for every input, short of a count overflowing 64 bits.
   fish slips the way that it's pushed.
 - **A squeeze by itself never goes the wrong way.** Behind the thickest part it can't send the fish
   back, and ahead of it, it can't send it forward.
-- **The fish slips at every moment of a full squeeze,** by one mitt or two, however dry it is. One
-  mitt at 10% to 40% behind the thickest part never pushes it out, however slimy it is.
+- **A full squeeze by itself always makes the fish slip,** with one mitt or two, however dry it is.
+  One mitt at 10% to 40% behind the thickest part never pushes it out, however slimy it is.
 - **No squeeze at full strength has hold of the fish for more than 3 seconds on end,** and no gentler
   one is timed. That the fish then shoots clear and stays out is only tested.
-- **The paper never counts a catch while the fish is on the ice.**
+- **The paper never counts a catch while the fish is on the ice.** Telling when it is on the ice is
+  only tested.
 - **The scales have less traction head first** on mitts, paper and ice, and every dab on the fish or
   on a mitt lowers the traction.
 - **Paper that has made more catches has more traction.**

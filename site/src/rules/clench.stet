@@ -1,5 +1,5 @@
-// How a squeeze at full strength ends. The grip lets the fish slip at every moment of one, but a
-// fish that slips to and fro between the mitts, or against a wall, gets nowhere.
+// How a squeeze at full strength ends. The grip makes the fish slip, but a fish that slips to and
+// fro between the mitts, or against a wall, gets nowhere.
 
 // These are in ticks, of which there are 480 in a second. After a second and a half the mitts have
 // had time to tighten fully, and after three a fish that's still in them must be jammed.
