@@ -1,6 +1,6 @@
 // The sprayer at the near end of the stall. It runs by itself while the player's hands are near.
 import ../rules/body { place_count }
-import ../rules/slime { Rinsed }
+import ../rules/slime { Spot }
 import ./fish { Fish }
 import ./hands { Hands }
 import ./paper { Sheet }
@@ -20,8 +20,8 @@ fn is_under(point: Vector, margin: F64) -> Bool {
 }
 
 // Everything that's in the way of the water.
-pub fn soaked(hands: Hands, fish: Fish, sheet: Sheet) -> List<Rinsed> {
-  var found = List<Rinsed>()
+pub fn soaked(hands: Hands, fish: Fish, sheet: Sheet) -> List<Spot> {
+  var found = List<Spot>()
   for mitt in hands.mitts {
     if is_under(mitt.position, spray + 25.0) { found.push(:mitt(mitt.side)) }
   }

@@ -28,10 +28,31 @@ pub fn Slime.new() -> Slime {
 pub fn Slime.on_fish(self) -> Int { @fish.sum() }
 
 pub fn Slime.on_mitt(self, side: Side) -> Coat {
+  claim result == @dabs(:mitt(side))
+
   if side == :left { @left_mitt } else { @right_mitt }
 }
 
 pub fn Slime.total(self) -> Int { @on_fish() + @left_mitt + @right_mitt + @paper }
+
+// Everywhere that a dab can be.
+pub type Spot = fish(Place) | mitt(Side) | paper
+
+pub spec fn Slime.dabs(self, spot: Spot) -> Int {
+  match spot {
+    :fish(place) => @fish[place]
+    :mitt(side) => if side == :left { @left_mitt } else { @right_mitt }
+    :paper => @paper
+  }
+}
+
+// Whether `after` is `before` with just this many dabs moved from one spot to another.
+spec fn has_moved(before: Slime, after: Slime, dabs: Int, from: Spot, to: Spot) -> Bool {
+  every spot: Spot {
+    change = after.dabs(spot) - before.dabs(spot)
+    change == if spot == from { -dabs } else if spot == to { dabs } else { 0 }
+  }
+}
 
 // Where a mitt touches the fish, a dab moves from the slimier one to the other. A difference of one
 // dab is left alone, or that dab would go back and forth for ever.
@@ -40,6 +61,10 @@ pub fn Slime.smear(edit self, place: Place, side: Side) {
   claim @fish[place] + @on_mitt(side) == old @fish[place] + old @on_mitt(side)
   claim (@fish[place] - @on_mitt(side)).abs() <= (old @fish[place] - old @on_mitt(side)).abs()
   claim every other: Place { other == place or @fish[other] == old @fish[other] }
+
+  spec excess = old @dabs(:fish(place)) - old @dabs(:mitt(side))
+  spec taken = if excess >= 2 { 1 } else if excess <= -2 { -1 } else { 0 }
+  claim has_moved(old self, self, taken, :fish(place), :mitt(side))
 
   edit mitt = if side == :left { @left_mitt } else { @right_mitt }
   if @fish[place] > mitt + 1 {
@@ -56,6 +81,7 @@ pub fn Slime.wipe_fish(edit self, place: Place) {
   claim @total() == old @total()
   claim @fish[place] == max(old @fish[place] - 1, 0)
   claim @paper - old @paper == old @fish[place] - @fish[place]
+  claim has_moved(old self, self, min(old @dabs(:fish(place)), 1), :fish(place), :paper)
 
   if @fish[place] == 0 { return }
   @fish[place] -= 1
@@ -67,6 +93,7 @@ pub fn Slime.wipe_mitt(edit self, side: Side) {
   claim @total() == old @total()
   claim @on_mitt(side) == max(old @on_mitt(side) - 1, 0)
   claim @paper - old @paper == old @on_mitt(side) - @on_mitt(side)
+  claim has_moved(old self, self, min(old @dabs(:mitt(side)), 1), :mitt(side), :paper)
 
   edit mitt = if side == :left { @left_mitt } else { @right_mitt }
   if mitt == 0 { return }
@@ -74,16 +101,18 @@ pub fn Slime.wipe_mitt(edit self, side: Side) {
   @paper += 1
 }
 
-// What running water can fall on.
-pub type Rinsed = fish(Place) | mitt(Side) | paper
-
 // Water washes a dab off a mitt or the paper, but it brings out a fresh one on the fish.
-pub fn Slime.rinse(edit self, rinsed: Rinsed) {
+pub fn Slime.rinse(edit self, rinsed: Spot) {
   claim match rinsed {
     :fish(place) => @total() == old @total() + min(full_coat - old @fish[place], 1)
     :mitt(side) => @total() == old @total() - min(old @on_mitt(side), 1)
     :paper => @total() == old @total() - min(old @paper, 1)
   }
+
+  // The dab comes or goes where the water falls, and nowhere else.
+  spec had = old @dabs(rinsed)
+  claim @dabs(rinsed) == if rinsed is :fish(_) { min(had + 1, 6) } else { max(had - 1, 0) }
+  claim every other: Spot { other == rinsed or @dabs(other) == old @dabs(other) }
 
   match rinsed {
     :fish(place) => {
