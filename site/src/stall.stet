@@ -10,7 +10,7 @@ import ./physics/tap
 import ./rules/body { Place }
 import ./rules/clench { Clench }
 import ./rules/grip { Touch, Verdict, Way }
-import ./rules/slime { Slime }
+import ./rules/slime { Slime, Spot }
 
 // Things that touch trade a dab of slime about six times a second.
 const ticks_per_dab = 80
@@ -45,7 +45,32 @@ pub fn Stall.squirting(self) -> Way? {
 }
 
 pub fn Stall.tick(edit self, wish: Wish) {
-  claim @is_tap_running or @slime.total() == old @slime.total()
+  claim @is_tap_running or @slime.all_dabs() == old @slime.all_dabs()
+
+  // Wherever nothing rubs, the slime changes just if the water falls there, six times a second.
+  claim every spot: Spot {
+    (had, has) = (old @slime.dabs(spot), @slime.dabs(spot))
+    is_rinsed = if spot is :fish(_) { has == min(had + 1, 6) } else { has < had or has == 0 }
+    @is_rubbed(spot) or if @is_wet(spot) and @ticks % 80 == 0 { is_rinsed } else { has == had }
+  }
+
+  // Nothing but the water or a mitt can put slime on a place, even while the paper touches the
+  // fish.
+  claim every place: Place {
+    if @slime.fish[place] > old @slime.fish[place] {
+      @is_wet(:fish(place)) or is_handled(:fish(place), @hands)
+    }
+  }
+
+  // Whatever rubs, the total only rises if the fish is wet, and only falls if a mitt or the paper
+  // is.
+  claim if @slime.all_dabs() > old @slime.all_dabs() {
+    any place: Place { @is_wet(:fish(place)) }
+  }
+
+  claim if @slime.all_dabs() < old @slime.all_dabs() {
+    @is_wet(:mitt(:left)) or @is_wet(:mitt(:right)) or @is_wet(:paper)
+  }
 
   // A full squeeze is timed while it has the fish, and no mitt has hold after three seconds of it.
   // No other squeeze is timed.
@@ -64,19 +89,42 @@ pub fn Stall.tick(edit self, wish: Wish) {
   // A bounce isn't another catch. It takes the player to toss the fish for that.
   is_kept = @mate.task == :holding or @paper.is_holding_still()
   if is_kept and not @is_on_ice and not @hands.is_touching() { @paper.prolong_landing() }
-  for place in @paper.note_touches(on_paper, @fish.velocity(), @is_on_ice) {
-    @slime.wipe_fish(place)
-  }
+  @slime.wipe_all(@paper.note_touches(on_paper, @fish.velocity(), @is_on_ice))
 
   @is_tap_running = tap.is_running(@hands)
   if @ticks % ticks_per_dab != 0 { return }
   @trade_slime()
-  if @is_tap_running {
-    for rinsed in tap.soaked(@hands, @fish, @paper.sheet) { @slime.rinse(rinsed) }
+  if @is_tap_running { @slime.rinse_all(tap.soaked(@hands, @fish, @paper.sheet)) }
+}
+
+spec fn Stall.is_wet(self, spot: Spot) -> Bool {
+  @is_tap_running and tap.falls_on(spot, @hands, @fish, @paper.sheet)
+}
+
+// Whether a spot is touching something that it can trade slime with.
+spec fn Stall.is_rubbed(self, spot: Spot) -> Bool {
+  is_handled(spot, @hands) or @paper.is_touching and spot is :fish(_) | :paper
+}
+
+// Whether a spot is a mitt that's on the fish or the paper, or is what such a mitt is on.
+spec fn is_handled(spot: Spot, hands: Hands) -> Bool {
+  match spot {
+    :fish(place) => any mitt in hands.mitts {
+      mitt.touched() is some(along) and place_at(along) == place
+    }
+    :mitt(side) => hands.has_paper
+      or any mitt in hands.mitts { mitt.side == side and mitt.touched() is not none }
+    :paper => hands.has_paper
   }
 }
 
 fn Stall.squeeze(edit self, wish: Wish) {
+  claim if wish.is_full_squeeze() and old @verdict is not none {
+    @clench.ticks == old @clench.ticks + 1
+  }
+
+  claim wish.is_full_squeeze() or @clench.ticks == 0
+
   @hands.squeeze(wish, @squirting() is not none or @clench.is_tight())
   is_in_mitts = @verdict is not none or pinch.is_in_a_fist(@hands, @fish)
   @clench.tick(wish.is_full_squeeze(), is_in_mitts)
@@ -120,6 +168,12 @@ fn Stall.move_fish(edit self, is_paper_out: Bool) -> List<Place> {
 }
 
 fn Stall.trade_slime(edit self) {
+  claim @slime.all_dabs() == old @slime.all_dabs()
+  claim identical(self, Stall { ..old self, slime: @slime })
+  claim every spot: Spot {
+    is_handled(spot, @hands) or @slime.dabs(spot) == old @slime.dabs(spot)
+  }
+
   for mitt in @hands.mitts {
     if mitt.touched() is some(along) { @slime.smear(place_at(along), mitt.side) }
     if @hands.has_paper { @slime.wipe_mitt(mitt.side) }

@@ -183,6 +183,52 @@ test "the player can scoop the fish up in the paper, flip it and catch it again"
   expect (stall.paper.catches, stall.slime.paper, stall.slime.total()) == (2, 48, 96)
 }
 
+test "water washes the dabs off paper that's held under it, and off no other paper" {
+  var stall = stall_with(Stall().fish, 4)
+  play(edit stall, hands_at(165.0, 300.0), 1.0)
+  expect stall.is_tap_running and stall.slime.paper == 32
+
+  // The paper's left end is just short of the water, and then its middle is under the spout.
+  play(edit stall, paper_at(410.0, 300.0), 2.0)
+  expect stall.is_tap_running and stall.slime.paper == 32
+  play(edit stall, paper_at(220.0, 300.0), 4.0)
+  expect (stall.slime.paper, stall.slime.on_fish(), stall.slime.total()) == (0, 64, 64)
+}
+
+test "water cleans only the mitt that's under it, and doesn't run for hands above the spout" {
+  var stall = Stall()
+  for _ in 0..3 {
+    stall.slime.smear(9, :left)
+    stall.slime.smear(4, :right)
+  }
+
+  play(edit stall, hands_at(470.0, 180.0), 0.5)
+  play(edit stall, hands_at(165.0, 180.0), 2.0)
+  expect not stall.is_tap_running and stall.slime.total() == 96
+  play(edit stall, hands_at(280.0, 180.0), 0.5)
+  play(edit stall, hands_at(280.0, 300.0), 2.0)
+  expect (stall.slime.left_mitt, stall.slime.right_mitt, stall.slime.total()) == (0, 3, 93)
+}
+
+test "each mitt trades slime with the place that it's on" {
+  var stall = Stall()
+  for _ in 0..4 { stall.slime.wipe_fish(9) }
+  play(edit stall, hands_at(540.0, 590.0), 1.0)
+  play(edit stall, Wish { ..squeezing(540.0, 590.0), strength: 30 }, 2.0)
+  expect stall.touches().map(touch => touch.place) == [9, 4]
+  expect (stall.slime.left_mitt, stall.slime.right_mitt) == (1, 3)
+  expect stall.slime.fish == [6, 6, 6, 6, 3, 6, 6, 6, 6, 1, 6, 6, 6, 6, 6, 6]
+}
+
+test "paper wipes only the places that it touches" {
+  var stall = Stall()
+  play(edit stall, paper_at(300.0, 400.0), 1.0)
+
+  // The sheet ends at 465. The tail drags the fish a little way toward it, as far as joint 10.
+  play(edit stall, paper_at(300.0, 620.0), 1.0)
+  expect stall.slime.fish == [6, 6, 6, 6, 6, 6, 6, 6, 6, 6, 5, 5, 5, 5, 5, 5]
+}
+
 test "taking the paper drops the fish, and wipes the mitts" {
   var stall = cradled()
   play(edit stall, paper_at(540.0, 200.0), 0.1)

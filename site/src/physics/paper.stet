@@ -94,6 +94,20 @@ pub fn Paper.note_touches(
   claim @catches == old @catches + (if @has_caught() and not old @has_caught() { 1 } else { 0 })
   claim if is_on_ice { @catches == old @catches }
 
+  // A place is wiped when it first touches, and not again until the fish has been away.
+  claim @is_touching == not touched.is_empty()
+  claim every place: Place {
+    result.count(other => other == place)
+      == if touched.has(place) and not old @wiped.has(place) { 1 } else { 0 }
+  }
+
+  claim every place in touched { @wiped.has(place) }
+  claim if @is_touching {
+    every place in old @wiped { @wiped.has(place) }
+  } else {
+    result.is_empty()
+  }
+
   had_caught = @has_caught()
   @is_touching = not touched.is_empty()
   @time_empty = if @is_touching { 0.0 } else { @time_empty + tick }
@@ -113,7 +127,14 @@ pub fn Paper.note_touches(
   @has_moved_since_catch = had_caught and (@has_moved_since_catch or own_velocity.length() > 1.0)
 
   var fresh = List<Place>()
-  for place in touched {
+  spec already = @wiped
+  for index, place in touched {
+    invariant @wiped == already + fresh
+    invariant every some_place: Place {
+      is_new = touched[..index].has(some_place) and not already.has(some_place)
+      fresh.count(other => other == some_place) == if is_new { 1 } else { 0 }
+    }
+
     if @wiped.has(place) { continue }
     @wiped.push(place)
     fresh.push(place)

@@ -33,7 +33,14 @@ pub fn Slime.on_mitt(self, side: Side) -> Coat {
   if side == :left { @left_mitt } else { @right_mitt }
 }
 
-pub fn Slime.total(self) -> Int { @on_fish() + @left_mitt + @right_mitt + @paper }
+pub fn Slime.total(self) -> Int {
+  claim result == @all_dabs()
+
+  @on_fish() + @left_mitt + @right_mitt + @paper
+}
+
+// The total as claims know it, which can't overflow.
+pub spec fn Slime.all_dabs(self) -> Int { @fish.sum() + @left_mitt + @right_mitt + @paper }
 
 // Everywhere that a dab can be.
 pub type Spot = fish(Place) | mitt(Side) | paper
@@ -57,7 +64,7 @@ spec fn has_moved(before: Slime, after: Slime, dabs: Int, from: Spot, to: Spot) 
 // Where a mitt touches the fish, a dab moves from the slimier one to the other. A difference of one
 // dab is left alone, or that dab would go back and forth for ever.
 pub fn Slime.smear(edit self, place: Place, side: Side) {
-  claim @total() == old @total()
+  claim @all_dabs() == old @all_dabs()
   claim @fish[place] + @on_mitt(side) == old @fish[place] + old @on_mitt(side)
   claim (@fish[place] - @on_mitt(side)).abs() <= (old @fish[place] - old @on_mitt(side)).abs()
   claim every other: Place { other == place or @fish[other] == old @fish[other] }
@@ -78,7 +85,7 @@ pub fn Slime.smear(edit self, place: Place, side: Side) {
 
 // The paper soaks up a dab from a place on the fish, if there's one there.
 pub fn Slime.wipe_fish(edit self, place: Place) {
-  claim @total() == old @total()
+  claim @all_dabs() == old @all_dabs()
   claim @fish[place] == max(old @fish[place] - 1, 0)
   claim @paper - old @paper == old @fish[place] - @fish[place]
   claim has_moved(old self, self, min(old @dabs(:fish(place)), 1), :fish(place), :paper)
@@ -88,9 +95,20 @@ pub fn Slime.wipe_fish(edit self, place: Place) {
   @paper += 1
 }
 
+pub fn Slime.wipe_all(edit self, places: [Place]) {
+  claim @all_dabs() == old @all_dabs()
+  claim @left_mitt == old @left_mitt and @right_mitt == old @right_mitt
+  claim if places.is_empty() { identical(self, old self) }
+  claim every place: Place {
+    @fish[place] == max(old @fish[place] - places.count(other => other == place), 0)
+  }
+
+  for place in places { @wipe_fish(place) }
+}
+
 // The paper soaks up a dab from a mitt that's holding it.
 pub fn Slime.wipe_mitt(edit self, side: Side) {
-  claim @total() == old @total()
+  claim @all_dabs() == old @all_dabs()
   claim @on_mitt(side) == max(old @on_mitt(side) - 1, 0)
   claim @paper - old @paper == old @on_mitt(side) - @on_mitt(side)
   claim has_moved(old self, self, min(old @dabs(:mitt(side)), 1), :mitt(side), :paper)
@@ -104,9 +122,9 @@ pub fn Slime.wipe_mitt(edit self, side: Side) {
 // Water washes a dab off a mitt or the paper, but it brings out a fresh one on the fish.
 pub fn Slime.rinse(edit self, rinsed: Spot) {
   claim match rinsed {
-    :fish(place) => @total() == old @total() + min(full_coat - old @fish[place], 1)
-    :mitt(side) => @total() == old @total() - min(old @on_mitt(side), 1)
-    :paper => @total() == old @total() - min(old @paper, 1)
+    :fish(place) => @all_dabs() == old @all_dabs() + min(full_coat - old @fish[place], 1)
+    :mitt(side) => @all_dabs() == old @all_dabs() - min(old @on_mitt(side), 1)
+    :paper => @all_dabs() == old @all_dabs() - min(old @paper, 1)
   }
 
   // The dab comes or goes where the water falls, and nowhere else.
@@ -131,5 +149,31 @@ pub fn Slime.rinse(edit self, rinsed: Spot) {
       @paper -= 1
       @net_rinsed -= 1
     }
+  }
+}
+
+pub fn Slime.rinse_all(edit self, spots: [Spot]) {
+  claim every spot: Spot {
+    (had, times) = (old @dabs(spot), spots.count(other => other == spot))
+    @dabs(spot) == if spot is :fish(_) { min(had + times, 6) } else { max(had - times, 0) }
+  }
+
+  claim every place: Place {
+    is_listed_once = spots.has(:fish(place)) and spots.count(spot => spot == :fish(place)) <= 1
+    if is_listed_once { @dabs(:fish(place)) == min(old @dabs(:fish(place)) + 1, 6) }
+  }
+
+  claim if @all_dabs() > old @all_dabs() {
+    any place: Place { spots.has(:fish(place)) }
+  }
+
+  claim if @all_dabs() < old @all_dabs() {
+    spots.has(:mitt(:left)) or spots.has(:mitt(:right)) or spots.has(:paper)
+  }
+
+  for spot in spots {
+    invariant @all_dabs() <= old @all_dabs() or any place: Place { spots.has(:fish(place)) }
+
+    @rinse(spot)
   }
 }
