@@ -1,5 +1,5 @@
 // The whole stall, and one tick of its life.
-import ./physics/contact
+import ./physics/contact { Contact }
 import ./physics/fish { Fish, place_at }
 import ./physics/hands { Hands, Wish }
 import ./physics/mate { Holding, Mate }
@@ -155,6 +155,10 @@ fn Stall.carry_paper(edit self, wish: Wish) -> Bool {
 
 // Returns the places that touch the paper.
 fn Stall.move_fish(edit self, is_paper_out: Bool) -> List<Place> {
+  // Every touch goes by the slime as it really lies.
+  claim before Contact.resolve(_, _, counted) { counted == old @slime }
+  claim before pinch.resolve(_, _, counted, _) { counted == old @slime }
+
   @fish.begin_tick()
   @hands.cradle(edit @fish, @slime)
   @verdict = pinch.resolve(edit @hands, edit @fish, @slime, @clench)

@@ -21,6 +21,12 @@ pub fn Contact.place(self) -> Place { place_at(@along) }
 
 // Pushes the fish out of the surface, and drags on it as hard as that push and the traction allow.
 pub fn Contact.resolve(self, edit fish: Fish, slime: Slime) {
+  // The slime that counts is that of the place touched.
+  claim grip.traction.calls.size == 1
+  claim before grip.traction(surface, coat, _) {
+    surface == @surface and coat == slime.fish[place_at(@along)]
+  }
+
   motion = fish.shift_at(@along) - @shift
   lift = (wedging_speed * tick - motion.dot(@normal)).clamp(0.0, @depth)
   slide = motion - @normal * motion.dot(@normal)
@@ -31,6 +37,8 @@ pub fn Contact.resolve(self, edit fish: Fish, slime: Slime) {
 
 // Returns whether the fish touches the ice.
 pub fn lie_on_ice(edit fish: Fish, slime: Slime) -> Bool {
+  claim before Contact.resolve(contact, _, counted) { contact.surface == :ice and counted == slime }
+
   var is_touching = false
   for joint in 0..=place_count {
     along = F64(joint)

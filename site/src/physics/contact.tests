@@ -29,6 +29,33 @@ test "it slithers further head first than tail first" {
   expect distance_slid(-250.0) > 150.0
 }
 
+// How far a touch on this place holds it back as it slides, once these places have been wiped dry.
+fn drag_on(touched: Place, wiped: [Place], surface: Surface, speed: F64 = 1000.0) -> F64 {
+  var slime = Slime(), fish = Fish(at(800.0, 300.0))
+  for place in wiped {
+    for _ in 0..6 { slime.wipe_fish(place) }
+  }
+
+  fish.launch(at(speed, 0.0))
+  fish.begin_tick()
+  along = F64(touched) + 0.5
+  start = fish.point_at(along).x
+  Contact { along, normal: up, depth: 0.25, surface }.resolve(edit fish, slime)
+  start - fish.point_at(along).x
+}
+
+test "the slime that counts is that of the place touched" {
+  // These are the tractions on a full coat and on none, and the drag is that share of the lift.
+  (surface, slimy, dry) =
+    each((Surface.ice, 0.02, 0.08), (Surface.mitt(0), 0.4, 1.12), (Surface.paper(0), 0.04, 0.28))
+  for touched in 0..place_count {
+    others = List.filled_by(place_count, place => Place(place)).filter(place => place != touched)
+    expect drag_on(touched, others, surface).is_near(slimy * 0.25, 1e-6)
+    expect drag_on(touched, [touched], surface).is_near(dry * 0.25, 1e-6)
+    expect drag_on(touched, [touched], surface, speed: -1000.0).is_near(dry * -0.375, 1e-6)
+  }
+}
+
 fn expect_whole(fish: Fish, give: F64) {
   for place in 0..place_count {
     (ahead, behind) = (fish.beads[place].position, fish.beads[place + 1].position)

@@ -130,23 +130,34 @@ fn Hands.place_mitts(edit self) {
   }
 }
 
-// A palm is two round pads side by side. They only push upward, so the hands can be lowered past
-// the fish and then scoop it up.
 pub fn Hands.cradle(edit self, edit fish: Fish, slime: Slime) {
+  claim before Mitt.cradle(_, _, counted, _) { counted == slime }
+
   axis = @axis()
   for edit mitt in @mitts {
     mitt.cradled = none
-    if @has_paper or mitt.pinched is not none { continue }
-    for offset in [-14.0, 14.0] {
-      pad = mitt.position + axis * offset - axis.turned() * palm_drop
-      along = fish.nearest(pad)
-      gap = fish.point_at(along) - pad
-      depth = radius_at(along) + pad_radius - gap.length()
-      if depth <= 0.0 or gap.y >= 0.0 { continue }
-      surface = Surface.mitt(slime.on_mitt(mitt.side))
-      contact = Contact { along, normal: gap.direction(), depth, surface, shift: mitt.shift }
-      contact.resolve(edit fish, slime)
-      mitt.cradled = along
-    }
+    if not @has_paper and mitt.pinched is none { mitt.cradle(edit fish, slime, axis) }
+  }
+}
+
+// A palm is two round pads side by side. They only push upward, so the hands can be lowered past
+// the fish and then scoop it up.
+fn Mitt.cradle(edit self, edit fish: Fish, slime: Slime, axis: Vector) {
+  // Each mitt has its own slime.
+  spec own = if old @side == :left { slime.left_mitt } else { slime.right_mitt }
+  claim before Contact.resolve(contact, _, counted) {
+    contact.surface == :mitt(own) and counted == slime
+  }
+
+  for offset in [-14.0, 14.0] {
+    pad = @position + axis * offset - axis.turned() * palm_drop
+    along = fish.nearest(pad)
+    gap = fish.point_at(along) - pad
+    depth = radius_at(along) + pad_radius - gap.length()
+    if depth <= 0.0 or gap.y >= 0.0 { continue }
+    surface = Surface.mitt(slime.on_mitt(@side))
+    contact = Contact { along, normal: gap.direction(), depth, surface, shift: @shift }
+    contact.resolve(edit fish, slime)
+    @cradled = along
   }
 }

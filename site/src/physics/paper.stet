@@ -60,6 +60,11 @@ pub fn Paper.follow(edit self, held: Sheet) -> Bool {
 
 // Holds up whatever lies on the paper, and returns the places that touch it.
 pub fn Paper.support(self, edit fish: Fish, slime: Slime) -> List<Place> {
+  // It grips by its catches, whatever it has soaked up.
+  claim before Contact.resolve(contact, _, counted) {
+    contact.surface == :paper(@catches) and counted == slime
+  }
+
   var touched = List<Place>()
   for joint in 0..=place_count {
     contact = @contact(fish, F64(joint)) else continue

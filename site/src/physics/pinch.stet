@@ -22,6 +22,10 @@ fn within_grasp(mitt: Mitt, fish: Fish) -> F64? {
 }
 
 fn touch(mitt: Mitt, along: F64, slime: Slime) -> Touch {
+  claim result.place == place_at(along) and result.fish_slime == slime.fish[result.place]
+  claim result.mitt_slime == if mitt.side == :left { slime.left_mitt } else { slime.right_mitt }
+  claim result.squeeze == mitt.squeeze.to_int_clamped(0, 100)
+
   place = place_at(along)
   Touch {
     place,
@@ -32,6 +36,11 @@ fn touch(mitt: Mitt, along: F64, slime: Slime) -> Touch {
 }
 
 pub fn touches(hands: Hands, slime: Slime) -> List<Touch> {
+  claim result.size == hands.mitts.count(mitt => mitt.pinched is not none)
+  claim every mitt in hands.mitts {
+    if mitt.pinched is some(along) { result.has(touch(mitt, along, slime)) }
+  }
+
   hands.mitts.filter_map(mitt => touch(mitt, try mitt.pinched, slime))
 }
 
@@ -48,6 +57,14 @@ pub fn is_in_a_fist(hands: Hands, fish: Fish) -> Bool {
 // Returns none if neither mitt has hold of the fish.
 pub fn resolve(edit hands: Hands, edit fish: Fish, slime: Slime, clench: Clench) -> Verdict? {
   claim if clench.is_jammed() { result is none }
+
+  // The verdict is the grip's, on the places that the mitts have hold of.
+  claim (result is none) == touches(hands, slime).is_empty()
+  claim if result is some(verdict) {
+    any grip.judge(judged, _) returned answer {
+      answer == verdict and judged == touches(hands, slime)
+    }
+  }
 
   for index, edit mitt in hands.mitts {
     invariant if clench.is_jammed() {
