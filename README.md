@@ -41,6 +41,8 @@ was emulated. Nobody has listened to the sounds.
 - **Morag has the fish back on your side within 10 seconds.** If it's still loose on hers after 6,
   say because it keeps glancing off your mitts, she heaves it high over them. A fish that's in your
   own mitts or paper is yours, even if you hold it out over her side, and that time doesn't count.
+  If she was about to send it back, she waits until you lose it. A fish that you haven't gripped is
+  still loose while any of it lies on the ice or in her paper.
 - **The ice takes no slime.** The drops that fly about are water.
 
 ## The rules, and how they're checked

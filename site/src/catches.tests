@@ -2,6 +2,7 @@
 import random { Rng }
 import ./physics/fish { Fish, posed }
 import ./physics/hands { Wish }
+import ./physics/mate { her_side }
 import ./physics/space { at, tick }
 import ./player { Player, after_wiping, between }
 import ./stall { put_in, stall_with }
@@ -138,4 +139,71 @@ test "it's back within ten seconds wherever the hands are, and whatever they're 
     var player = landing(edit rng, wish, 1020.0)
     expect_it_back(edit player)
   }
+}
+
+// Waits, and expects that Morag sends nothing back out of the player's mitts or paper.
+fn expect_no_snatch(edit player: Player, seconds: F64) {
+  for _ in 0..(seconds / tick).to_int_clamped() {
+    (was_held, task) = (player.has_the_fish(), player.stall.mate.task)
+    player.wait(tick)
+    if task != :sending and player.stall.mate.task == :sending { expect not was_held }
+  }
+}
+
+fn expect_it_stays_on_her_side(edit player: Player) {
+  for _ in 0..15 {
+    player.wait(1.0)
+    expect player.stall.fish.center().x > her_side and not player.calls.has(:sent_back)
+  }
+}
+
+// The hands settle at `wish`, and then a fish that faces Morag is let down onto them.
+fn holding_out(wish: Wish, x: F64) -> Player {
+  var player = Player { wish, stall: stall_with(Fish(at(400.0, -3000.0)), 0, catches: 10) }
+  player.wait(1.0)
+  put_in(edit player.stall, posed(at(x, wish.target.y - 20.0), 0.0, 0.0))
+  player
+}
+
+test "she leaves a fish that's held out over her side in the mitts, on the palms or in the paper" {
+  reaching = Wish { target: at(770.0, 300.0), spread: 220, strength: 45 }
+  wish = each(
+    Wish { ..reaching, squeezing: [:left, :right] },
+    Wish { ..reaching, spread: 180, tilt: 10 },
+    Wish { ..reaching, has_paper: true, tilt: -20 },
+  )
+  var player = holding_out(wish, 870.0)
+  expect_it_stays_on_her_side(edit player)
+  expect player.has_the_fish() and player.stall.mate.task == :watching
+
+  player.wish = Wish { ..out_of_the_way, has_paper: wish.has_paper }
+  expect_it_back(edit player)
+}
+
+test "she leaves a fish that's gripped as it lies on her ice, even if she was about to fetch it" {
+  wish = Wish { target: at(770.0, 600.0), spread: 220, strength: 45 }
+  var player = Player { wish, stall: stall_with(Fish(at(1100.0, 585.0)), 0) }
+  player.wait(each(0.0, 0.6))
+  player.squeeze()
+  expect_it_stays_on_her_side(edit player)
+  expect player.stall.verdict == :holds and player.stall.is_on_ice
+  player.wish = out_of_the_way
+  expect_it_back(edit player)
+  expect player.calls.has(:sent_back)
+}
+
+test "she never takes it from the player, however it lands on hands that reach over" (seed: u32) {
+  var rng = random.new(seed)
+  wish = Wish {
+    target: at(770.0, between(edit rng, 300.0, 616.0)),
+    tilt: rng.between(-45, 45),
+    spread: rng.between(150, 220),
+    squeezing: if rng.chance(0.5) { [:left, :right] } else { [] },
+    strength: 45,
+    has_paper: rng.chance(0.3),
+  }
+
+  var player = holding_out(wish, between(edit rng, 830.0, 920.0))
+  expect_no_snatch(edit player, 12.0)
+  expect player.longest_away < 10.0
 }

@@ -31,7 +31,7 @@ pub fn Player.move(edit self, x: F64, y: F64, seconds: F64) {
   }
 }
 
-fn Player.has_the_fish(self) -> Bool {
+pub fn Player.has_the_fish(self) -> Bool {
   if @stall.verdict is not none { return true }
   (in_mitts, in_paper) = (@stall.hands.is_touching(), @stall.paper.is_touching)
   not @stall.is_on_ice and if @wish.has_paper { in_paper } else { in_mitts and not in_paper }

@@ -79,6 +79,13 @@ pub fn Stall.tick(edit self, wish: Wish) {
   claim @verdict is none or @clench.ticks <= 3 * 480
   claim is_full or @clench.ticks == 0
 
+  // Morag is told whether the player has the fish: in a grip, or off the ice and borne by nothing
+  // but their own palms or paper.
+  spec is_on_palms = old @hands.is_touching() and not old @paper.is_touching
+  spec is_borne = if wish.has_paper { old @paper.is_touching } else { is_on_palms }
+  spec is_players = old @verdict is not none or is_borne and not old @is_on_ice
+  claim before Mate.work(_, _, _, _, is_loose, _) { is_loose != is_players }
+
   @ticks += 1
   @hands.follow(wish)
   @squeeze(wish)

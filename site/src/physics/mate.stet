@@ -48,7 +48,11 @@ pub fn Mate.work(
   is_loose: Bool,
   player: Vector,
 ) {
-  @time_on_task += tick
+  // She leaves alone a fish that's the player's, and that time doesn't count.
+  claim is_loose or identical(fish, old fish)
+  claim is_loose or @time_waited == 0.0 or identical(@time_waited, old @time_waited)
+
+  if is_loose or @task == :sending { @time_on_task += tick }
   is_hers = fish.center().x > her_side
   if not is_hers { @time_waited = 0.0 } else if is_loose { @time_waited += tick }
   match @task {
@@ -61,12 +65,13 @@ pub fn Mate.work(
 
       if is_loose and @is_out_of_patience() { @start(:fetching) }
       if is_hers and holding == :fish_in_paper { @start(:holding) }
-      if is_hers and is_on_ice and fish.velocity().length() < 150.0 { @start(:fetching) }
+      is_stranded = is_loose and is_on_ice and fish.velocity().length() < 150.0
+      if is_hers and is_stranded { @start(:fetching) }
     }
     :holding => {
       @move_to(home + at(0.0, @time_on_task * 40.0), paper_width)
       if holding != :fish_in_paper or not is_hers { return @start(:watching) }
-      if @time_on_task > 1.2 { @send(edit fish, lob(fish, player)) }
+      if is_loose and @time_on_task > 1.2 { @send(edit fish, lob(fish, player)) }
     }
     :fetching => {
       @move_to(at(min(fish.center().x + 60.0, 1300.0), ice_level - 70.0), 110.0)
@@ -74,7 +79,7 @@ pub fn Mate.work(
 
       // A player who has the paper gets a throw to catch in it.
       velocity = if holding == :nothing { lob(fish, player) } else { shove(fish) }
-      if @time_on_task > 0.8 { @send(edit fish, velocity) }
+      if is_loose and @time_on_task > 0.8 { @send(edit fish, velocity) }
     }
     :sending => {
       @velocity = @velocity * (1.0 - 9.0 * tick)
