@@ -22,6 +22,15 @@ Your tricks and your best rally are kept in the browser. A reload brings a fresh
 It's written in Stet, whose pages are experimental. It has only been tried in Chromium, where touch
 was emulated. Nobody has listened to the sounds.
 
+## An open question
+
+**Should the spring follow the squeeze?** The brief says which way a squeeze shoots the fish. But a
+fish that's still in the mitts after 3 seconds at full strength always springs toward Morag, since
+the other way may be blocked. In games drawn from all over the player's side, about one full squeeze
+in seven ends like that. Mostly the squeeze has already sent the fish to the near wall, and it has
+stuck there or come back. In about one in 150, the spring goes against the squeeze with no wall to
+blame. Tests keep those under one in six and one in sixty.
+
 ## Where the brief was silent
 
 - **Rinsing works both ways.** Water washes dabs off the mitts and the paper, but brings out fresh
@@ -31,9 +40,9 @@ was emulated. Nobody has listened to the sounds.
   starts. A gentler one can hold. With the hands still, the fish is out of both mitts within 5
   seconds at the starting spread, and within 10 at any other.
 - **A full squeeze runs its course.** After 1.5 seconds on the fish, a mitt that has lost it can't
-  take it again. After 3, a fish that's still in the mitts is jammed, usually against the wall, and
-  springs out toward Morag whichever end was squeezed. The mitts grip afresh once you let go or ease
-  off, or the fish has been out of them for a second.
+  take it again. After 3, a fish that's still in the mitts, or has slid back into them, springs out
+  toward Morag whichever end was squeezed. The mitts grip afresh once you let go or ease off, or the
+  fish has been out of them for a second.
 - **A catch in paper** is 0.4 seconds of lying in it, clear of the ice, or 0.6 seconds at rest there,
   in any shape and however little of the fish touches. Each landing wipes one dab from each place
   that it touches. Slime that the paper has soaked up doesn't make it slippery. A bounce is

@@ -2,8 +2,10 @@
 import random
 import ./physics/fish { Fish, posed, radius_at }
 import ./physics/hands { Wish }
+import ./physics/pinch
 import ./physics/space { at, tick }
 import ./player { Player, after_wiping, between }
+import ./rules/slime { Side }
 import ./stall { Stall, stall_with }
 
 // A fish that lies through a closed mitt isn't out of it, even if the mitt has no hold.
@@ -59,7 +61,8 @@ test "it gets out when the squeeze drives it against the wall" {
   expect 0.0 < time_to_escape(edit player) < 5.0
 }
 
-test "it gets out of any full squeeze, wherever it lies or has been carried to" (seed: u32) {
+// A full squeeze begins on or near a fish that lies anywhere, or has been carried anywhere.
+fn drawn_squeeze(seed: u32) -> Player {
   var rng = random.new(seed)
   (x, angle) = (between(edit rng, 190.0, 800.0), between(edit rng, 0.0, 6.3))
   var player = Player { stall: stall_with(posed(at(x, 400.0), angle, 0.0), rng.below(7)) }
@@ -77,7 +80,85 @@ test "it gets out of any full squeeze, wherever it lies or has been carried to" 
     player.wish.strength = 100
   }
 
+  player
+}
+
+test "it gets out of any full squeeze, wherever it lies or has been carried to" (seed: u32) {
+  var player = drawn_squeeze(seed)
   expect time_to_escape(edit player) < time_allowed(player.wish)
+}
+
+// A spring overrules the squeeze if it goes the other way, although the fish hasn't met the wall.
+type Ending = missed | squirted | sprang | overruled
+
+fn ending(edit player: Player) -> Ending {
+  var is_sent_to_morag: Bool? = none, has_met_wall = false
+  for _ in 0..5 * 480 {
+    (nose, tail) = (player.stall.fish.point_at(0.0).x, player.stall.fish.point_at(16.0).x)
+    has_met_wall = has_met_wall or min(nose, tail) < 80.0
+    if player.stall.squirting() is some(way) {
+      is_sent_to_morag = (way == :head_first) == (nose > tail)
+    }
+
+    is_in_mitts =
+      player.stall.verdict is not none or pinch.is_in_a_fist(player.stall.hands, player.stall.fish)
+    player.wait(tick)
+    if is_in_mitts and player.stall.clench.is_jammed() {
+      return if has_met_wall or is_sent_to_morag == true { :sprang } else { :overruled }
+    }
+
+    if is_sent_to_morag is not none and player.stall.clench.ticks == 0 { break }
+  }
+
+  if is_sent_to_morag is none { :missed } else { :squirted }
+}
+
+test "few full squeezes end in a spring, and hardly any in one that overrules them" {
+  set_time_limit(120s)
+  endings = List.filled_by(1000, seed => {
+    var player = drawn_squeeze(u32(seed))
+    ending(edit player)
+  })
+
+  squeezes = endings.count(end => end != :missed)
+  springs = endings.count(end => end is :sprang | :overruled)
+
+  // These come to about one in seven and one in 150. Any change to the motion deals the games
+  // afresh, and the limits leave room for that.
+  expect squeezes > 500 and 0 < springs <= squeezes / 6
+  expect endings.count(end => end == :overruled) <= squeezes / 60
+}
+
+test "on open ice it shoots the way that the brief says, whichever way it faces and however dry" {
+  (angle, dabs, sides) = (
+    each(0.0, 180.0).to_radians(),
+    each(0, 3, 6),
+    each<List<Side>>([:left], [:right], [:left, :right]),
+  )
+  var start = Player {
+    wish: Wish { spread: 72 },
+    stall: stall_with(posed(at(540.0, 580.0), angle, 0.0), dabs),
+  }
+
+  var ways = Set<Bool>()
+  for x in 320..=760 by 10 {
+    var player = copy start
+    player.point(F64(x), 590.0, 1.0)
+    player.wish.squeezing = sides
+    player.wait(0.05)
+    touches = player.stall.touches()
+    is_behind = touches.all(touch => touch.place >= 5)
+    if touches.size < sides.size or not is_behind and touches.any(touch => touch.place >= 5) {
+      continue
+    }
+
+    while player.stall.verdict is not none { player.wait(tick) }
+    forward = player.stall.fish.velocity().x * angle.cos()
+    expect not player.stall.clench.is_jammed() and (forward > 0.0) == is_behind
+    ways.add(is_behind)
+  }
+
+  expect ways.size == 2
 }
 
 test "a gentler squeeze holds for as long as it's kept up" {

@@ -15,7 +15,8 @@ import ./rules/slime { Slime, Spot }
 // Things that touch trade a dab of slime about six times a second.
 const ticks_per_dab = 80
 
-// How a jammed fish springs off the near wall, which is the only one within reach.
+// How a jammed fish springs out. That's always away from the near wall, which is what most often
+// stops it or sends it back into the mitts.
 const rebound = at(700.0, -200.0)
 
 pub type Stall {
@@ -78,6 +79,7 @@ pub fn Stall.tick(edit self, wish: Wish) {
   claim if is_full and old @verdict is not none { @clench.ticks == old @clench.ticks + 1 }
   claim @verdict is none or @clench.ticks <= 3 * 480
   claim is_full or @clench.ticks == 0
+  claim @clench.ticks <= old @clench.ticks + 1
 
   // Morag is told whether the player has the fish: in a grip, or off the ice and borne by nothing
   // but their own palms or paper.
@@ -85,6 +87,9 @@ pub fn Stall.tick(edit self, wish: Wish) {
   spec is_borne = if wish.has_paper { old @paper.is_touching } else { is_on_palms }
   spec is_players = old @verdict is not none or is_borne and not old @is_on_ice
   claim before Mate.work(_, _, _, _, is_loose, _) { is_loose != is_players }
+
+  // So nothing throws a fish that the player has, until a full squeeze has lasted three seconds.
+  claim if is_players and old @clench.ticks < 3 * 480 { Fish.launch never called }
 
   @ticks += 1
   @hands.follow(wish)
@@ -131,6 +136,15 @@ fn Stall.squeeze(edit self, wish: Wish) {
   }
 
   claim wish.is_full_squeeze() or @clench.ticks == 0
+  claim @clench.ticks <= old @clench.ticks + 1
+
+  // The fish springs out just if it's still in the mitts after three seconds, and toward Morag.
+  spec was_held = old @verdict is not none
+  claim if (was_held or pinch.is_in_a_fist(@hands, old @fish)) and @clench.ticks > 3 * 480 {
+    every bead in @fish.beads { bead.velocity.x > 0.0 }
+  } else {
+    identical(@fish, old @fish)
+  }
 
   @hands.squeeze(wish, @squirting() is not none or @clench.is_tight())
   is_in_mitts = @verdict is not none or pinch.is_in_a_fist(@hands, @fish)

@@ -92,6 +92,38 @@ test "it gets out of a full squeeze wherever it's gripped" {
   expect squeezed_at(F64(x * 10), 3.5).verdict is none
 }
 
+// The fish lies where it starts, and a full squeeze at `x` has just run its three seconds.
+fn jammed_at(x: F64) -> Stall {
+  var stall = Stall()
+  play(edit stall, hands_at(x, 590.0), 1.0)
+  for _ in 0..1440 { stall.clench.tick(true, true) }
+  stall
+}
+
+test "a fish that's still in the mitts springs toward Morag, whichever end they're on" {
+  x = each(400.0, 690.0)
+  var stall = jammed_at(x)
+  play(edit stall, squeezing(x, 590.0), 0.1)
+  expect stall.verdict is none and stall.fish.velocity().x > 600.0
+}
+
+test "a fish that's already out of them doesn't spring, and a second later they grip again" {
+  var stall = jammed_at(200.0)
+  start = stall.fish.center()
+  play(edit stall, squeezing(200.0, 590.0), 0.95)
+  expect stall.clench.is_jammed() and (stall.fish.center() - start).length() < 1.0
+  play(edit stall, squeezing(200.0, 590.0), 0.1)
+  play(edit stall, squeezing(480.0, 590.0), 0.3)
+  expect stall.verdict is not none
+}
+
+test "nor does one that lies across the open mitt" {
+  var stall = jammed_at(330.0)
+  start = stall.fish.center()
+  play(edit stall, Wish { ..hands_at(330.0, 590.0), squeezing: [:left] }, 0.5)
+  expect stall.clench.is_jammed() and (stall.fish.center() - start).length() < 1.0
+}
+
 test "a grip that holds carries the fish, and doesn't creep along it" {
   var stall = squeezed_at(540.0, 0.2)
   start = stall.touches().map(touch => touch.place)

@@ -58,6 +58,12 @@ pub fn is_in_a_fist(hands: Hands, fish: Fish) -> Bool {
 pub fn resolve(edit hands: Hands, edit fish: Fish, slime: Slime, clench: Clench) -> Verdict? {
   claim if clench.is_jammed() { result is none }
 
+  // A closed mitt has whatever is within its grasp, until a full squeeze has run its course.
+  claim every index, mitt in old hands.mitts {
+    may_hold = clench.allows_hold(mitt.pinched is not none) and mitt.is_closed() and not old hands.has_paper
+    identical(hands.mitts[index].pinched, if may_hold { within_grasp(mitt, old fish) } else { none })
+  }
+
   // The verdict is the grip's, on the places that the mitts have hold of.
   claim (result is none) == touches(hands, slime).is_empty()
   claim if result is some(verdict) {

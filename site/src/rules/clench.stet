@@ -22,6 +22,13 @@ pub fn Clench.tick(edit self, is_full_squeeze: Bool, is_in_mitts: Bool) {
   claim if is_full_squeeze and old @ticks > 0 and old @ticks_out < 480 { @ticks == old @ticks + 1 }
   claim if is_in_mitts { @ticks_out == 0 } else { @ticks_out <= old @ticks_out + 1 }
 
+  // The clock starts with the fish in the mitts and never runs fast. It starts over when the squeeze
+  // eases, or the fish has been out for a second.
+  claim @ticks == 0 or @ticks == old @ticks + 1
+  claim if old @ticks == 0 { (@ticks > 0) == (is_full_squeeze and is_in_mitts) }
+  claim if not is_full_squeeze or not is_in_mitts and old @ticks_out >= 480 { @ticks == 0 }
+  claim if @ticks > 0 and not is_in_mitts { @ticks_out == old @ticks_out + 1 }
+
   @ticks_out = if is_in_mitts { 0 } else { @ticks_out + 1 }
   is_under_way = is_in_mitts or @ticks > 0 and @ticks_out <= getaway_ticks
   if is_full_squeeze and is_under_way { @ticks += 1 } else { self = Clench() }
@@ -33,7 +40,7 @@ pub fn Clench.is_jammed(self) -> Bool { @ticks > jam_ticks }
 // Once it's tight, a mitt that has lost the fish can't take it again, and so can't send it back
 // into the other.
 pub fn Clench.allows_hold(self, has_hold: Bool) -> Bool {
-  claim if @ticks == 0 { result }
+  claim result == (@ticks <= if has_hold { 3 * 480 } else { 3 * 240 })
 
   not @is_jammed() and (has_hold or not @is_tight())
 }
