@@ -1,4 +1,6 @@
+import random
 import ./physics/space { ice_level, tick }
+import ./player { between }
 
 fn play(edit stall: Stall, wish: Wish, seconds: F64) {
   for _ in 0..(seconds / tick).to_int_clamped() { stall.tick(wish) }
@@ -275,6 +277,21 @@ test "Morag throws the fish to a player who has the paper" {
   expect stall.paper.has_caught() and stall.fish.center().x < 700.0
 }
 
+// Plays, and expects the fish to be whole and in the stall after every tick.
+fn play_whole(edit stall: Stall, wish: Wish, seconds: F64) {
+  for _ in 0..(seconds / tick).to_int_clamped() {
+    stall.tick(wish)
+    expect stall.hands.center == hands.within_reach(stall.hands.center)
+    expect stall.fish.beads.all(
+      bead => 0.0 < bead.position.x < space.width and bead.position.y < ice_level
+    )
+    for place in 0..16 {
+      (ahead, behind) = (stall.fish.beads[place].position, stall.fish.beads[place + 1].position)
+      expect (ahead - behind).length().is_near(20.0, 5.0)
+    }
+  }
+}
+
 data Move { x: u8, y: u8, tilt: i8, is_left: Bool, is_right: Bool, has_paper: Bool, tenths: u8 }
 
 test "however the hands move, the fish stays whole and in the stall, and can be reached again" (
@@ -286,21 +303,46 @@ test "however the hands move, the fish stays whole and in the stall, and can be 
     (wish.tilt, wish.has_paper) = (Int(move.tilt) % 46, move.has_paper)
     if move.is_left { wish.squeezing.push(:left) }
     if move.is_right { wish.squeezing.push(:right) }
-    play(edit stall, wish, F64(move.tenths % 8 + 1) / 10.0)
-    expect stall.hands.center == hands.within_reach(stall.hands.center)
-    for place in 0..16 {
-      (ahead, behind) = (stall.fish.point_at(F64(place)), stall.fish.point_at(F64(place + 1)))
-      expect 0.0 < ahead.x < space.width and ahead.y < ice_level
-      expect (ahead - behind).length().is_near(20.0, 5.0)
-    }
+    play_whole(edit stall, wish, F64(move.tenths % 8 + 1) / 10.0)
   }
 
   var waited = 0.0
   while stall.fish.center().x > mate.her_side {
-    play(edit stall, hands_at(400.0, 130.0), 0.5)
+    play_whole(edit stall, hands_at(400.0, 130.0), 0.5)
     waited += 0.5
     expect waited < 10.0
   }
+}
+
+// Half of these moves go for the fish, so it's knocked about far more than by those above.
+fn play_roughly(seed: u32) {
+  var rng = random.new(seed), stall = Stall()
+  for _ in 0..16 {
+    var wish = Wish {
+      target: at(between(edit rng, 110.0, 770.0), between(edit rng, 130.0, 616.0)),
+      tilt: if rng.chance(0.5) { rng.between(-45, 45) } else { 0 },
+      spread: if rng.chance(0.5) { rng.between(72, 220) } else { 112 },
+      strength: if rng.chance(0.5) { rng.between(30, 100) } else { 100 },
+      has_paper: rng.chance(0.2),
+    }
+
+    if rng.chance(0.5) {
+      wish.target = stall.fish.center() + at(between(edit rng, -150.0, 150.0), 0.0)
+    }
+
+    if rng.chance(0.6) {
+      wish.squeezing = [:left, :right]
+      if rng.chance(0.3) { _ = wish.squeezing.remove(rng.below(2)) }
+    }
+
+    play_whole(edit stall, wish, (F64(rng.between(48, 700)) + 0.5) * tick)
+  }
+}
+
+test "it's whole at every tick of a rough game" (seed: u32) { play_roughly(seed) }
+
+test "it's whole when it's rammed into the wall, caught on the paper's edge or pulled by both mitts" {
+  play_roughly(each(675, 336, 895))
 }
 
 test "hands that take the paper at full speed don't overshoot their reach" {

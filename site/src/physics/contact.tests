@@ -67,11 +67,13 @@ fn expect_whole(fish: Fish, give: F64) {
 fn throw(velocity: Vector) {
   var fish = Fish(at(800.0, 300.0))
   fish.launch(velocity)
-  fall_and_slide(edit fish, 0.8)
 
-  // A wall stops a bead after the spine has had its say, so an impact can squash a place by as much
-  // as a bead travels in one tick.
-  expect_whole(fish, 4.6)
+  // An impact can squash a place for a moment.
+  for _ in 0..384 {
+    fall_and_slide(edit fish, tick)
+    expect_whole(fish, 4.6)
+  }
+
   fall_and_slide(edit fish, 6.0)
   expect_whole(fish, 0.5)
 }

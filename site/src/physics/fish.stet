@@ -3,9 +3,12 @@
 // Each tick lets the beads coast, then moves them to where the spine and whatever they touch allow,
 // and takes their new velocities from how far they went.
 import ../rules/body { Joint, Place, place_count }
-import ./space { Vector, approach, at, gravity, mix, tick }
+import ./space { Vector, approach, at, gravity, ice_level, mix, tick }
 
 pub const place_length = 20.0
+
+// How much a knock or a pull may squash or stretch a place.
+const most_give = 4.5
 
 const top_speed = 2200.0
 
@@ -139,14 +142,39 @@ pub fn Fish.begin_tick(edit self) {
 }
 
 pub fn Fish.end_tick(edit self) {
+  @hold_together()
   for edit bead in @beads {
     bead.velocity = ((bead.position - bead.previous) / tick).limited_to(top_speed)
   }
 }
 
-fn Fish.keep_length(edit self, place: Place) {
-  span = @beads[place + 1].position - @beads[place].position
-  excess = span - span.direction() * place_length
+// Whatever the fish touches moves its beads after the spine has had its say, so a hard knock or a
+// pull can leave a place far from its length. Mending one disturbs the next, so this goes round
+// again.
+fn Fish.hold_together(edit self) {
+  for _ in 0..place_count {
+    var is_whole = true
+    for place in 0..place_count {
+      strain = @span(place).length() - place_length
+      if strain.abs() <= most_give { continue }
+      @keep_length(place, length: place_length + strain.sign() * most_give * 0.8)
+      is_whole = false
+
+      // That mustn't drive a squashed nose or tail into the ice.
+      for joint in place..=place + 1 {
+        @beads[joint].position.y = min(@beads[joint].position.y, ice_level - 1.0)
+      }
+    }
+
+    if is_whole { return }
+  }
+}
+
+fn Fish.span(self, place: Place) -> Vector { @beads[place + 1].position - @beads[place].position }
+
+fn Fish.keep_length(edit self, place: Place, length: F64 = place_length) {
+  span = @span(place)
+  excess = span - span.direction() * length
   share = masses[place + 1] / (masses[place] + masses[place + 1])
   @beads[place].position += excess * share
   @beads[place + 1].position -= excess * (1.0 - share)

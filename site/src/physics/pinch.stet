@@ -60,8 +60,12 @@ pub fn resolve(edit hands: Hands, edit fish: Fish, slime: Slime, clench: Clench)
 
   // A closed mitt has whatever is within its grasp, until a full squeeze has run its course.
   claim every index, mitt in old hands.mitts {
-    may_hold = clench.allows_hold(mitt.pinched is not none) and mitt.is_closed() and not old hands.has_paper
-    identical(hands.mitts[index].pinched, if may_hold { within_grasp(mitt, old fish) } else { none })
+    may_hold =
+      clench.allows_hold(mitt.pinched is not none) and mitt.is_closed() and not old hands.has_paper
+    identical(
+      hands.mitts[index].pinched,
+      if may_hold { within_grasp(mitt, old fish) } else { none },
+    )
   }
 
   // The verdict is the grip's, on the places that the mitts have hold of.

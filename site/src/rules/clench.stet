@@ -22,8 +22,8 @@ pub fn Clench.tick(edit self, is_full_squeeze: Bool, is_in_mitts: Bool) {
   claim if is_full_squeeze and old @ticks > 0 and old @ticks_out < 480 { @ticks == old @ticks + 1 }
   claim if is_in_mitts { @ticks_out == 0 } else { @ticks_out <= old @ticks_out + 1 }
 
-  // The clock starts with the fish in the mitts and never runs fast. It starts over when the squeeze
-  // eases, or the fish has been out for a second.
+  // The clock starts with the fish in the mitts and never runs fast. It starts over when the
+  // squeeze eases, or the fish has been out for a second.
   claim @ticks == 0 or @ticks == old @ticks + 1
   claim if old @ticks == 0 { (@ticks > 0) == (is_full_squeeze and is_in_mitts) }
   claim if not is_full_squeeze or not is_in_mitts and old @ticks_out >= 480 { @ticks == 0 }
