@@ -73,6 +73,9 @@ pub fn Stall.tick(edit self, wish: Wish) {
     @is_wet(:mitt(:left)) or @is_wet(:mitt(:right)) or @is_wet(:paper)
   }
 
+  // The paper keeps the catches that it has made, and makes none while the fish is on the ice.
+  claim 0 <= @paper.catches - old @paper.catches <= if @is_on_ice { 0 } else { 1 }
+
   // A full squeeze is timed while it has the fish, and no mitt has hold after three seconds of it.
   // No other squeeze is timed.
   spec is_full = wish.strength == 100 and wish.squeezing.size > 0 and not wish.has_paper

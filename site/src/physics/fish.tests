@@ -11,3 +11,10 @@ pub fn posed(center: Vector, angle: F64, curl: F64) -> Fish {
   fish.slide(center - fish.center())
   fish
 }
+
+test place_at {
+  0.0  => 0
+  4.99 => 4
+  5.0  => 5
+  16.0 => 15
+}

@@ -60,6 +60,15 @@ test "so is one that's being carried along in the paper" {
   expect paper.catches == 1
 }
 
+test "a catch takes 0.4 seconds of lying in the paper, or 0.6 at rest on a corner of it" {
+  (places, ticks) = each<(List<Place>, Int)>(([4, 5, 6, 7], 192), ([0], 288))
+  var paper = new_paper()
+  _ = touch_for(edit paper, places, ticks - 1)
+  expect paper.catches == 0
+  _ = touch_for(edit paper, places, 2)
+  expect paper.catches == 1
+}
+
 test "a brush, a corner that's sliding past or a fish that's still on the ice isn't a catch" {
   var paper = new_paper()
   _ = touch_for(edit paper, [4, 5, 6, 7], 100)

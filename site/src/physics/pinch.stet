@@ -46,6 +46,10 @@ pub fn touches(hands: Hands, slime: Slime) -> List<Touch> {
 
 // The touches that the mitts would make if they closed now.
 pub fn possible_touches(hands: Hands, fish: Fish, slime: Slime) -> List<Touch> {
+  claim every mitt in hands.mitts {
+    if within_grasp(mitt, fish) is some(along) { result.has(touch(mitt, along, slime)) }
+  }
+
   hands.mitts.filter_map(mitt => touch(mitt, try within_grasp(mitt, fish), slime))
 }
 

@@ -111,6 +111,10 @@ pub fn breaking_point(touches: [Touch], least: Squeeze) -> (Squeeze, Way)? {
       and every lighter in least..squeeze { judge(squeezed(touches, lighter), 0) == :holds }
   }
 
+  claim if result is none {
+    every squeeze in least..=full_squeeze { judge(squeezed(touches, squeeze), 0) == :holds }
+  }
+
   for squeeze in least..=full_squeeze {
     if judge(squeezed(touches, squeeze), 0) is :slips(way) { return (squeeze, way) }
   }
