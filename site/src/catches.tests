@@ -88,6 +88,9 @@ fn expect_one_catch_unless_dropped(seed: u32) {
     if not player.stall.is_on_ice {
       expect player.stall.paper.catches == before + 1
       expect player.calls.count(call => call is :caught(_, _)) == 1
+
+      // Nobody threw it, so it's no pass.
+      expect player.most_passes == 0
     }
   }
 }

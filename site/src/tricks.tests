@@ -7,6 +7,15 @@ test "a catch completes the trick for who threw and who caught" {
   expect completed_by(:caught(:ice, :mitts), 0) == []
 }
 
+test "each other trick has its own call, and the remaining calls earn nothing" {
+  expect completed_by(:squirted(:head_first), 0) == [:squirt_forward]
+  expect completed_by(:squirted(:tail_first), 0) == [:squirt_back]
+  expect completed_by(:cradled, 0) == [:cradle]
+  expect completed_by(:rinsed, 0) == [:rinse]
+  expect completed_by(:dangled, 0) == [:dangle]
+  expect completed_by(each(Call.grabbed, Call.dropped, Call.sent_back), 0) == []
+}
+
 test "the fifth pass completes the rally" {
   expect completed_by(:caught(:morag, :mitts), 4) == [:catch_throw]
   expect completed_by(:caught(:mitts, :morag), 5) == [:throw, :rally]

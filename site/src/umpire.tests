@@ -1,6 +1,9 @@
+import ./physics/fish { Fish }
 import ./physics/hands { Wish }
 import ./physics/space { at }
 import ./player { Player }
+import ./rules/slime { Side }
+import ./stall { stall_with }
 
 test "a fish that's left alone gets no calls" {
   var player = Player {}
@@ -84,6 +87,63 @@ fn dangles(flips: Int) -> Bool {
 
 test "it can be dangled by the tail once it's been wiped, but not before" {
   expect dangles(2) and not dangles(0)
+}
+
+// How long an umpire has to see the stall stay just as it is, before making a call.
+fn seconds_until(take umpire: Umpire, stall: Stall, call: Call) -> F64? {
+  for ticks in 1..=5 * 480 {
+    if umpire.watch(stall).has(call) { return F64(ticks) * tick }
+  }
+
+  none
+}
+
+// These mitts lift a dry fish to `y`, with the left one at `x`. The fish's tail is at 360.
+fn lifted(x: F64, y: F64, squeezing: List<Side>) -> Stall {
+  var player = Player {
+    wish: Wish { strength: 45, spread: 220 },
+    stall: stall_with(Stall().fish, 0),
+  }
+
+  player.point(x + 110.0, 590.0, 1.0)
+  player.wish.squeezing = squeezing
+  player.wait(0.5)
+  player.move(x + 110.0, y, 2.0)
+  player.wait(2.0)
+  expect player.stall.touches().size == squeezing.size
+  player.stall
+}
+
+test "a dangle takes two seconds by the tail, clear of the ice" {
+  (by_tail, by_middle, on_ice) =
+    (lifted(190.0, 200.0, [:right]), lifted(300.0, 200.0, [:right]), lifted(190.0, 500.0, [:right]))
+  expect not by_middle.is_on_ice and on_ice.is_on_ice
+  expect (seconds_until(Umpire(), by_tail, :dangled) else 0.0).is_near(2.0, 0.01)
+  expect seconds_until(Umpire(), by_middle, :dangled) is none
+  expect seconds_until(Umpire(), on_ice, :dangled) is none
+}
+
+test "a fish that's gripped isn't cradled" {
+  gripped = lifted(410.0, 300.0, [:left, :right])
+  expect not gripped.is_on_ice and seconds_until(Umpire(), gripped, :cradled) is none
+}
+
+test "the mitts have to keep a tossed fish for 0.4 seconds" {
+  var player = Player {}
+  player.scoop()
+  player.wait(1.0)
+  after_flight = Umpire { last_holder: :mitts, flight: 1.0 }
+  expect (seconds_until(after_flight, player.stall, :caught(:mitts, :mitts)) else 0.0).is_near(
+    0.4,
+    0.01,
+  )
+}
+
+test "a rinse is called for water on a wiped fish, but not for water that changes nothing" {
+  dabs = each(5, 6)
+  var player = Player { stall: stall_with(Fish(at(375.0, 590.0)), dabs) }
+  player.point(165.0, 300.0, 2.0)
+  expect player.stall.is_tap_running and player.calls.has(:rinsed) == (dabs == 5)
 }
 
 // Swings the fish up toward Morag, gathering speed, and lets go near the end.
