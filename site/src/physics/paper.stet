@@ -133,12 +133,8 @@ pub fn Paper.note_touches(
 
   var fresh = List<Place>()
   spec already = @wiped
-  for index, place in touched {
+  for place in touched {
     invariant @wiped == already + fresh
-    invariant every some_place: Place {
-      is_new = touched[..index].has(some_place) and not already.has(some_place)
-      fresh.count(other => other == some_place) == if is_new { 1 } else { 0 }
-    }
 
     if @wiped.has(place) { continue }
     @wiped.push(place)

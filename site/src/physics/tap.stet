@@ -39,17 +39,13 @@ pub fn soaked(hands: Hands, fish: Fish, sheet: Sheet) -> List<Spot> {
   claim every place: Place { result.count(spot => spot == :fish(place)) <= 1 }
 
   var found = List<Spot>()
-  for index, mitt in hands.mitts {
+  for mitt in hands.mitts {
     invariant every spot in found { falls_on(spot, hands, fish, sheet) }
-    invariant every done in hands.mitts[..index] {
-      if is_under(done.position, spray + 25.0) { found.has(:mitt(done.side)) }
-    }
 
     if is_under(mitt.position, spray + 25.0) { found.push(:mitt(mitt.side)) }
   }
 
   for place in 0..place_count {
-    invariant every other: Place { found.count(spot => spot == :fish(other)) <= 1 }
     invariant every spot: Spot {
       found.has(spot)
         == (falls_on(spot, hands, fish, sheet) and match spot {

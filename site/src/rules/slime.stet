@@ -171,9 +171,5 @@ pub fn Slime.rinse_all(edit self, spots: [Spot]) {
     spots.has(:mitt(:left)) or spots.has(:mitt(:right)) or spots.has(:paper)
   }
 
-  for spot in spots {
-    invariant @all_dabs() <= old @all_dabs() or any place: Place { spots.has(:fish(place)) }
-
-    @rinse(spot)
-  }
+  for spot in spots { @rinse(spot) }
 }
