@@ -59,28 +59,43 @@ blame. Tests keep those under one in six and one in sixty.
 These are proved for every input, short of a count overflowing 64 bits.
 
 - **Only rinsing changes the total slime.** No tick of the game changes it unless the sprayer is
-  running. Dabs are whole, and no count goes below zero.
+  running. It rises only if water falls on the fish, and falls only if water falls on a mitt or the
+  paper. Dabs are whole, and no count goes below zero.
+- **Slime comes and goes only where something touches or the water falls.** Where only the water
+  does, a place gains a dab, or a mitt or the paper loses some, six times a second. A smear or a wipe
+  moves one dab at most, between just the two things named. While the paper touches the fish, which
+  of its places get wiped is only tested.
+- **Each touch goes by the slime at the place touched,** and by the slime on that mitt or the catches
+  that the paper has made. That's so for a squeeze, a palm, the paper and the ice.
 - **A grip holds just when its friction can take the squeeze's push and the load,** and otherwise the
   fish slips the way that it's pushed.
 - **A squeeze by itself never goes the wrong way.** Behind the thickest part it can't send the fish
-  back, and ahead of it, it can't send it forward.
+  back, and ahead of it, it can't send it forward. The spring after 3 seconds isn't bound by that.
 - **A full squeeze by itself always makes the fish slip,** with one mitt or two, however dry it is.
   One mitt at 10% to 40% behind the thickest part never pushes it out, however slimy it is.
 - **No squeeze at full strength has hold of the fish for more than 3 seconds on end,** and no gentler
-  one is timed. That the fish then shoots clear and stays out is only tested.
-- **The paper never counts a catch while the fish is on the ice.** Telling when it is on the ice is
-  only tested.
+  one is timed. After 1.5 seconds, no mitt takes a new hold.
+- **The fish springs just if it's still in the mitts after those 3 seconds,** and toward Morag. That
+  it then gets clear and stays out is only tested.
+- **Morag never throws or shoves a fish that's yours.** That's one that you grip, or that's off the
+  ice and in your paper, or on your palms and clear of her paper. That she does return any other, and
+  in time, is only tested.
+- **The paper never counts a catch while the fish is on the ice,** and never loses one.
 - **The scales have less traction head first** on mitts, paper and ice, and every dab on the fish or
   on a mitt lowers the traction.
 - **Paper that has made more catches has more traction.**
 
-Those are rules about whole numbers. The motion that feeds them and follows them is in floating
-point, and is only tested. That includes which places are touched, what the load is, when the sprayer
-runs and what it wets, what counts as a catch or a trick, and that the fish really does shoot, drape,
-slide and come back within reach. Whole games are played on drawn landings and squeezes, to check that
-a fish at rest in the paper is one catch, and that Morag's return and the escape from a full squeeze
-come in time. Page tests play it by mouse, keys and touch, and read back the figures, the slime on the
-fish, the arrows and the gauge. The rest of the picture was checked by eye.
+The proofs stop at the motion, which is in floating point, and is only tested. That includes which
+places are touched, whether the fish is on the ice or in a fist, what the load is, when the sprayer
+runs and where its water reaches, and what counts as a catch or a trick. It also includes that the
+fish really does shoot, drape, slide and come back within reach.
+
+Whole games are played on drawn landings, squeezes and moves. They check that a fish at rest in the
+paper is one catch, that Morag's return and the escape from a full squeeze come in time, and how
+seldom the fish springs. The games of drawn moves also check at every tick that it's in the stall, and
+that each place is within a quarter of its length. Page tests play it by mouse, keys and touch, and
+read back the figures, the slime on the fish, the arrows and the gauge. The rest of the picture was
+checked by eye. None of these rules relies on a check at run time.
 
 ## The code
 
