@@ -74,7 +74,7 @@ These are proved for every input, short of a count overflowing 64 bits.
 - **A full squeeze by itself always makes the fish slip,** with one mitt or two, however dry it is.
   One mitt at 10% to 40% behind the thickest part never pushes it out, however slimy it is.
 - **No squeeze at full strength has hold of the fish for more than 3 seconds on end,** and no gentler
-  one is timed. After 1.5 seconds, no mitt takes a new hold.
+  one is timed. After 1.5 seconds of a full one, no mitt takes a new hold.
 - **The fish springs just if it's still in the mitts after those 3 seconds,** and toward Morag. That
   it then gets clear and stays out is only tested.
 - **Morag never throws or shoves a fish that's yours.** That's one that you grip, or that's off the

@@ -179,9 +179,11 @@ fn Stall.carry_paper(edit self, wish: Wish) -> Bool {
 
 // Returns the places that touch the paper.
 fn Stall.move_fish(edit self, is_paper_out: Bool) -> List<Place> {
-  // Every touch goes by the slime as it really lies.
+  // Every touch goes by the slime as it really lies, and every grip by the squeeze's real clock.
   claim before Contact.resolve(_, _, counted) { counted == old @slime }
-  claim before pinch.resolve(_, _, counted, _) { counted == old @slime }
+  claim before pinch.resolve(_, _, counted, timed) {
+    counted == old @slime and timed == old @clench
+  }
 
   @fish.begin_tick()
   @hands.cradle(edit @fish, @slime)
