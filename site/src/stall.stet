@@ -94,6 +94,11 @@ pub fn Stall.tick(edit self, wish: Wish) {
   // So nothing throws a fish that the player has, until a full squeeze has lasted three seconds.
   claim if is_players and old @clench.ticks < 3 * 480 { Fish.launch never called }
 
+  // Nor one that they may yet catch. It has to have come down on the ice or in Morag's paper.
+  spec is_in_her_paper = old @paper.is_touching and not wish.has_paper
+  spec has_come_down = old @is_on_ice or is_in_her_paper
+  claim if not has_come_down and old @clench.ticks < 3 * 480 { Fish.launch never called }
+
   @ticks += 1
   @hands.follow(wish)
   @squeeze(wish)
