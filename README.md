@@ -50,8 +50,8 @@ blame. Tests keep those under one in six and one in sixty.
 - **Morag has the fish back on your side within 10 seconds.** If it's still loose on hers after 6,
   say because it keeps glancing off your mitts, she heaves it high over them. A fish that's in your
   own mitts or paper is yours, even if you hold it out over her side, and that time doesn't count.
-  If she was about to send it back, she waits until you lose it. A fish that you haven't gripped is
-  still loose while any of it lies on the ice or in her paper.
+  She never takes it out of the air, so if she was about to send it back, she waits until it comes
+  down on the ice or in her paper. A fish that you haven't gripped is loose while any of it lies there.
 - **The ice takes no slime.** The drops that fly about are water.
 
 ## The rules, and how they're checked
@@ -77,9 +77,8 @@ These are proved for every input, short of a count overflowing 64 bits.
   one is timed. After 1.5 seconds of a full one, no mitt takes a new hold.
 - **The fish springs just if it's still in the mitts after those 3 seconds,** and toward Morag. That
   it then gets clear and stays out is only tested.
-- **Morag never throws or shoves a fish that's yours.** That's one that you grip, or that's off the
-  ice and in your paper, or on your palms and clear of her paper. That she does return any other, and
-  in time, is only tested.
+- **Morag only throws or shoves a fish that lies on the ice or in her paper,** and never one that
+  you grip. That she does return it, and in time, is only tested.
 - **The paper never counts a catch while the fish is on the ice,** and never loses one.
 - **The scales have less traction head first** on mitts, paper and ice, and every dab on the fish or
   on a mitt lowers the traction.

@@ -211,13 +211,15 @@ test "she never takes it from the player, however it lands on hands that reach o
   expect player.longest_away < 10.0
 }
 
-test "she leaves a fish that's scooped up as she goes for it, and then flipped" {
+test "a fish that's scooped up as she goes for it, and then flipped, is left to land" {
   wish = Wish { target: at(770.0, 616.0), has_paper: true }
   var player = Player { wish, stall: stall_with(Fish(at(1020.0, 585.0)), 0, catches: 10) }
   player.wait(0.3)
   player.move(770.0, 450.0, 0.7)
   player.wait(1.5)
   expect player.has_the_fish() and player.stall.mate.task == :fetching
+
+  // From here, a flip carries it past the end of the paper.
   player.flip()
-  expect player.calls == [:caught(:own_paper, :own_paper)]
+  expect player.calls == [:dropped, :sent_back]
 }

@@ -2,7 +2,7 @@
 import ./physics/contact { Contact }
 import ./physics/fish { Fish, place_at }
 import ./physics/hands { Hands, Wish }
-import ./physics/mate { Holding, Mate }
+import ./physics/mate { Holding, Lie, Mate }
 import ./physics/paper { Paper }
 import ./physics/pinch
 import ./physics/space { at }
@@ -89,7 +89,7 @@ pub fn Stall.tick(edit self, wish: Wish) {
   spec is_on_palms = old @hands.is_touching() and not old @paper.is_touching
   spec is_borne = if wish.has_paper { old @paper.is_touching } else { is_on_palms }
   spec is_players = old @verdict is not none or is_borne and not old @is_on_ice
-  claim before Mate.work(_, _, _, _, is_loose, _) { is_loose != is_players }
+  claim before Mate.work(_, _, _, lie, _) { (lie == :with_player) == is_players }
 
   // So nothing throws a fish that the player has, until a full squeeze has lasted three seconds.
   claim if is_players and old @clench.ticks < 3 * 480 { Fish.launch never called }
@@ -102,7 +102,7 @@ pub fn Stall.tick(edit self, wish: Wish) {
   @ticks += 1
   @hands.follow(wish)
   @squeeze(wish)
-  @mate.work(edit @fish, @what_mate_holds(), @is_on_ice, @is_fish_loose(), @hands.center)
+  @mate.work(edit @fish, @what_mate_holds(), @lie(), @hands.center)
   is_paper_out = @carry_paper(wish)
   on_paper = @move_fish(is_paper_out)
 
@@ -166,14 +166,14 @@ fn Stall.what_mate_holds(self) -> Holding {
 }
 
 // A fish that's only propped on a mitt, and lies on the ice or in Morag's paper, is loose too.
-fn Stall.is_fish_loose(self) -> Bool {
-  if @verdict is not none { return false }
-  if @is_on_ice { return true }
-  if @hands.has_paper {
-    not @paper.is_touching
-  } else {
-    @paper.is_touching or not @hands.is_touching()
+fn Stall.lie(self) -> Lie {
+  if @verdict is not none { return :with_player }
+  if @is_on_ice { return :on_ice }
+  if @paper.is_touching {
+    return if @hands.has_paper { :with_player } else { :in_her_paper }
   }
+
+  if @hands.is_touching() and not @hands.has_paper { :with_player } else { :in_air }
 }
 
 // Returns whether the paper is held out for the fish, which it isn't while it's being handed over.

@@ -39,19 +39,17 @@ pub fn Mate.is_catching(self) -> Bool { @task is :watching | :holding }
 
 pub type Holding = nothing | empty_paper | fish_in_paper
 
-// The fish is loose unless the player has it, and `player` is where the player's hands are.
-pub fn Mate.work(
-  edit self,
-  edit fish: Fish,
-  holding: Holding,
-  is_on_ice: Bool,
-  is_loose: Bool,
-  player: Vector,
-) {
-  // She leaves alone a fish that's the player's, and that time doesn't count.
-  claim is_loose or identical(fish, old fish)
-  claim is_loose or @time_waited == 0.0 or identical(@time_waited, old @time_waited)
+// Where the fish lies. It's loose unless the player has it.
+pub type Lie = with_player | in_air | on_ice | in_her_paper
 
+// `player` is where the player's hands are.
+pub fn Mate.work(edit self, edit fish: Fish, holding: Holding, lie: Lie, player: Vector) {
+  // She leaves alone a fish that the player has, or may yet catch. The player's time doesn't count.
+  claim lie is :on_ice | :in_her_paper or identical(fish, old fish)
+  claim lie != :with_player or @time_waited == 0.0 or identical(@time_waited, old @time_waited)
+
+  is_loose = lie != :with_player
+  has_come_down = lie is :on_ice | :in_her_paper
   if is_loose or @task == :sending { @time_on_task += tick }
   is_hers = fish.center().x > her_side
   if not is_hers { @time_waited = 0.0 } else if is_loose { @time_waited += tick }
@@ -65,13 +63,13 @@ pub fn Mate.work(
 
       if is_loose and @is_out_of_patience() { @start(:fetching) }
       if is_hers and holding == :fish_in_paper { @start(:holding) }
-      is_stranded = is_loose and is_on_ice and fish.velocity().length() < 150.0
+      is_stranded = lie == :on_ice and fish.velocity().length() < 150.0
       if is_hers and is_stranded { @start(:fetching) }
     }
     :holding => {
       @move_to(home + at(0.0, @time_on_task * 40.0), paper_width)
       if holding != :fish_in_paper or not is_hers { return @start(:watching) }
-      if is_loose and @time_on_task > 1.2 { @send(edit fish, lob(fish, player)) }
+      if has_come_down and @time_on_task > 1.2 { @send(edit fish, lob(fish, player)) }
     }
     :fetching => {
       @move_to(at(min(fish.center().x + 60.0, 1300.0), ice_level - 70.0), 110.0)
@@ -79,7 +77,7 @@ pub fn Mate.work(
 
       // A player who has the paper gets a throw to catch in it.
       velocity = if holding == :nothing { lob(fish, player) } else { shove(fish) }
-      if is_loose and @time_on_task > 0.8 { @send(edit fish, velocity) }
+      if has_come_down and @time_on_task > 0.8 { @send(edit fish, velocity) }
     }
     :sending => {
       @velocity = @velocity * (1.0 - 9.0 * tick)
