@@ -161,8 +161,8 @@ fn expect_it_stays_on_her_side(edit player: Player) {
 }
 
 // The hands settle at `wish`, and then a fish that faces Morag is let down onto them.
-fn holding_out(wish: Wish, x: F64) -> Player {
-  var player = Player { wish, stall: stall_with(Fish(at(400.0, -3000.0)), 0, catches: 10) }
+fn holding_out(wish: Wish, x: F64, dabs: Int = 0) -> Player {
+  var player = Player { wish, stall: stall_with(Fish(at(400.0, -3000.0)), dabs, catches: 10) }
   player.wait(1.0)
   put_in(edit player.stall, posed(at(x, wish.target.y - 20.0), 0.0, 0.0))
   player
@@ -222,4 +222,17 @@ test "a fish that's scooped up as she goes for it, and then flipped, is left to 
   // From here, a flip carries it past the end of the paper.
   player.flip()
   expect player.calls == [:dropped, :sent_back]
+}
+
+test "a fish that's flipped to Morag as she's given the paper is a new catch, and is wiped again" {
+  wish = Wish { target: at(770.0, 300.0), has_paper: true, tilt: -20 }
+  var player = holding_out(wish, 870.0, dabs: 3)
+  player.wait(2.0)
+  (catches, dabs) = (player.stall.paper.catches, player.stall.slime.paper)
+  player.squeeze()
+  player.wait(0.15)
+  player.wish = Wish { target: at(500.0, 300.0), tilt: -20 }
+  player.wait(3.0)
+  expect player.calls.has(:caught(:own_paper, :morag))
+  expect player.stall.paper.catches == catches + 1 and player.stall.slime.paper >= dabs + 8
 }
