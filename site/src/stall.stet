@@ -76,6 +76,13 @@ pub fn Stall.tick(edit self, wish: Wish) {
   // The paper keeps the catches that it has made, and makes none while the fish is on the ice.
   claim 0 <= @paper.catches - old @paper.catches <= if @is_on_ice { 0 } else { 1 }
 
+  // A catch is never handed over with the paper, so whoever gets it has to make their own.
+  spec is_handed_over = wish.has_paper != old @hands.has_paper
+  claim if is_handed_over { not @paper.has_caught() }
+  claim before Mate.work(_, _, holding, lie, _) {
+    if is_handed_over { holding != :fish_in_paper and lie != :in_her_paper }
+  }
+
   // A full squeeze is timed while it has the fish, and no mitt has hold after three seconds of it.
   // No other squeeze is timed.
   spec is_full = wish.strength == 100 and wish.squeezing.size > 0 and not wish.has_paper
