@@ -46,7 +46,8 @@ blame. Tests keep those under one in six and one in sixty.
 - **A catch in paper** is 0.4 seconds of lying in it, clear of the ice, or 0.6 seconds at rest there,
   in any shape and however little of the fish touches. Each landing wipes one dab from each place
   that it touches. Slime that the paper has soaked up doesn't make it slippery. A bounce is
-  part of the same catch, in Morag's paper or in yours while you hold it still.
+  part of the same catch, in Morag's paper or in yours while you hold it still. Handing the paper
+  over ends a catch.
 - **Morag has the fish back on your side within 10 seconds.** If it's still loose on hers after 6,
   say because it keeps glancing off your mitts, she heaves it high over them. A fish that's in your
   own mitts or paper is yours, even if you hold it out over her side, and that time doesn't count.
@@ -79,7 +80,8 @@ These are proved for every input, short of a count overflowing 64 bits.
   it then gets clear and stays out is only tested.
 - **Morag only throws or shoves a fish that lies on the ice or in her paper,** and never one that
   you grip. That she does return it, and in time, is only tested.
-- **The paper never counts a catch while the fish is on the ice,** and never loses one.
+- **The paper never counts a catch while the fish is on the ice,** and never loses one. Whoever is
+  handed the paper has to make a catch of their own.
 - **The scales have less traction head first** on mitts, paper and ice, and every dab on the fish or
   on a mitt lowers the traction.
 - **Paper that has made more catches has more traction.**

@@ -225,13 +225,15 @@ test "a fish that's scooped up as she goes for it, and then flipped, is left to 
 }
 
 test "a fish that's flipped to Morag as she's given the paper is a new catch, and is wiped again" {
-  wish = Wish { target: at(770.0, 300.0), has_paper: true, tilt: -20 }
+  wish = Wish { target: at(770.0, 300.0), has_paper: true, tilt: -15 }
   var player = holding_out(wish, 870.0, dabs: 3)
   player.wait(2.0)
+  player.wish.tilt = -20
+  player.wait(0.2)
   (catches, dabs) = (player.stall.paper.catches, player.stall.slime.paper)
   player.squeeze()
-  player.wait(0.15)
-  player.wish = Wish { target: at(500.0, 300.0), tilt: -20 }
+  player.wait(0.1)
+  player.wish = Wish { target: at(500.0, 300.0) }
   player.wait(3.0)
   expect player.calls.has(:caught(:own_paper, :morag))
   expect player.stall.paper.catches == catches + 1 and player.stall.slime.paper >= dabs + 8

@@ -93,8 +93,9 @@ pub fn Stall.tick(edit self, wish: Wish) {
 
   // Morag is told whether the player has the fish: in a grip, or off the ice and borne by nothing
   // but their own palms or paper.
-  spec is_on_palms = old @hands.is_touching() and not old @paper.is_touching
-  spec is_borne = if wish.has_paper { old @paper.is_touching } else { is_on_palms }
+  spec is_in_paper = old @paper.is_touching and not is_handed_over
+  spec is_on_palms = old @hands.is_touching() and not is_in_paper
+  spec is_borne = if wish.has_paper { is_in_paper } else { is_on_palms }
   spec is_players = old @verdict is not none or is_borne and not old @is_on_ice
   claim before Mate.work(_, _, _, lie, _) { (lie == :with_player) == is_players }
 
@@ -102,11 +103,11 @@ pub fn Stall.tick(edit self, wish: Wish) {
   claim if is_players and old @clench.ticks < 3 * 480 { Fish.launch never called }
 
   // Nor one that they may yet catch. It has to have come down on the ice or in Morag's paper.
-  spec is_in_her_paper = old @paper.is_touching and not wish.has_paper
-  spec has_come_down = old @is_on_ice or is_in_her_paper
+  spec has_come_down = old @is_on_ice or is_in_paper and not wish.has_paper
   claim if not has_come_down and old @clench.ticks < 3 * 480 { Fish.launch never called }
 
   @ticks += 1
+  if wish.has_paper != @hands.has_paper { @paper.hand_over() }
   @hands.follow(wish)
   @squeeze(wish)
   @mate.work(edit @fish, @what_mate_holds(), @lie(), @hands.center)

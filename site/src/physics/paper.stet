@@ -49,6 +49,9 @@ pub fn Paper.is_holding_still(self) -> Bool { @has_caught() and not @has_moved_s
 // Makes the fish's next touch part of the same landing, however long it has been in the air.
 pub fn Paper.prolong_landing(edit self) { @time_empty = 0.0 }
 
+// Ends any landing. The paper keeps its grip, but whoever gets it starts with nothing in it.
+pub fn Paper.hand_over(edit self) { self = Paper { ..Paper(@sheet), catches: @catches } }
+
 // Moves toward the way that it's being held, and returns whether it has got there.
 pub fn Paper.follow(edit self, held: Sheet) -> Bool {
   @previous = @sheet
@@ -98,6 +101,7 @@ pub fn Paper.note_touches(
 ) -> List<Place> {
   claim @catches == old @catches + (if @has_caught() and not old @has_caught() { 1 } else { 0 })
   claim if is_on_ice { @catches == old @catches }
+  claim if old @time_held == 0.0 and old @time_at_rest == 0.0 { not @has_caught() }
 
   // A place is wiped when it first touches, and not again until the fish has been away.
   claim @is_touching == not touched.is_empty()
