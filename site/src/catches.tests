@@ -161,7 +161,7 @@ fn expect_it_stays_on_her_side(edit player: Player) {
 }
 
 // The hands settle at `wish`, and then a fish that faces Morag is let down onto them.
-fn holding_out(wish: Wish, x: F64, dabs: Int = 0) -> Player {
+pub fn holding_out(wish: Wish, x: F64, dabs: Int = 0) -> Player {
   var player = Player { wish, stall: stall_with(Fish(at(400.0, -3000.0)), dabs, catches: 10) }
   player.wait(1.0)
   put_in(edit player.stall, posed(at(x, wish.target.y - 20.0), 0.0, 0.0))

@@ -1,9 +1,11 @@
+import ./catches { holding_out }
 import ./physics/fish { Fish }
 import ./physics/hands { Wish }
 import ./physics/space { at }
 import ./player { Player }
 import ./rules/slime { Side }
 import ./stall { stall_with }
+import ./tricks { completed_by }
 
 test "a fish that's left alone gets no calls" {
   var player = Player {}
@@ -182,4 +184,20 @@ test "a gentle catch and a smooth swing can keep up five passes" {
   }
 
   expect player.umpire.passes == 5 and not player.calls.has(:dropped)
+}
+
+// From here the right mitt can reach the tail of a fish that's in Morag's paper.
+const reaching_over = Wish { target: at(770.0, 400.0), spread: 220, strength: 45 }
+
+test "pinching a fish that lies in Morag's paper is no rally, and no catch of her throw" {
+  var player = holding_out(reaching_over, 960.0)
+  for _ in 0..6 {
+    player.wish.squeezing = [:right]
+    player.wait(0.6)
+    player.wish.squeezing = []
+    player.wait(0.1)
+  }
+
+  expect not player.calls.has(:sent_back) and player.most_passes == 1
+  expect not player.calls.any(call => completed_by(call, 0).has(:catch_throw))
 }
