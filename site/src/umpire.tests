@@ -1,8 +1,9 @@
+import random
 import ./catches { holding_out }
 import ./physics/fish { Fish }
 import ./physics/hands { Wish }
 import ./physics/space { at }
-import ./player { Player }
+import ./player { Player, between }
 import ./rules/slime { Side }
 import ./stall { stall_with }
 import ./tricks { completed_by }
@@ -200,4 +201,35 @@ test "pinching a fish that lies in Morag's paper is no rally, and no catch of he
 
   expect not player.calls.has(:sent_back) and player.most_passes == 1
   expect not player.calls.any(call => completed_by(call, 0).has(:catch_throw))
+}
+
+// The player fumbles at the end of their reach, with a fish that's between them and Morag. `watch`
+// sees every tick, and is given just the calls made in it.
+fn fumble(seed: u32, watch: fn(Player)) {
+  var rng = random.new(seed)
+  var player = holding_out(reaching_over, between(edit rng, 860.0, 1000.0))
+  for _ in 0..12 {
+    if rng.chance(0.3) { player.wish.target.y = between(edit rng, 300.0, 500.0) }
+    if rng.chance(0.1) { player.wish.has_paper = not player.wish.has_paper }
+    player.wish.squeezing = if rng.chance(0.5) { [:right] } else { [] }
+    for _ in 0..rng.between(24, 720) {
+      player.calls = []
+      player.wait(tick)
+      watch(player)
+    }
+  }
+}
+
+test "passes take turns, and one from Morag has to be thrown" (seed: u32) {
+  var passes = 0, owes_a_throw = false, has_thrown = false
+  fumble(seed, player => {
+    if player.calls.has(:sent_back) { (owes_a_throw, has_thrown) = (false, true) }
+    if player.stall.is_on_ice { owes_a_throw = false }
+    is_pass = player.umpire.passes > replace(edit passes, player.umpire.passes)
+    is_to_morag = player.calls.any(call => call is :caught(_, :morag))
+    is_trick = player.calls.any(call => completed_by(call, 0).has(:catch_throw))
+    if is_pass and is_to_morag { expect not replace(edit owes_a_throw, true) }
+    expect is_trick == (is_pass and not is_to_morag)
+    if is_trick { expect replace(edit has_thrown, false) }
+  })
 }
