@@ -53,6 +53,8 @@ blame. Tests keep those under one in six and one in sixty.
   own mitts or paper is yours, even if you hold it out over her side, and that time doesn't count.
   She never takes it out of the air, so if she was about to send it back, she waits until it comes
   down on the ice or in her paper. A fish that you haven't gripped is loose while any of it lies there.
+- **Passes take turns.** One is a catch by Morag from you, and the next is your catch of her throw.
+  Lifting the fish out of her paper isn't a pass, and nor is putting it back.
 - **The ice takes no slime.** The drops that fly about are water.
 
 ## The rules, and how they're checked

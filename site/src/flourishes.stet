@@ -46,7 +46,7 @@ pub fn Flourishes.react(edit self, call: Call, stall: Stall, passes: Int) {
     }
     :caught(from, _) => {
       @burst(middle, [if passes > 1 { "{passes} IN A ROW!" } else { "CAUGHT!" }], drops: 8)
-      if from == :morag { @say(["Good hands!", "You're a natural."]) }
+      if from == :her_throw { @say(["Good hands!", "You're a natural."]) }
     }
     :sent_back => @say(
       if stall.is_on_ice and not stall.hands.has_paper {

@@ -12,7 +12,7 @@ test "a burst and a remark each go away by themselves" {
 test "a catch gives the length of the rally" {
   var flourishes = Flourishes()
   flourishes.react(:caught(:mitts, :morag), Stall(), 1)
-  flourishes.react(:caught(:morag, :mitts), Stall(), 2)
+  flourishes.react(:caught(:her_throw, :mitts), Stall(), 2)
   expect flourishes.bursts.map(burst => burst.word) == ["CAUGHT!", "2 IN A ROW!"]
 }
 

@@ -174,7 +174,7 @@ fn Stall.what_mate_holds(self) -> Holding {
 }
 
 // A fish that's only propped on a mitt, and lies on the ice or in Morag's paper, is loose too.
-fn Stall.lie(self) -> Lie {
+pub fn Stall.lie(self) -> Lie {
   if @verdict is not none { return :with_player }
   if @is_on_ice { return :on_ice }
   if @paper.is_touching {

@@ -31,7 +31,7 @@ pub fn completed_by(call: Call, passes: Int) -> List<Trick> {
     :cradled => [:cradle]
     :caught(:mitts, :mitts) => [:toss]
     :caught(:mitts, :morag) => [:throw]
-    :caught(:morag, :mitts | :own_paper) => [:catch_throw]
+    :caught(:her_throw, :mitts | :own_paper) => [:catch_throw]
     :caught(:own_paper, :own_paper) => [:flip]
     :rinsed => [:rinse]
     :dangled => [:dangle]

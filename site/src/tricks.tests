@@ -1,9 +1,12 @@
+import ./umpire { Holder }
+
 test "a catch completes the trick for who threw and who caught" {
   expect completed_by(:caught(:mitts, :mitts), 0) == [:toss]
   expect completed_by(:caught(:mitts, :morag), 1) == [:throw]
-  expect completed_by(:caught(:morag, :own_paper), 1) == [:catch_throw]
+  expect completed_by(:caught(:her_throw, :own_paper), 1) == [:catch_throw]
   expect completed_by(:caught(:own_paper, :own_paper), 0) == [:flip]
-  expect completed_by(:caught(:morag, :morag), 0) == []
+  expect completed_by(:caught(each(Holder.morag, Holder.her_throw), :morag), 0) == []
+  expect completed_by(:caught(:morag, :mitts), 0) == []
   expect completed_by(:caught(:ice, :mitts), 0) == []
 }
 
@@ -17,7 +20,7 @@ test "each other trick has its own call, and the remaining calls earn nothing" {
 }
 
 test "the fifth pass completes the rally" {
-  expect completed_by(:caught(:morag, :mitts), 4) == [:catch_throw]
+  expect completed_by(:caught(:her_throw, :mitts), 4) == [:catch_throw]
   expect completed_by(:caught(:mitts, :morag), 5) == [:throw, :rally]
 }
 

@@ -15,7 +15,8 @@ pub const dangle_time = 2.0
 // A mitt on this place or behind it has the fish by the tail.
 const start_of_tail = 12
 
-pub type Holder = ice | mitts | own_paper | morag
+// `morag` is her paper. A fish that leaves it is only `her_throw` if she has sent it.
+pub type Holder = ice | mitts | own_paper | morag | her_throw
 
 pub type Call =
   | grabbed
@@ -30,6 +31,8 @@ pub type Call =
 pub type Umpire {
   // The catches between the player and Morag since the fish last touched the ice.
   pub readonly passes: Size = 0,
+  // Once she has had the fish, there's no next pass until she has thrown it.
+  is_her_turn: Bool = false,
   last_holder: Holder = :ice,
   // The time in the air since `last_holder` had it, and in the mitts since it came down.
   flight: F64 = 0.0,
@@ -83,22 +86,34 @@ fn Umpire.watch_flight(edit self, stall: Stall) -> Call? {
   is_arriving = has_flown or from is not :ice and holder != from
   if is_arriving and not @has_settled(holder, stall) { return none }
   (@last_holder, @flight, @time_in_mitts) = (holder, 0.0, 0.0)
-  if holder == :ice {
-    @passes = 0
-    return if has_flown { :dropped } else { none }
+  is_pass = if holder == :morag {
+    from is :mitts | :own_paper and not @is_her_turn
+  } else {
+    from == :her_throw
   }
 
-  // If the paper hasn't counted it, a fish that's back in the same paper has only bounced.
-  is_counted = replace(edit @paper_catches, stall.paper.catches) != stall.paper.catches
-  has_bounced = holder == from and holder != :mitts and not is_counted
-  if not is_arriving or has_bounced { return none }
-  if from != :ice and (from == :morag) != (holder == :morag) { @passes += 1 }
+  if holder is not :mitts | :own_paper { @is_her_turn = holder == :morag }
+  match holder {
+    :ice => {
+      @passes = 0
+      return if has_flown { :dropped } else { none }
+    }
+    :her_throw => return none
+    // If the paper hasn't counted another catch, the fish has only bounced.
+    :own_paper | :morag => {
+      if replace(edit @paper_catches, stall.paper.catches) == stall.paper.catches { return none }
+    }
+    :mitts => {}
+  }
+
+  if not is_arriving { return none }
+  if is_pass { @passes += 1 }
   :caught(from, holder)
 }
 
 fn Umpire.has_settled(edit self, holder: Holder, stall: Stall) -> Bool {
   match holder {
-    :ice => true
+    :ice | :her_throw => true
     :own_paper | :morag => stall.paper.has_caught()
     :mitts => {
       @time_in_mitts += tick
@@ -109,11 +124,13 @@ fn Umpire.has_settled(edit self, holder: Holder, stall: Stall) -> Bool {
 
 // None means that the fish is in the air.
 fn holder_in(stall: Stall) -> Holder? {
-  if stall.is_on_ice { return :ice }
-  if stall.hands.is_touching() { return :mitts }
-  if stall.mate.task == :sending { return :morag }
-  if not stall.paper.is_touching { return none }
-  if stall.hands.has_paper { :own_paper } else { :morag }
+  match stall.lie() {
+    :on_ice => :ice
+    :in_her_paper => :morag
+    :in_air => if stall.mate.task == :sending { :her_throw } else { none }
+    :with_player if stall.is_on_ice => :ice
+    :with_player => if stall.hands.has_paper { :own_paper } else { :mitts }
+  }
 }
 
 // A fish that jiggles off the palms for a moment is still being cradled.

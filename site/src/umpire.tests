@@ -54,7 +54,7 @@ test "passes add up until the fish touches the ice" {
   player.wish.strength = 50
   player.move(550.0, 400.0, 0.3)
   player.wait_for_passes(2)
-  expect player.calls.has(:caught(:morag, :mitts)) and player.umpire.passes == 2
+  expect player.calls.has(:caught(:her_throw, :mitts)) and player.umpire.passes == 2
   player.move(550.0, 616.0, 0.6)
   expect player.umpire.passes == 0
 }
