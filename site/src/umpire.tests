@@ -233,3 +233,18 @@ test "passes take turns, and one from Morag has to be thrown" (seed: u32) {
     if is_trick { expect replace(edit has_thrown, false) }
   })
 }
+
+test "a fish that lies in Morag's paper isn't dangling, although a mitt has its tail" {
+  var player = holding_out(Wish { ..reaching_over, squeezing: [:right] }, 980.0)
+  player.wait(2.5)
+  expect player.stall.touches().size == 1 and not player.calls.has(:dangled)
+}
+
+test "a cradle ends when the player takes the paper and the fish drops into it" {
+  var player = Player {}
+  player.scoop()
+  player.wait(1.5)
+  player.wish.has_paper = true
+  player.wait(2.0)
+  expect player.calls == [:caught(:mitts, :own_paper)]
+}
