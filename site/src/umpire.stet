@@ -49,6 +49,15 @@ pub type Umpire {
 pub fn Umpire.new() -> Umpire { Umpire {} }
 
 pub fn Umpire.watch(edit self, stall: Stall) -> List<Call> {
+  // A cradle and a dangle are the mitts' own work, so they start over if anything else bears the
+  // fish.
+  claim if stall.is_on_ice or stall.paper.is_touching {
+    @time_cradled == 0.0
+      and @time_dangled == 0.0
+      and not result.has(:cradled)
+      and not result.has(:dangled)
+  }
+
   var calls = List<Call>()
   if @watch_grip(stall) is some(call) { calls.push(call) }
   if @watch_flight(stall) is some(call) { calls.push(call) }
