@@ -84,6 +84,7 @@ These are proved for every input, short of a count overflowing 64 bits.
   you grip. That she does return it, and in time, is only tested.
 - **The paper never counts a catch while the fish is on the ice,** and never loses one. Whoever is
   handed the paper has to make a catch of their own.
+- **No cradle or dangle counts while the fish touches the ice or the paper.**
 - **The scales have less traction head first** on mitts, paper and ice, and every dab on the fish or
   on a mitt lowers the traction.
 - **Paper that has made more catches has more traction.**

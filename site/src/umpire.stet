@@ -144,14 +144,18 @@ fn holder_in(stall: Stall) -> Holder? {
 
 // A fish that jiggles off the palms for a moment is still being cradled.
 fn Umpire.is_cradled(self, stall: Stall) -> Bool {
-  @last_holder == :mitts and @flight < shortest_flight and stall.verdict is none
+  is_on_palms = @last_holder == :mitts and @flight < shortest_flight and stall.verdict is none
+  is_on_palms and not is_resting_elsewhere(stall)
 }
 
 fn is_dangling(stall: Stall) -> Bool {
   [touch] = stall.touches() else return false
-  is_propped = stall.is_on_ice or stall.hands.mitts.any(mitt => mitt.cradled is not none)
+  is_propped =
+    is_resting_elsewhere(stall) or stall.hands.mitts.any(mitt => mitt.cradled is not none)
   touch.place >= start_of_tail and not is_propped
 }
+
+fn is_resting_elsewhere(stall: Stall) -> Bool { stall.is_on_ice or stall.paper.is_touching }
 
 // Times how long something has been true, and is true in the one tick when that reaches `goal`.
 fn has_just_lasted(edit time: F64, is_true: Bool, goal: F64) -> Bool {
