@@ -171,6 +171,18 @@ test "a slider that has the focus keeps the arrow keys, but not the letters" {
   expect is_left_fist(tab)
 }
 
+fn space_squeezes(tab: BrowserTab) -> Bool {
+  tab.key_down("space")
+  wait(200ms)
+  is_left_fist(tab)
+}
+
+test "Space squeezes after the strength has been turned down" {
+  tab = open_stall()
+  tab.press_in("Strength", "left")
+  expect space_squeezes(tab) and tab.value("Strength") == "99"
+}
+
 test "a squeeze at half strength keeps hold" {
   set_time_limit(120s)
   tab = open_stall()
