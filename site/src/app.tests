@@ -183,6 +183,26 @@ test "Space squeezes after the strength has been turned down" {
   expect space_squeezes(tab) and tab.value("Strength") == "99"
 }
 
+test "Space still squeezes, whichever control was clicked last" {
+  set_time_limit(120s)
+  clicks = each<List<Text>>(
+    ["Turn the sound off"],
+    ["How to play", "Back to the fish"],
+    ["Take the paper", "Give the paper back"],
+    ["Strength"],
+    ["Tilt"],
+    ["Spread"],
+    ["Cradle it"],
+  )
+  tab = open_stall()
+  for control in clicks { tab.click(control) }
+
+  // A click moves a slider, so this puts the mitts back where they're looked for.
+  if clicks == ["Spread"] { tab.type("Spread", "28") }
+  wait(1s)
+  expect space_squeezes(tab)
+}
+
 test "a squeeze at half strength keeps hold" {
   set_time_limit(120s)
   tab = open_stall()
