@@ -17,7 +17,7 @@ fn press_key(event: KeyEvent) {
   if @listener.press(event, help.commands) is some(shortcut) { return run(shortcut, event.repeat) }
 
   // A button or a slider that has the focus keeps Space and the arrow keys. The stall listens for
-  // those itself.
+  // those itself, and a slider passes Space on.
   if event.target_is_self or event.code.starts_with("Key") { controls.hold_key(event) }
 }
 
@@ -47,7 +47,10 @@ view Page() {
       <button
         class="ghost icon"
         aria-label={if sound.is_on { "Turn the sound off" } else { "Turn the sound on" }}
-        on.click={sound.toggle()}
+        on.click={
+          sound.toggle()
+          Window.focus("stall")
+        }
       >
         <Icon name={if sound.is_on { icons.volume_2 } else { icons.volume_x }}/>
       </button>

@@ -75,6 +75,7 @@ view Slider(
       disabled={is_idle}
       value={amount}
       on.input={on.slide(value)}
+      on.keydown.space={controls.hold_key(event)}
     />
   </label>
 }
