@@ -72,6 +72,8 @@ These are proved for every input, short of a count overflowing 64 bits.
   that the paper has made. That's so for a squeeze, a palm, the paper and the ice.
 - **A grip holds just when its friction can take the squeeze's push and the load,** and otherwise the
   fish slips the way that it's pushed.
+- **A steeper taper pushes harder, and every dab loosens a grip.** A grip is also weaker head first,
+  and both mitts count. Under 2% or over 98% of full strength, it has no friction at all to lose.
 - **A squeeze by itself never goes the wrong way.** Behind the thickest part it can't send the fish
   back, and ahead of it, it can't send it forward. The spring after 3 seconds isn't bound by that.
 - **A full squeeze by itself always makes the fish slip,** with one mitt or two, however dry it is.
@@ -90,8 +92,8 @@ These are proved for every input, short of a count overflowing 64 bits.
 - **Paper that has made more catches has more traction.**
 
 The proofs stop at the motion, which is in floating point, and is only tested. That includes which
-places are touched, whether the fish is on the ice or in a fist, what the load is, when the sprayer
-runs and where its water reaches, and what counts as a catch or a trick. It also includes that the
+places are touched, whether the fish is on the ice or in a fist, what the load is, which way it's
+sliding over a palm, the paper or the ice, when the sprayer runs and where its water reaches, and what counts as a catch or a trick. It also includes that the
 fish really does shoot, drape, slide and come back within reach.
 
 Whole games are played on drawn landings, squeezes and moves. They check that a fish at rest in the

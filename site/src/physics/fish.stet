@@ -33,7 +33,12 @@ pub fn Fish.new(nose: Vector) -> Fish {
   }
 }
 
-pub fn place_at(along: F64) -> Place { along.floor().to_int_clamped(0, place_count - 1) }
+pub fn place_at(along: F64) -> Place {
+  claim if 0.0 <= along < tail_end { F64(result) == along.floor() }
+  claim if along >= tail_end { result == place_count - 1 }
+
+  along.floor().to_int_clamped(0, place_count - 1)
+}
 
 // The place that a point is in, and how far through that place it is.
 fn locate(along: F64) -> (Place, F64) {

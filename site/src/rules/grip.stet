@@ -69,11 +69,38 @@ pub fn Touch.friction(self, way: Way) -> Int {
   pressure * traction(:mitt(@mitt_slime), @fish_slime, way)
 }
 
+// Of two touches that squeeze alike, the one on the steeper taper pushes harder.
+pub proof fn taper_drives_the_push(one: Touch, other: Touch) {
+  require one.squeeze == other.squeeze and one.squeeze > 0
+  claim (one.push() < other.push()) == (taper(one.place) < taper(other.place))
+}
+
+// Every dab, on the place or on the mitt, loosens a grip, and it's always weaker head first. A
+// squeeze that's outside this range has no friction to lose.
+pub proof fn slime_and_scales_loosen_a_grip(touch: Touch, more: Coat, way: Way) {
+  require 2 <= touch.squeeze <= 98
+  claim if more > touch.fish_slime {
+    Touch { ..touch, fish_slime: more }.friction(way) < touch.friction(way)
+  }
+
+  claim if more > touch.mitt_slime {
+    Touch { ..touch, mitt_slime: more }.friction(way) < touch.friction(way)
+  }
+
+  claim touch.friction(:head_first) < touch.friction(:tail_first)
+}
+
 pub type Verdict = holds | slips(Way)
 
 pub fn push(touches: [Touch]) -> Int { touches.sum(touch => touch.push()) }
 
 pub fn friction(touches: [Touch], way: Way) -> Int { touches.sum(touch => touch.friction(way)) }
+
+pub proof fn each_mitt_counts(one: Touch, other: Touch, way: Way) {
+  claim push([one]) == one.push() and push([one, other]) == one.push() + other.push()
+  claim friction([one], way) == one.friction(way)
+  claim friction([one, other], way) == one.friction(way) + other.friction(way)
+}
 
 // `load` is every other force along the fish, such as its weight when it's dangling.
 pub fn judge(touches: [Touch], load: Int) -> Verdict {
