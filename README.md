@@ -66,8 +66,8 @@ These are proved for every input, short of a count overflowing 64 bits.
   paper. Dabs are whole, and no count goes below zero.
 - **Slime comes and goes only where something touches or the water falls.** Where only the water
   does, a place gains a dab, or a mitt or the paper loses some, six times a second. A smear or a wipe
-  moves one dab at most, between just the two things named. While the paper touches the fish, which
-  of its places get wiped is only tested.
+  moves one dab at most, between just the two things named. The paper wipes just the places that
+  press on it, once each in a landing.
 - **Each touch goes by the slime at the place touched,** and by the slime on that mitt or the catches
   that the paper has made. That's so for a squeeze, a palm, the paper and the ice.
 - **A grip holds just when its friction can take the squeeze's push and the load,** and otherwise the

@@ -63,6 +63,20 @@ pub fn Stall.tick(edit self, wish: Wish) {
     }
   }
 
+  // The paper wipes the places that it has just come to bear, and no others.
+  claim before Paper.note_touches(_, touched, _, _) {
+    touched.is_empty() or any Paper.support(_, _, _) returned borne { borne == touched }
+  }
+
+  claim before Slime.wipe_all(_, wiped) {
+    any Paper.note_touches(_, _, _, _) returned fresh { fresh == wiped }
+  }
+
+  claim Slime.wipe_all.calls.size == 1
+  claim before Slime.wipe_fish(_, place) {
+    any Paper.note_touches(_, _, _, _) returned fresh { fresh.has(place) }
+  }
+
   // Whatever rubs, the total only rises if the fish is wet, and only falls if a mitt or the paper
   // is.
   claim if @slime.all_dabs() > old @slime.all_dabs() {

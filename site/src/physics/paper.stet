@@ -2,7 +2,7 @@
 import ../rules/body { Place, place_count }
 import ../rules/slime { Slime }
 import ./contact { Contact }
-import ./fish { Fish, radius_at }
+import ./fish { Fish, place_at, radius_at }
 import ./space { Vector, approach, at, ice_level, mix, tick }
 
 pub const paper_width = 330.0
@@ -66,6 +66,10 @@ pub fn Paper.support(self, edit fish: Fish, slime: Slime) -> List<Place> {
   // It grips by its catches, whatever it has soaked up.
   claim before Contact.resolve(contact, _, counted) {
     contact.surface == :paper(@catches) and counted == slime
+  }
+
+  claim every place in result {
+    any Contact.resolve(contact, _, _) returned _ { place_at(contact.along) == place }
   }
 
   var touched = List<Place>()
