@@ -10,7 +10,7 @@ pub table Trick  | title: Str              | hint: Str {
   throw          | "Throw it to Morag"     | "Grab it behind the thickest part, and lift it high before it squirts toward her."
   catch_throw    | "Catch her throw"       | "She throws back what she catches. Squeeze as it lands, with the strength turned down."
   flip           | "Flip it in paper"      | "Take the paper and scoop the fish up. Squeeze to snap it taut, and let go to catch."
-  rinse          | "Have a rinse"          | "Go under the sprayer. Water cleans mitts and paper, but brings out fresh slime on the fish."
+  rinse          | "Have a rinse"          | "Put slimy mitts under the sprayer. Water cleans mitts and paper, but brings out fresh slime on the fish."
   dangle         | "Dangle it by the tail" | "Wipe it in the paper first. Then lift its tail in one mitt, at about 45% strength, for two seconds."
   rally          | "Make five passes"      | "Keep it off the ice. Catch it at about 45% strength, swing it smoothly toward Morag, and let go."
 }
