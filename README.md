@@ -2,7 +2,8 @@
 
 Try to hold a floppy, wet salmon. It squirts out of a squeeze, drapes over your mitts and slithers
 across the ice. Morag waits at the far end of the stall with a sheet of paper, and sends back
-whatever reaches her. There are ten tricks to learn, each with a hint, and after that a rally to keep up.
+whatever reaches her. There are ten tricks to learn, each with a hint, and after that a rally to
+keep up.
 
 | To | Mouse | Touch | Keys |
 |-|-|-|-|
@@ -22,14 +23,23 @@ Your tricks and your best rally are kept in the browser. A reload brings a fresh
 It's written in Stet, whose pages are experimental. It has only been tried in Chromium, where touch
 was emulated. Nobody has listened to the sounds.
 
-## An open question
+## Open questions
 
 **Should the spring follow the squeeze?** The brief says which way a squeeze shoots the fish. But a
 fish that's still in the mitts after 3 seconds at full strength always springs toward Morag, since
 the other way may be blocked. In games drawn from all over the player's side, about one full squeeze
 in seven ends like that. Mostly the squeeze has already sent the fish to the near wall, and it has
 stuck there or come back. In about one in 150, the spring goes against the squeeze with no wall to
-blame. Tests keep those under one in six and one in sixty.
+blame. Nearly always, the squeeze has then already pushed the fish out of its grip the right way, and
+it's still lying across a closed mitt. Tests keep those rates under one in six and one in sixty.
+
+**Should a flip from your paper earn "Throw it to Morag"?** If you flip the fish to her and give her
+the paper in time, it's a pass. But the trick takes a throw from the mitts, as its hint describes.
+
+**Should A, D, Q and E go by their letters?** They go by where they are on a QWERTY keyboard, while
+P, S, W and M go by their letters. So on AZERTY the key marked A tilts, whatever the help says, and
+on Colemak the key for the right mitt lowers the strength. Going by letters would mend both, but
+would scatter the keys on some layouts.
 
 ## Where the brief was silent
 
@@ -48,11 +58,12 @@ blame. Tests keep those under one in six and one in sixty.
   that it touches. Slime that the paper has soaked up doesn't make it slippery. A bounce is
   part of the same catch, in Morag's paper or in yours while you hold it still. Handing the paper
   over ends a catch.
-- **Morag has the fish back on your side within 10 seconds.** If it's still loose on hers after 6,
-  say because it keeps glancing off your mitts, she heaves it high over them. A fish that's in your
-  own mitts or paper is yours, even if you hold it out over her side, and that time doesn't count.
-  She never takes it out of the air, so if she was about to send it back, she waits until it comes
-  down on the ice or in her paper. A fish that you haven't gripped is loose while any of it lies there.
+- **Morag has the fish back on your side within 10 seconds,** unless you keep it in the air. If it's
+  still loose on hers after 6, say because it keeps glancing off your mitts, she heaves it high over
+  them. A fish that's in your own mitts or paper is yours, even if you hold it out over her side,
+  and that time doesn't count. She never takes it out of the air, so if she was about to send it
+  back, she waits until it comes down on the ice or in her paper. A fish that you haven't gripped is
+  loose while any of it lies there.
 - **Passes take turns.** One is a catch by Morag from you, and the next is your catch of her throw.
   Lifting the fish out of her paper isn't a pass, and nor is putting it back.
 - **The ice takes no slime.** The drops that fly about are water.
@@ -93,15 +104,16 @@ These are proved for every input, short of a count overflowing 64 bits.
 
 The proofs stop at the motion, which is in floating point, and is only tested. That includes which
 places are touched, whether the fish is on the ice or in a fist, what the load is, which way it's
-sliding over a palm, the paper or the ice, when the sprayer runs and where its water reaches, and what counts as a catch or a trick. It also includes that the
-fish really does shoot, drape, slide and come back within reach.
+sliding over a palm, the paper or the ice, when the sprayer runs and where its water reaches, where
+one landing ends, and what counts as a catch, a pass or a trick. It also includes that the fish
+really does shoot, drape, slide and come back within reach.
 
 Whole games are played on drawn landings, squeezes and moves. They check that a fish at rest in the
-paper is one catch, that Morag's return and the escape from a full squeeze come in time, and how
-seldom the fish springs. The games of drawn moves also check at every tick that it's in the stall, and
-that each place is within a quarter of its length. Page tests play it by mouse, keys and touch, and
-read back the figures, the slime on the fish, the arrows and the gauge. The rest of the picture was
-checked by eye. None of these rules relies on a check at run time.
+paper is one catch, that Morag's return and the escape from a full squeeze come in time, that passes
+take turns, and how seldom the fish springs. The games of drawn moves also check at every tick that
+it's in the stall, and that each place is within a quarter of its length. Page tests play it by
+mouse, keys and touch, and read back the figures, the slime on the fish, the arrows and the gauge.
+The rest of the picture was checked by eye. None of these rules relies on a check at run time.
 
 ## The code
 
