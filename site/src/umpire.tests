@@ -220,7 +220,7 @@ fn fumble(seed: u32, watch: fn(Player)) {
   }
 }
 
-test "passes take turns, and one from Morag has to be thrown" (seed: u32) {
+fn expect_passes_to_take_turns(seed: u32) {
   var passes = 0, owes_a_throw = false, has_thrown = false
   fumble(seed, player => {
     if player.calls.has(:sent_back) { (owes_a_throw, has_thrown) = (false, true) }
@@ -232,6 +232,14 @@ test "passes take turns, and one from Morag has to be thrown" (seed: u32) {
     expect is_trick == (is_pass and not is_to_morag)
     if is_trick { expect replace(edit has_thrown, false) }
   })
+}
+
+test "passes take turns, and one from Morag has to be thrown" (seed: u32) {
+  expect_passes_to_take_turns(seed)
+}
+
+test "a throw that's caught at once, and then jiggles, is one pass" {
+  expect_passes_to_take_turns(1025)
 }
 
 test "a fish that lies in Morag's paper isn't dangling, although a mitt has its tail" {
