@@ -65,7 +65,11 @@ pub fn Umpire.watch(edit self, stall: Stall) -> List<Call> {
   if has_just_lasted(edit @time_cradled, is_cradled, cradle_time) { calls.push(:cradled) }
   if has_just_lasted(edit @time_dangled, is_dangling(stall), dangle_time) { calls.push(:dangled) }
   if stall.slime.net_rinsed != @net_rinsed { calls.push(:rinsed) }
-  if stall.mate.task == :sending and not @was_sending { calls.push(:sent_back) }
+  if stall.mate.task == :sending and not @was_sending {
+    calls.push(:sent_back)
+    @give_to(:her_throw)
+  }
+
   (@net_rinsed, @was_sending) = (stall.slime.net_rinsed, stall.mate.task == :sending)
   calls
 }
@@ -94,30 +98,29 @@ fn Umpire.watch_flight(edit self, stall: Stall) -> Call? {
   (from, has_flown) = (@last_holder, @flight >= shortest_flight)
   is_arriving = has_flown or from is not :ice and holder != from
   if is_arriving and not @has_settled(holder, stall) { return none }
-  (@last_holder, @flight, @time_in_mitts) = (holder, 0.0, 0.0)
   is_pass = if holder == :morag {
     from is :mitts | :own_paper and not @is_her_turn
   } else {
     from == :her_throw
   }
 
-  if holder is not :mitts | :own_paper { @is_her_turn = holder == :morag }
-  match holder {
-    :ice => {
-      @passes = 0
-      return if has_flown { :dropped } else { none }
-    }
-    :her_throw => return none
-    // If the paper hasn't counted another catch, the fish has only bounced.
-    :own_paper | :morag => {
-      if replace(edit @paper_catches, stall.paper.catches) == stall.paper.catches { return none }
-    }
-    :mitts => {}
+  @give_to(holder)
+  if holder == :ice {
+    @passes = 0
+    return if has_flown { :dropped } else { none }
   }
 
-  if not is_arriving { return none }
+  // If the paper hasn't counted another catch, a fish that's in it has only bounced.
+  has_bounced =
+    holder != :mitts and replace(edit @paper_catches, stall.paper.catches) == stall.paper.catches
+  if not is_arriving or has_bounced { return none }
   if is_pass { @passes += 1 }
   :caught(from, holder)
+}
+
+fn Umpire.give_to(edit self, holder: Holder) {
+  (@last_holder, @flight, @time_in_mitts) = (holder, 0.0, 0.0)
+  if holder is not :mitts | :own_paper { @is_her_turn = holder == :morag }
 }
 
 fn Umpire.has_settled(edit self, holder: Holder, stall: Stall) -> Bool {
@@ -136,7 +139,7 @@ fn holder_in(stall: Stall) -> Holder? {
   match stall.lie() {
     :on_ice => :ice
     :in_her_paper => :morag
-    :in_air => if stall.mate.task == :sending { :her_throw } else { none }
+    :in_air => none
     :with_player if stall.is_on_ice => :ice
     :with_player => if stall.hands.has_paper { :own_paper } else { :mitts }
   }
