@@ -118,6 +118,10 @@ pub fn Stall.tick(edit self, wish: Wish) {
 
   // Nor one that they may yet catch. It has to have come down on the ice or in Morag's paper.
   spec has_come_down = old @is_on_ice or is_in_paper and not wish.has_paper
+  claim before Mate.work(_, _, _, lie, _) {
+    (lie is :on_ice | :in_her_paper) == (has_come_down and not is_players)
+  }
+
   claim if not has_come_down and old @clench.ticks < 3 * 480 { Fish.launch never called }
 
   @ticks += 1
