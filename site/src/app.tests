@@ -148,6 +148,25 @@ test "A and D each close one mitt, and the right mouse button closes neither" {
   expect not is_left_fist(tab) and not is_right_fist(tab)
 }
 
+test "a capital does the same job as its small letter" {
+  tab = open_stall()
+  for key in ["S", "S", "W", "P", "M"] { tab.press(key) }
+  expect tab.value("Strength") == "90"
+  expect tab.is_visible("Give the paper back") and tab.is_visible("Turn the sound on")
+}
+
+test "a key that comes up as a capital lets go" {
+  tab = open_stall()
+  tab.key_down("a")
+  tab.key_down("shift")
+  tab.key_repeat("a")
+  wait(200ms)
+  expect is_left_fist(tab)
+  tab.key_up("a")
+  wait(200ms)
+  expect not is_left_fist(tab)
+}
+
 test "the wheel and the keys move the sliders, and stop at their ends" {
   tab = open_stall()
   expect tab.texts(css(".toolbar b")) == ["100%", "0°", "28 cm"]
