@@ -16,13 +16,14 @@ import subprocess
 import sys
 import tempfile
 import threading
+import unicodedata
 
-ALT, CTRL, META, SHIFT = 1, 2, 4, 8
+CTRL, SHIFT = 2, 8
 
 # This runs in the page, before its own script.
 HELPERS = """
 const waiting = new Map()
-let lastId = 0, now = 0
+let lastId = 0, now = 0, firstStrength = 100
 requestAnimationFrame = callback => (waiting.set(++lastId, callback), lastId)
 cancelAnimationFrame = id => waiting.delete(id)
 
@@ -66,7 +67,7 @@ async function changes() {
     'tilt up': tilt > 0,
     'tilt down': tilt < 0,
     'paper': hasPaper(),
-    [`strength ${strength}`]: strength != 100,
+    [`strength ${strength}`]: strength != firstStrength,
     'sound off': soundIsOff(),
   }
   return Object.keys(seen).filter(name => seen[name])
@@ -80,7 +81,7 @@ async function reset() {
   if (hadPaper) find('.swap').click()
   await settle()
   slide('Tilt', 0)
-  slide('Strength', 100)
+  slide('Strength', firstStrength)
   await play(hadPaper ? 10 : 1)
 }
 """
@@ -203,11 +204,75 @@ def test_keys_that_have_moved(page):
         try_key(page, layout, key, expected)
 
 
+# What the help says that each letter does, from a strength of 80%.
+JOBS = {"a": "left mitt", "d": "right mitt", "q": "tilt up", "e": "tilt down", "p": "paper",
+        "s": "strength 70", "w": "strength 90", "m": "sound off"}
+
+PLACES = [*"QWERTYUIOP", "BracketLeft", *"ASDFGHJKL", "Semicolon", *"ZXCVBNM", "Comma", "Period"]
+
+# What each layout types at those places.
+LAYOUTS = {
+    "QWERTY": "qwertyuiop[asdfghjkl;zxcvbnm,.",
+    "AZERTY": "azertyuiop^qsdfghjklmwxcvbn,;:",
+    "Colemak": "qwfpgjluy;[arstdhneiozxcvbkm,.",
+    "Dvorak": "',.pyfgcrl/aoeuidhtns;qjkxbmwv",
+    "Turkish F": "fgğıodrnhpquieaütkmlyjövcçzsb.",
+    "Russian": "йцукенгшщзхфывапролджячсмитьбю",
+    "Greek": ";ςερτυθιοπ[ασδφγηξκλ΄ζχψωβνμ,.",
+    "Hindi": "ौैाीूबहगदजडोे्िुपरकतचॆंमनवलस,.",
+}
+
+
+def job_of(typed, place):
+    """The rule in README.md."""
+    is_letter = unicodedata.category(typed)[0] in "LM"
+    is_latin = unicodedata.name(typed).startswith("LATIN")
+    return JOBS.get(place.lower() if is_letter and not is_latin else typed.lower())
+
+
+def test_every_key(page, layouts, change_case, modifiers):
+    page.run("firstStrength = 80; reset()")
+    for layout in layouts:
+        for typed, place in zip(LAYOUTS[layout], PLACES, strict=True):
+            key = (change_case(typed), place, modifiers)
+            job = job_of(key[0], place)
+            try_key(page, layout, key, [job] if job else [])
+
+
+def test_keys_that_change_while_held(page):
+    """Shift, Caps Lock or a change of layout may make a held key type something else."""
+    for place, first, then, modifiers, job in [
+        ("A", "a", "A", SHIFT, "left mitt"),
+        ("A", "A", "a", 0, "left mitt"),
+        ("Q", "a", "A", SHIFT, "left mitt"),
+        ("D", "в", "В", SHIFT, "right mitt"),
+        ("D", "ي", "]", SHIFT, "right mitt"),
+        ("D", "в", "s", 0, "right mitt"),
+        ("A", "a", "a", CTRL, "left mitt"),
+    ]:
+        what = f"{first} that turns into {then}"
+        page.down(first, place)
+        page.down(then, place, modifiers, is_repeat=True)
+        expect(f"holding {what}", page.changes(), [job])
+        page.up(then, place, modifiers)
+        page.reset()
+        expect(f"after {what}", page.changes(), [])
+
+
 def main():
     signal.signal(signal.SIGALRM, lambda *_: sys.exit("The page has stopped answering."))
     signal.alarm(300)
     with open_page() as page:
         test_keys_that_have_moved(page)
+        test_keys_that_change_while_held(page)
+
+        # The letters work with the focus nowhere, on the stall and on a slider. Capitals come from
+        # Caps Lock, and then from Shift.
+        test_every_key(page, LAYOUTS, str.lower, 0)
+        page.run("find('#stall').focus()")
+        test_every_key(page, ["QWERTY", "AZERTY", "Russian"], str.upper, 0)
+        page.run("slider('Tilt').focus()")
+        test_every_key(page, ["QWERTY", "Turkish F", "Greek"], str.upper, SHIFT)
     sys.exit("\n".join(failures) or None)
 
 
