@@ -12,16 +12,27 @@ keep up.
 | Tilt them | Wheel | Slider | Q and E |
 | Limit your strength | Slider | Slider | S and W |
 | Take the paper, or give it back | Button | Button | P |
+| Turn the sound off or on | Button | Button | M |
+
+The eight letter keys follow one rule on every keyboard.
+
+- A key that types one of those letters, small or capital, does that letter's job wherever it is.
+- A key that types a letter of another alphabet, such as Cyrillic or Greek, goes by its place on
+  QWERTY. The vowel signs of Hindi or Thai count as letters.
+- Any other key does none of those jobs, whether it types another Latin letter, a digit, a
+  punctuation mark or nothing yet, as an accent key does. Nor does any key with Ctrl, Alt or Meta.
+
+A held key keeps its job until it comes up, even if Shift, Caps Lock or the layout changes in between.
 
 Your tricks and your best rally are kept in the browser. A reload brings a fresh fish.
 
     stet run --watch    # serves it at http://127.0.0.1:8080
-    stet test           # the page tests need Chromium
+    stet test --scripts # needs Chromium, and Python 3.10 for the script
     stet prove
     stet release        # writes the site to site/dist
 
 It's written in Stet, whose pages are experimental. It has only been tried in Chromium, where touch
-was emulated. Nobody has listened to the sounds.
+and the keyboard layouts were emulated. Nobody has listened to the sounds.
 
 ## Open questions
 
@@ -36,10 +47,9 @@ it's still lying across a closed mitt. Tests keep those rates under one in six a
 **Should a flip from your paper earn "Throw it to Morag"?** If you flip the fish to her and give her
 the paper in time, it's a pass. But the trick takes a throw from the mitts, as its hint describes.
 
-**Should A, D, Q and E go by their letters?** They go by where they are on a QWERTY keyboard, while
-P, S, W and M go by their letters. So on AZERTY the key marked A tilts, whatever the help says, and
-on Colemak the key for the right mitt lowers the strength. Going by letters would mend both, but
-would scatter the keys on some layouts.
+**Should Greek and Hebrew keyboards have a key for Q?** Both type a punctuation mark at Q's place,
+and Hebrew does at W's too. By the rule for the letter keys, those do nothing. So there the tilt is
+raised by the wheel or the slider, and on Hebrew the strength by its slider.
 
 ## Where the brief was silent
 
@@ -101,6 +111,9 @@ These are proved for every input, short of a count overflowing 64 bits.
 - **The scales have less traction head first** on mitts, paper and ice, and every dab on the fish or
   on a mitt lowers the traction.
 - **Paper that has made more catches has more traction.**
+- **A key counts as just one of the game's keys, or as none,** by the rule above, and is no longer
+  held once it comes up, whatever it types by then. Which characters belong to another alphabet,
+  where QWERTY has each key, and that the page then does the key's job, are only tested.
 
 The proofs stop at the motion, which is in floating point, and is only tested. That includes which
 places are touched, whether the fish is on the ice or in a fist, what the load is, which way it's
@@ -113,15 +126,16 @@ paper is one catch, that Morag's return and the escape from a full squeeze come 
 take turns, and how seldom the fish springs. The games of drawn moves also check at every tick that
 it's in the stall, and that each place is within a quarter of its length. Page tests play it by
 mouse, keys and touch, and read back the figures, the slime on the fish, the arrows and the gauge.
+A page test's keyboard is always QWERTY, so test/layouts.py sends Chromium the keys of eight layouts.
 The rest of the picture was checked by eye. None of these rules relies on a check at run time.
 
 ## The code
 
-It's all in site/src.
+The page is all in site/src.
 
 | Where | What |
 |-|-|
-| rules/ | The fish's shape, the slime, the grip and how a full squeeze ends, with their claims |
+| rules/ | The fish's shape, the slime, the grip, how a full squeeze ends and what each key is, with their claims |
 | physics/ | The spine, the mitts, the paper, the sprayer and Morag |
 | stall.stet | One tick of all that, 480 times a second |
 | umpire.stet, tricks.stet, flourishes.stet | What happened, what it earns, and what's said about it |

@@ -5,7 +5,7 @@ import widgets/toasts
 import ./boards { Advice, SlimeBoard, TrickBoard }
 import ./controls
 import ./game
-import ./help { Help, Shortcut }
+import ./help { Help }
 import ./sound
 import ./stage { Stage }
 import ./toolbar { Toolbar }
@@ -14,19 +14,26 @@ var listener = shortcuts.Listener()
 
 fn press_key(event: KeyEvent) {
   sound.wake()
-  if @listener.press(event, help.commands) is some(shortcut) { return run(shortcut, event.repeat) }
+  if controls.keys.meaning(event)?.letter is some(letter) {
+    controls.hold_key(event)
+
+    // The shortcuts know a letter only as a small Latin one.
+    return try_shortcut(KeyEvent { ..event, key: letter, shift: false })
+  }
 
   // A button or a slider that has the focus keeps Space and the arrow keys. The stall listens for
   // those itself, and a slider passes Space on.
-  if event.target_is_self or event.code.starts_with("Key") { controls.hold_key(event) }
+  if event.target_is_self { controls.hold_key(event) }
+  try_shortcut(event)
 }
 
-fn run(shortcut: Shortcut, is_repeat: Bool) {
+fn try_shortcut(event: KeyEvent) {
+  shortcut = @listener.press(event, help.commands) else return
   match shortcut {
-    :swap_paper => if not is_repeat { controls.swap_paper() }
+    :swap_paper => if not event.repeat { controls.swap_paper() }
     :weaker => controls.set_strength(controls.strength - 10)
     :stronger => controls.set_strength(controls.strength + 10)
-    :mute => if not is_repeat { sound.toggle() }
+    :mute => if not event.repeat { sound.toggle() }
     :help => game.pause()
   }
 }

@@ -1,6 +1,7 @@
 // Turns the pointer, fingers and keys into what the player wants the hands to do.
 import ./physics/hands { Wish, within_reach }
 import ./physics/space { at }
+import ./rules/keyboard { Key, Keyboard }
 import ./rules/slime { Side }
 
 pub const steepest_tilt = 45
@@ -23,12 +24,7 @@ pub var has_paper = false
 var leading_finger: Int? = none
 var squeezing_pointers = Set<Int>()
 
-// These go by where the keys are on the keyboard, and not by their letters.
-var held_keys = Set<Text>()
-
-const keys_to_hold: List<Text> = [
-  "ArrowLeft", "ArrowRight", "ArrowUp", "ArrowDown", "Space", "KeyA", "KeyD", "KeyQ", "KeyE",
-]
+pub var keys = Keyboard()
 
 pub live whole_tilt = @tilt.round().to_int_clamped()
 
@@ -42,8 +38,8 @@ pub live wish = Wish {
 }
 
 fn is_squeezing(side: Side) -> Bool {
-  own_key = if side == :left { "KeyA" } else { "KeyD" }
-  not @squeezing_pointers.is_empty() or @held_keys.has("Space") or @held_keys.has(own_key)
+  own_key: Key = if side == :left { :a } else { :d }
+  not @squeezing_pointers.is_empty() or @keys.holds(:space) or @keys.holds(own_key)
 }
 
 pub fn set_tilt(degrees: F64) {
@@ -82,27 +78,25 @@ pub fn turn_wheel(event: PointerEvent) {
 }
 
 pub fn hold_key(event: KeyEvent) {
-  if event.ctrl or event.meta or event.alt or not keys_to_hold.has(event.code) { return }
-  event.prevent_default()
-  @held_keys.add(event.code)
+  if @keys.press(event) { event.prevent_default() }
 }
 
-pub fn release_key(event: KeyEvent) { @held_keys.swap_remove(event.code) }
+pub fn release_key(event: KeyEvent) { @keys.release(event) }
 
 // Lets the keys that are held move and tilt the hands for this long.
 pub fn follow_keys(seconds: F64) {
-  if @held_keys.is_empty() { return }
-  heading = at(axis("ArrowLeft", "ArrowRight"), axis("ArrowUp", "ArrowDown"))
+  if @keys.is_idle() { return }
+  heading = at(axis(:left, :right), axis(:up, :down))
   @target = within_reach(@target + heading * (560.0 * seconds))
-  set_tilt(@tilt + axis("KeyE", "KeyQ") * 90.0 * seconds)
+  set_tilt(@tilt + axis(:e, :q) * 90.0 * seconds)
 }
 
-fn axis(less: Str, more: Str) -> F64 {
-  (if @held_keys.has(more) { 1.0 } else { 0.0 }) - (if @held_keys.has(less) { 1.0 } else { 0.0 })
+fn axis(less: Key, more: Key) -> F64 {
+  (if @keys.holds(more) { 1.0 } else { 0.0 }) - (if @keys.holds(less) { 1.0 } else { 0.0 })
 }
 
 pub fn let_go() {
-  @held_keys = Set<Text>()
+  @keys = Keyboard()
   @squeezing_pointers = Set<Int>()
   @leading_finger = none
 }
