@@ -111,6 +111,8 @@ These are proved for every input, short of a count overflowing 64 bits.
 - **The scales have less traction head first** on mitts, paper and ice, and every dab on the fish or
   on a mitt lowers the traction.
 - **Paper that has made more catches has more traction.**
+- **The gauge goes by the slime as it lies.** Its limit is the lightest squeeze, from 30% up, that
+  by itself drives the fish out of the grip. That it's drawn, and green that far, is only tested.
 - **A key counts as just one of the game's keys, or as none,** by the rule above, and is no longer
   held once it comes up, whatever it types by then. Which characters belong to another alphabet,
   where QWERTY has each key, and that the page then does the key's job, are only tested.

@@ -377,6 +377,48 @@ test "the gauge is green up to the squeeze that will shoot the fish" {
   expect before.g > before.r and after.r > after.g
 }
 
+// Lowers the paper past the fish and lifts it a little this many times, which leaves the fish where
+// it was. Each landing takes a dab from the tail, and so does the first pass.
+fn blot(tab: BrowserTab, lifts: Int) {
+  tab.press("p")
+  for y in [400.0, 620.0] {
+    point(tab, 530.0, y)
+    wait(1s)
+  }
+
+  for _ in 0..lifts {
+    sweep(tab, (530.0, 620.0), (0.0, -10.0), 9)
+    sweep(tab, (530.0, 530.0), (0.0, 10.0), 9)
+    wait(500ms)
+  }
+
+  tab.press("p")
+  wait(1s)
+}
+
+test "the gauge shows that wiping helps" {
+  set_time_limit(120s)
+
+  // After one lift, place 14 has four dabs, of which the mitt soon takes two. After five it's dry.
+  (lifts, x, limit) = each((0, 340.0, 71.0), (1, 346.0, 82.0), (5, 346.0, 89.0))
+  tab = open_stall()
+  tab.type("Strength", "30")
+  if lifts > 0 { blot(tab, lifts) } else { sweep(tab, (470.0, 400.0), (-23.0, 0.0), 10) }
+
+  // The mitts come in from behind the tail, so that they're still clean when one closes on it.
+  point(tab, 240.0, 620.0)
+  wait(1s)
+  grab(tab, x)
+  if lifts > 0 {
+    wait(1s)
+    expect dabs(tab) == if lifts == 1 { [60, 2, 34] } else { [0, 0, 96] }
+  }
+
+  before = color_at(tab, x - 85.0 + 1.7 * (limit - 1.0), 486.0)
+  after = color_at(tab, x - 85.0 + 1.7 * (limit + 1.0), 486.0)
+  expect before.g > before.r and after.r > after.g
+}
+
 test "the sound can be turned off and on" {
   tab = open_stall()
   tab.click("Turn the sound off")

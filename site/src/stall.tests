@@ -137,6 +137,22 @@ test "a grip that holds carries the fish, and doesn't creep along it" {
   expect stall.verdict == :holds and stall.fish.center().y < 400.0
 }
 
+test "the squeeze that a grip can stand goes by the dabs on the place and on the mitt" {
+  (dabs, seconds, on_place, on_mitt, limit) =
+    each((0, 1.0, 0, 0, 89), (4, 1.0, 2, 2, 82), (6, 0.1, 6, 0, 71))
+  var stall = stall_with(Stall().fish, dabs)
+
+  // A palm that came down on the fish could take a dab on the way.
+  for (x, y) in [(240.0, 400.0), (240.0, 590.0), (340.0, 590.0)] {
+    play(edit stall, hands_at(x, y), 1.0)
+  }
+
+  play(edit stall, Wish { ..hands_at(340.0, 590.0), squeezing: [:right], strength: 30 }, seconds)
+  expect stall.touches()
+    == [Touch { place: 14, fish_slime: on_place, mitt_slime: on_mitt, squeeze: 30 }]
+  expect grip.breaking_point(stall.touches(), 30) == some((limit, Way.head_first))
+}
+
 test "a squeeze of thin air leaves the fish alone" {
   var stall = Stall()
   play(edit stall, squeezing(540.0, 400.0), 2.0)

@@ -11,6 +11,14 @@ import ./pen { Pen, ink }
 const gauge_width = 170.0
 
 pub fn draw(pen: Pen, stall: Stall) {
+  // The gauge and the chevrons go by the slime as it lies.
+  spec held_by = pinch.touches(stall.hands, stall.slime)
+  claim before draw_gauge(_, _, shown, limit) {
+    shown == held_by and grip.breaking_point(held_by, 30) is some((squeeze, _)) and limit == squeeze
+  }
+
+  claim before pinch.possible_touches(_, _, counted) { counted == stall.slime }
+
   point_to_lost_fish(pen, stall.fish)
   if stall.hands.has_paper { return }
   touches = if stall.verdict is none {
