@@ -121,7 +121,8 @@ The proofs stop at the motion, which is in floating point, and is only tested. T
 places are touched, whether the fish is on the ice or in a fist, what the load is, which way it's
 sliding over a palm, the paper or the ice, when the sprayer runs and where its water reaches, where
 one landing ends, and what counts as a catch, a pass or a trick. It also includes that the fish
-really does shoot, drape, slide and come back within reach.
+really does shoot, drape, slide and come back within reach. Sliding is tested on the ice, a palm and
+the paper with the fish facing either way.
 
 Whole games are played on drawn landings, squeezes and moves. They check that a fish at rest in the
 paper is one catch, that Morag's return and the escape from a full squeeze come in time, that passes

@@ -1,3 +1,5 @@
+import math { pi }
+
 fn fall_and_slide(edit fish: Fish, seconds: F64) {
   slime = Slime()
   for _ in 0..(seconds / tick).to_int_clamped() {
@@ -8,8 +10,7 @@ fn fall_and_slide(edit fish: Fish, seconds: F64) {
   }
 }
 
-fn distance_slid(speed: F64) -> F64 {
-  var fish = Fish(at(860.0, 580.0))
+fn distance_slid(speed: F64, take fish: Fish = Fish(at(860.0, 580.0))) -> F64 {
   fall_and_slide(edit fish, 1.0)
   start = fish.center().x
   fish.launch(at(speed, 0.0))
@@ -27,6 +28,37 @@ test "a dropped fish comes to rest on the ice" {
 test "it slithers further head first than tail first" {
   expect distance_slid(250.0) > distance_slid(-250.0) * 1.05
   expect distance_slid(-250.0) > 150.0
+}
+
+test "it slides further head first on the ice, whether it faces right or left" {
+  (angle, rightward, leftward) = each((0.0, 189.0, 162.0), (pi, 162.0, 189.0))
+  lying = fish.posed(at(420.0, 580.0), angle, 0.0)
+  expect distance_slid(200.0, fish: lying).is_near(rightward, 1.0)
+  expect distance_slid(-200.0, fish: lying).is_near(leftward, 1.0)
+}
+
+// How far a touch holds back a point that's sliding toward the head at this speed.
+fn drag_along(take fish: Fish, along: F64, surface: Surface, speed: F64) -> F64 {
+  heading = fish.heading_at(along)
+  fish.launch(heading * speed)
+  fish.begin_tick()
+  start = fish.point_at(along)
+  Contact { along, normal: heading.turned(), depth: 0.1, surface }.resolve(edit fish, Slime())
+  (start - fish.point_at(along)).dot(heading)
+}
+
+test "every surface drags half as much again tail first, however the fish is turned or curled" {
+  (surface, traction) = each((Surface.ice, 0.02), (Surface.mitt(0), 0.4), (Surface.paper(0), 0.04))
+  for turn in 0..12 {
+    for curl in [-0.2, 0.0, 0.2] {
+      lying = fish.posed(at(700.0, 300.0), F64(turn) * pi / 6.0, curl)
+      for place in 0..place_count {
+        along = F64(place) + 0.5
+        expect drag_along(lying, along, surface, 1000.0).is_near(traction * 0.1, 1e-6)
+        expect drag_along(lying, along, surface, -1000.0).is_near(traction * -0.15, 1e-6)
+      }
+    }
+  }
 }
 
 // How far a touch on this place holds it back as it slides, once these places have been wiped dry.

@@ -1,3 +1,5 @@
+import math { pi }
+
 // How far to the right a fresh fish gets, sliding down paper that has made this many catches.
 fn slide_down(catches: Size) -> F64 {
   sheet = Sheet { left: at(100.0, 200.0), right: at(1100.0, 400.0), sag: 0.0 }
@@ -15,6 +17,25 @@ fn slide_down(catches: Size) -> F64 {
 test "the fish slides less on paper that has made more catches" {
   catches = each(0..3)
   expect slide_down(catches + 1) < slide_down(catches) - 10.0
+}
+
+// How far a fish that's turned by `angle` slides along level paper. A positive speed is rightward.
+fn slide_along(angle: F64, speed: F64) -> F64 {
+  paper = Paper(Sheet { left: at(0.0, 300.0), right: at(1400.0, 300.0), sag: 0.0 })
+  var lying = fish.posed(at(700.0, 264.0), angle, 0.0)
+  lying.launch(at(speed, 0.0))
+  for _ in 0..1440 {
+    lying.begin_tick()
+    _ = paper.support(edit lying, Slime())
+    lying.end_tick()
+  }
+
+  (lying.center().x - 700.0) * speed.sign()
+}
+
+test "the fish slides further head first on paper, whether it faces right or left" {
+  (angle, head_first) = each((0.0, 150.0), (pi, -150.0))
+  expect 0.0 < slide_along(angle, -head_first) * 1.2 < slide_along(angle, head_first)
 }
 
 fn touch_for(
