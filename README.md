@@ -22,7 +22,8 @@ The eight letter keys follow one rule on every keyboard.
 - Any other key does none of those jobs, whether it types another Latin letter, a digit, a
   punctuation mark or nothing yet, as an accent key does. Nor does any key with Ctrl, Alt or Meta.
 
-A held key keeps its job until it comes up, even if Shift, Caps Lock or the layout changes in between.
+A held key keeps its job until it comes up, even if Shift, Caps Lock or the layout changes in
+between.
 
 Your tricks and your best rally are kept in the browser. A reload brings a fresh fish.
 
@@ -36,20 +37,13 @@ and the keyboard layouts were emulated. Nobody has listened to the sounds.
 
 ## Open questions
 
-**Should the spring follow the squeeze?** The brief says which way a squeeze shoots the fish. But a
-fish that's still in the mitts after 3 seconds at full strength always springs toward Morag, since
-the other way may be blocked. In games drawn from all over the player's side, about one full squeeze
-in seven ends like that. Mostly the squeeze has already sent the fish to the near wall, and it has
-stuck there or come back. In about one in 150, the spring goes against the squeeze with no wall to
-blame. Nearly always, the squeeze has then already pushed the fish out of its grip the right way, and
-it's still lying across a closed mitt. Tests keep those rates under one in six and one in sixty.
-
-**Should a flip from your paper earn "Throw it to Morag"?** If you flip the fish to her and give her
-the paper in time, it's a pass. But the trick takes a throw from the mitts, as its hint describes.
-
 **Should Greek and Hebrew keyboards have a key for Q?** Both type a punctuation mark at Q's place,
 and Hebrew does at W's too. By the rule for the letter keys, those do nothing. So there the tilt is
 raised by the wheel or the slider, and on Hebrew the strength by its slider.
+
+**Should letting go of ⌘ let go of every key?** Browsers on a Mac are known not to report a key that
+comes up while ⌘ is down, which would leave it held until it's pressed again. That hasn't been tried
+here. The mend would also drop a key that's really still down, so it hasn't been made.
 
 ## Where the brief was silent
 
@@ -57,12 +51,16 @@ raised by the wheel or the slider, and on Hebrew the strength by its slider.
   ones on the fish, up to six on each of its 16 places. So a fish that's been wiped dry can be made
   slippery again without starting over. The sprayer runs while your hands are under it.
 - **"Squirts out of any squeeze" means any squeeze at full strength,** which is where the strength
-  starts. A gentler one can hold. With the hands still, the fish is out of both mitts within 5
-  seconds at the starting spread, and within 10 at any other.
+  starts. A gentler one may hold for good. After a full one, with the hands still, the fish is out
+  of both mitts within 5 seconds at the starting spread, and within 10 at any other.
 - **A full squeeze runs its course.** After 1.5 seconds on the fish, a mitt that has lost it can't
   take it again. After 3, a fish that's still in the mitts, or has slid back into them, springs out
   toward Morag whichever end was squeezed. The mitts grip afresh once you let go or ease off, or the
   fish has been out of them for a second.
+- **A jammed fish springs toward Morag** because the other way may be blocked. In games drawn from
+  all over the player's side, about one full squeeze in seven ends like that, mostly after it has
+  sent the fish to the near wall. In about one in 150, the spring goes against the squeeze with no
+  wall to blame. Tests keep those rates under one in six and one in sixty.
 - **A catch in paper** is 0.4 seconds of lying in it, clear of the ice, or 0.6 seconds at rest there,
   in any shape and however little of the fish touches. Each landing wipes one dab from each place
   that it touches. Slime that the paper has soaked up doesn't make it slippery. A bounce is
@@ -70,12 +68,15 @@ raised by the wheel or the slider, and on Hebrew the strength by its slider.
   over ends a catch.
 - **Morag has the fish back on your side within 10 seconds,** unless you keep it in the air. If it's
   still loose on hers after 6, say because it keeps glancing off your mitts, she heaves it high over
-  them. A fish that's in your own mitts or paper is yours, even if you hold it out over her side,
+  them.
+- **A fish that's in your own mitts or paper is yours,** even if you hold it out over Morag's side,
   and that time doesn't count. She never takes it out of the air, so if she was about to send it
   back, she waits until it comes down on the ice or in her paper. A fish that you haven't gripped is
   loose while any of it lies there.
 - **Passes take turns.** One is a catch by Morag from you, and the next is your catch of her throw.
   Lifting the fish out of her paper isn't a pass, and nor is putting it back.
+- **A flip from your paper to Morag is a pass,** if you give her the paper in time. It doesn't earn
+  "Throw it to Morag", which takes a throw from the mitts.
 - **The ice takes no slime.** The drops that fly about are water.
 
 ## The rules, and how they're checked

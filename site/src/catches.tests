@@ -235,6 +235,6 @@ test "a fish that's flipped to Morag as she's given the paper is a new catch, an
   player.wait(0.1)
   player.wish = Wish { target: at(500.0, 300.0) }
   player.wait(3.0)
-  expect player.calls.has(:caught(:own_paper, :morag))
+  expect player.calls.has(:caught(:own_paper, :morag)) and player.most_passes == 1
   expect player.stall.paper.catches == catches + 1 and player.stall.slime.paper >= dabs + 8
 }

@@ -6,6 +6,7 @@ test "a catch completes the trick for who threw and who caught" {
   expect completed_by(:caught(:her_throw, :own_paper), 1) == [:catch_throw]
   expect completed_by(:caught(:own_paper, :own_paper), 0) == [:flip]
   expect completed_by(:caught(each(Holder.morag, Holder.her_throw), :morag), 0) == []
+  expect completed_by(:caught(:own_paper, :morag), 1) == []
   expect completed_by(:caught(:morag, :mitts), 0) == []
   expect completed_by(:caught(:ice, :mitts), 0) == []
 }
