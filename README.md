@@ -3,7 +3,7 @@
 Try to hold a floppy, wet salmon. It squirts out of a squeeze, drapes over your mitts and slithers
 across the ice. Morag waits at the far end of the stall with a sheet of paper, and sends back
 whatever reaches her. There are ten tricks to learn, each with a hint, and after that a rally to
-keep up.
+keep up and a show to put on for tips.
 
 | To | Mouse | Touch | Keys |
 |-|-|-|-|
@@ -22,10 +22,15 @@ The eight letter keys follow one rule on every keyboard.
 - Any other key does none of those jobs, whether it types another Latin letter, a digit, a
   punctuation mark or nothing yet, as an accent key does. Nor does any key with Ctrl, Alt or Meta.
 
-A held key keeps its job until it comes up, even if Shift, Caps Lock or the layout changes in
-between.
+Greek and Hebrew get no exception. Both type punctuation at Q's place, and Hebrew does at W's too,
+so there the wheel and the sliders do those jobs.
 
-Your tricks and your best rally are kept in the browser. A reload brings a fresh fish.
+A held key keeps its job until it comes up, even if Shift, Caps Lock or the layout changes in
+between. Letting go of ⌘ (Meta) lets go of every key, since a Mac doesn't report one that comes up
+while ⌘ is down.
+
+Your tricks, your best rally and your best takings are kept in the browser. A reload brings a fresh
+fish, and abandons a show.
 
     stet run --watch    # serves it at http://127.0.0.1:8080
     stet test --scripts # needs Chromium, and Python 3.10 for the script
@@ -35,15 +40,48 @@ Your tricks and your best rally are kept in the browser. A reload brings a fresh
 It's written in Stet, whose pages are experimental. It has only been tried in Chromium, where touch
 and the keyboard layouts were emulated. Nobody has listened to the sounds.
 
-## Open questions
+## The show
 
-**Should Greek and Hebrew keyboards have a key for Q?** Both type a punctuation mark at Q's place,
-and Hebrew does at W's too. By the rule for the letter keys, those do nothing. So there the tilt is
-raised by the wheel or the slider, and on Hebrew the strength by its slider.
+"Start a show" begins three minutes of play, at any time. Starting or ending one leaves the fish,
+the slime and the paper as they are, and the fish moves just as it does without one. Tricks and
+passes still count. The help stops all the show's clocks while it's open.
 
-**Should letting go of ⌘ let go of every key?** Browsers on a Mac are known not to report a key that
-comes up while ⌘ is down, which would leave it held until it's pressed again. That hasn't been tried
-here. The mend would also drop a key that's really still down, so it hasn't been made.
+One customer comes at once. Another comes whenever fewer than three are waiting and 5 seconds have
+passed since the last came. Each waits 45 seconds, and then walks off. Each asks for one stunt,
+judged as its trick is, with the fish wet (48 dabs or more on it) or dry (24 or fewer).
+
+| Stunt | Dry | Wet |
+|-|-|-|
+| Cradle it | £2 | £4 |
+| Flip it in paper | £2 | £4 |
+| Toss and catch it | £3 | £5 |
+| Throw it to Morag | £4 | £6 |
+| Catch her throw | £4 | £6 |
+| Dangle it by the tail | £5 | never asked |
+
+A show shuffles these eleven requests, deals them all, and then shuffles again.
+
+- **A flight** counts for a customer who's waiting when the catch is made. Its slime is read at
+  take-off, and a bounce isn't a new take-off.
+- **A cradle or a dangle** needs its full time with that customer waiting and the slime right
+  throughout. Once it has served someone, its time starts again.
+- **One stunt serves one customer:** whoever it suits that has waited longest. They tip and leave.
+- **A tip** is the table's price, plus £1 for each customer already served in the run, up to £3
+  extra. A walk-off or a drop ends the run, and costs no money.
+- **A stunt that finishes just as time runs out** is in time, and is paid first.
+- **At closing,** or at "End the show", anyone still waiting goes home, and isn't a walk-off. The
+  takings then count toward the best, and a receipt stays until it's dismissed.
+
+Where the ticket was silent:
+
+- **Take-off is the last moment that the thrower has the fish.** A hop of under 0.3 seconds back onto
+  the same mitts or paper is still holding it. A flight may take off before the show starts.
+- **A customer who comes in the very tick of a catch** has missed it.
+- **The show's time is the game's time,** so it also stops while the tab is hidden.
+- **The receipt lies beside the stall, and play goes on,** so closing doesn't take your hands off the
+  fish. Starting another show dismisses it too.
+- **The show takes the place of the list of tricks** until its receipt is dismissed.
+- **A show that takes nothing** makes £0 the best, if there was none.
 
 ## Where the brief was silent
 
