@@ -167,6 +167,22 @@ test "a key that comes up as a capital lets go" {
   expect not is_left_fist(tab)
 }
 
+test "letting go of ⌘ opens a mitt whose key was never reported up, but not the mouse's squeeze" {
+  tab = open_stall()
+  tab.key_down("a")
+  tab.key_down("meta")
+  wait(200ms)
+  expect is_left_fist(tab)
+  tab.key_up("meta")
+  wait(200ms)
+  expect not is_left_fist(tab)
+  point(tab, 470.0, 400.0)
+  tab.pointer_down()
+  hold(tab, "meta", 200ms)
+  wait(200ms)
+  expect is_left_fist(tab)
+}
+
 test "the wheel and the keys move the sliders, and stop at their ends" {
   tab = open_stall()
   expect tab.texts(css(".toolbar b")) == ["100%", "0°", "28 cm"]

@@ -89,11 +89,16 @@ pub fn Keyboard.press(edit self, event: KeyEvent) -> Bool {
 }
 
 pub fn Keyboard.release(edit self, event: KeyEvent) {
-  // It lets go whatever it types by now, and lets go of no other key.
+  // It lets go whatever it types by now. ⌘ lets go of every other key too, and no other key does.
   claim not @held.has(event.code)
-  claim every place: Text {
-    place == event.code or @held.get(place) == (old @held).get(place)
+  claim if event.key == "Meta" {
+    @is_idle() and every key: Key { not @holds(key) }
+  } else {
+    every place: Text {
+      place == event.code or @held.get(place) == (old @held).get(place)
+    }
   }
 
-  _ = @held.swap_remove(event.code)
+  // A Mac doesn't report a key that comes up while ⌘ is down.
+  if event.key == "Meta" { @held = Map() } else { _ = @held.swap_remove(event.code) }
 }

@@ -43,3 +43,18 @@ test "a job that two keys are doing lasts until both are up" {
   keys.release(russian)
   expect not keys.holds(:a) and keys.is_idle()
 }
+
+test "letting go of either ⌘ lets go of every key, and no other modifier does" {
+  (key, code) = each(
+    ("Meta", "MetaLeft"),
+    ("Meta", "MetaRight"),
+    ("Shift", "ShiftLeft"),
+    ("Control", "ControlLeft"),
+    ("Alt", "AltLeft"),
+  )
+  var keys = Keyboard()
+  expect keys.press(KeyEvent { key: "a", code: "KeyA" })
+  expect keys.press(KeyEvent { key: " ", code: "Space" })
+  keys.release(KeyEvent { key, code })
+  expect Key.all.filter(other => keys.holds(other)) == if key == "Meta" { [] } else { [:a, :space] }
+}
