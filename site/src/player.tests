@@ -2,6 +2,7 @@ import random { Rng }
 import ./physics/hands { Wish }
 import ./physics/mate { her_side }
 import ./physics/space { at, mix, tick }
+import ./show { Show, Sight }
 import ./stall { Stall }
 import ./umpire { Call, Umpire }
 
@@ -11,6 +12,7 @@ pub data Player {
   stall: Stall = Stall(),
   umpire: Umpire = Umpire(),
   calls: List<Call> = [],
+  show: Show? = none,
   most_passes: Int = 0,
   // How long the fish has been on Morag's side, and the longest that it has stayed there. Time
   // that it spends in the player's own mitts or paper doesn't count.
@@ -23,7 +25,9 @@ pub fn Player.move(edit self, x: F64, y: F64, seconds: F64) {
   for i in 1..=ticks {
     @wish.target = start.mix(at(x, y), F64(i) / F64(ticks))
     @stall.tick(@wish)
-    @calls.append(@umpire.watch(@stall))
+    calls = @umpire.watch(@stall)
+    if edit @show is some(show) { show.tick(Sight(@umpire, calls, @stall.slime.on_fish())) }
+    @calls.append(calls)
     @most_passes = max(@most_passes, @umpire.passes)
     if not @has_the_fish() { @time_away += tick }
     if @stall.fish.center().x <= her_side { @time_away = 0.0 }

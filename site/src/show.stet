@@ -1,8 +1,9 @@
 // A show: who comes, who's served, and what they tip. It only hears about the fish, so it can't
 // change it. Times are in ticks since the show began, and money is in pounds.
 import ./physics/space { tick }
-import ./requests { Request }
-import ./umpire { cradle_time, dangle_time }
+import ./requests { Request, met_by }
+import ./tricks
+import ./umpire { Call, Umpire, cradle_time, dangle_time }
 
 pub const second = (1.0 / tick).round().to_int_clamped()
 pub const patience = 45 * second
@@ -17,6 +18,20 @@ const most_extra = 3
 // What the player did in one tick: the request that a catch met, and the one that the fish is being
 // cradled or dangled for.
 pub data Sight { caught: Request? = none, held: Request? = none, is_dropped: Bool = false }
+
+// `calls` are those that `judge` has made in this tick, and `dabs` is what's on the fish now.
+pub fn Sight.new(judge: Umpire, calls: [Call], dabs: Int) -> Sight {
+  Sight {
+    caught: request_for(calls.first_where(call => call is :caught(_, _)), judge.dabs_at_take_off),
+    held: request_for(judge.timing(), dabs),
+    is_dropped: calls.has(:dropped),
+  }
+}
+
+// A stunt is judged as its trick is.
+fn request_for(call: Call?, dabs: Int) -> Request? {
+  met_by(try tricks.completed_by(try call, 0).first(), dabs)
+}
 
 pub type Fate = waiting | served(tip: Size) | walked_off | gone_home
 

@@ -17,6 +17,17 @@ pub fn stall_with(fish: Fish, dabs: Int, catches: Size = 0) -> Stall {
   stall
 }
 
+// Wipes or rinses the fish evenly, until it has just this many dabs in all.
+pub fn coat(edit stall: Stall, dabs: Int) {
+  for place in 0..16 {
+    wanted = (dabs + place) / 16
+    while stall.slime.fish[place] > wanted { stall.slime.wipe_fish(place) }
+    while stall.slime.fish[place] < wanted { stall.slime.rinse(:fish(place)) }
+  }
+
+  expect stall.slime.on_fish() == dabs
+}
+
 pub fn put_in(edit stall: Stall, fish: Fish) { stall.fish = fish }
 
 fn hands_at(x: F64, y: F64) -> Wish { Wish { target: at(x, y) } }

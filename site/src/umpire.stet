@@ -34,6 +34,10 @@ pub type Umpire {
   // Once she has had the fish, there's no next pass until she has thrown it.
   is_her_turn: Bool = false,
   last_holder: Holder = :ice,
+  // The dabs on the fish when `last_holder` last had it, and those that the latest catch took off
+  // with.
+  dabs_held: Int = 0,
+  pub readonly dabs_at_take_off: Int = 0,
   // The time in the air since `last_holder` had it, and in the mitts since it came down.
   flight: F64 = 0.0,
   time_in_mitts: F64 = 0.0,
@@ -47,6 +51,11 @@ pub type Umpire {
 }
 
 pub fn Umpire.new() -> Umpire { Umpire {} }
+
+// The call that the fish is on its way to, if it stays as it's held.
+pub fn Umpire.timing(self) -> Call? {
+  if @time_cradled > 0.0 { :cradled } else if @time_dangled > 0.0 { :dangled } else { none }
+}
 
 pub fn Umpire.watch(edit self, stall: Stall) -> List<Call> {
   // A cradle and a dangle are the mitts' own work, so they start over if anything else bears the
@@ -67,7 +76,7 @@ pub fn Umpire.watch(edit self, stall: Stall) -> List<Call> {
   if stall.slime.net_rinsed != @net_rinsed { calls.push(:rinsed) }
   if stall.mate.task == :sending and not @was_sending {
     calls.push(:sent_back)
-    @give_to(:her_throw)
+    @give_to(:her_throw, stall)
   }
 
   (@net_rinsed, @was_sending) = (stall.slime.net_rinsed, stall.mate.task == :sending)
@@ -95,7 +104,7 @@ fn Umpire.watch_flight(edit self, stall: Stall) -> Call? {
     return none
   }
 
-  (from, has_flown) = (@last_holder, @flight >= shortest_flight)
+  (from, dabs, has_flown) = (@last_holder, @dabs_held, @flight >= shortest_flight)
   is_arriving = has_flown or from is not :ice and holder != from
   if is_arriving and not @has_settled(holder, stall) { return none }
   is_pass = if holder == :morag {
@@ -104,7 +113,7 @@ fn Umpire.watch_flight(edit self, stall: Stall) -> Call? {
     from == :her_throw
   }
 
-  @give_to(holder)
+  @give_to(holder, stall)
   if holder == :ice {
     @passes = 0
     return if has_flown { :dropped } else { none }
@@ -115,11 +124,13 @@ fn Umpire.watch_flight(edit self, stall: Stall) -> Call? {
     holder != :mitts and replace(edit @paper_catches, stall.paper.catches) == stall.paper.catches
   if not is_arriving or has_bounced { return none }
   if is_pass { @passes += 1 }
+  @dabs_at_take_off = dabs
   :caught(from, holder)
 }
 
-fn Umpire.give_to(edit self, holder: Holder) {
+fn Umpire.give_to(edit self, holder: Holder, stall: Stall) {
   (@last_holder, @flight, @time_in_mitts) = (holder, 0.0, 0.0)
+  @dabs_held = stall.slime.on_fish()
   if holder is not :mitts | :own_paper { @is_her_turn = holder == :morag }
 }
 
