@@ -1,3 +1,4 @@
+import random
 import ./requests { deal, met_by }
 
 // A show whose first customers ask for these, and the rest for a dry dangle.
@@ -146,4 +147,76 @@ test "the busiest show serves 36" {
   var show = Show(deal(1))
   while show.is_open { show.tick(Sight { caught: show.waiting().first()?.request }) }
   expect show.served().size == 36 and show.run == 36
+}
+
+// The ticket's rules again, a whole second at a time, with a record of how the fish was held.
+data Model {
+  dealt: List<Request>,
+  // What each customer wants and when they came, for those who are waiting.
+  queue: List<(Request, Int)> = [],
+  arrivals: List<Int> = [],
+  unspent_holds: List<Request?> = [],
+  tips: List<(Request, Int)> = [],
+  run: Int = 0,
+  walk_offs: Int = 0,
+}
+
+fn Model.play(edit self, now: Int, sight: Sight) {
+  @unspent_holds.push(sight.held)
+  for index, (request, came) in copy @queue {
+    seconds = if request == :dry_dangle { 2 } else { 3 }
+    is_held = came + seconds <= now
+      and @unspent_holds.size >= seconds
+      and @unspent_holds[@unspent_holds.size - seconds..].all(held => held == request)
+    if not is_held and sight.caught != request { continue }
+    if is_held { @unspent_holds.clear() }
+    @tips.push((request, request.price + [0, 1, 2, 3][min(@run, 3)]))
+    @run += 1
+    _ = @queue.remove(index)
+    break
+  }
+
+  if sight.is_dropped { @run = 0 }
+  if now == 180 { return @queue.clear() }
+  if @queue.first() is some((_, came)) and came + 45 == now {
+    _ = @queue.remove(0)
+    (@run, @walk_offs) = (0, @walk_offs + 1)
+  }
+
+  if @queue.size < 3 and @arrivals.all(came => came + 5 <= now) {
+    @queue.push((@dealt[@arrivals.size], now))
+    @arrivals.push(now)
+  }
+}
+
+const holds: List<Request> = [:dry_cradle, :wet_cradle, :dry_dangle]
+const flights: List<Request> = [:dry_flip, :wet_flip, :wet_catch]
+
+test "a show agrees with a plain model of the ticket" (seed: u32) {
+  set_time_limit(120s)
+  var rng = random.new(seed)
+
+  // With only six requests, customers often want the same one.
+  dealt = List.filled_by(36, _ => (holds + flights)[rng.below(6)])
+  var show = Show(dealt), model = Model { dealt }, held: Request? = none
+  model.play(0, Sight {})
+  keenness = rng.float() * 0.4
+  for now in 1..=180 {
+    if rng.chance(0.3) {
+      held = if rng.chance(keenness * 2.0) { rng.choice(holds) } else { none }
+    }
+
+    // A fish that has been held for a whole second can't be caught at the end of it.
+    caught = if held is none and rng.chance(keenness) { rng.choice(flights) } else { none }
+    sight = Sight { caught, held, is_dropped: rng.chance(0.03) }
+    show.watch_for(479, sight: Sight { held })
+    show.tick(sight)
+    model.play(now, sight)
+    expect show.waiting().map(it => (it.request, it.came / 480)) == model.queue
+    expect show.served().map(it => (it.request, Int(it.tip()))) == model.tips
+    expect (Int(show.run), show.walk_offs()) == (model.run, model.walk_offs)
+    expect show.takings() == model.tips.sum(((_, tip)) => tip)
+  }
+
+  expect not show.is_open and show.customers.size == model.arrivals.size
 }
