@@ -48,7 +48,8 @@ hgroup p { margin: 0; color: var(--faint) }
 
 .advice strong { color: #b23f31 }
 
-aside { display: grid; grid-template-rows: 1fr auto; gap: 0.75rem }
+aside { display: flex; flex-direction: column; gap: 0.75rem }
+.tricks, .show { flex: 1 }
 
 .board {
   display: flex;
@@ -75,6 +76,31 @@ aside { display: grid; grid-template-rows: 1fr auto; gap: 0.75rem }
 .tricks .done { color: var(--faint) }
 .tricks .done svg { color: var(--slime) }
 
+.board.start { flex-direction: row; align-items: center; justify-content: space-between; padding-block: 0.6rem }
+
+.board.show { padding: 0.7rem }
+.board .figures { display: flex; justify-content: space-between; padding-inline: 0.3rem }
+.board .figures > div { display: block }
+.figures dd { font-size: 1.2rem; line-height: 1.2 }
+#clock { color: var(--salmon) }
+.show footer { display: flex; align-items: center; justify-content: space-between; margin-top: auto; padding-left: 0.3rem }
+.show footer dl > div { display: block; font-size: 0.85rem; line-height: 1.2 }
+
+/* There's always room for three, so that nothing moves as they come and go. */
+.queue { display: grid; grid-auto-rows: 4.75rem; gap: 0.35rem; height: 14.95rem; margin: 0; padding: 0; list-style: none }
+.queue li { display: flex; margin: 0; border-radius: 10px; background: #fff4e2; color: #15323b; overflow: hidden }
+.request { display: grid; flex: 1; grid-template-columns: 1fr auto; align-content: space-between; padding: 0.3rem 0.5rem 0.35rem; font-size: 0.85rem; line-height: 1.2; white-space: nowrap }
+.request span { display: flex; align-items: center; gap: 0.25rem }
+.request svg { width: 0.95rem; height: 0.95rem }
+.request .stunt, .request progress { grid-column: 1 / -1 }
+.request .tip, .request .patience { justify-self: end }
+.request .tip { font-size: 1rem }
+.request .wet { color: #17608f; font-weight: 600 }
+.request .dry { color: #85490c; font-weight: 600 }
+.request .need { color: #b23f31 }
+.request .suits { color: #1d6b36 }
+.request progress { width: 100%; height: 0.25rem; color: #15323b; accent-color: #15323b }
+
 .fish { --swatch: var(--slime) }
 .mitts { --swatch: #ffc933 }
 .paper { --swatch: #f7ecd2 }
@@ -91,8 +117,8 @@ aside { display: grid; grid-template-rows: 1fr auto; gap: 0.75rem }
 .toolbar label span { display: flex; justify-content: space-between; color: var(--faint) }
 .toolbar label b { color: var(--chalk); font-variant-numeric: tabular-nums }
 .toolbar input { width: 100%; min-width: 0 }
-.toolbar .swap { border-color: #ffffff26; background: var(--board) }
-.toolbar .swap:hover { background: #1d4b57 }
+.toolbar .swap, .end-show { border-color: #ffffff26; background: var(--board) }
+.toolbar .swap:hover, .end-show:hover { background: #1d4b57 }
 .toolbar .squeeze { display: none; touch-action: none; user-select: none; -webkit-user-select: none }
 
 @media (any-pointer: coarse) {
@@ -117,7 +143,7 @@ aside { display: grid; grid-template-rows: 1fr auto; gap: 0.75rem }
   .toasts { --toasts-inset: auto 0.5rem 0.5rem auto }
   .toolbar { column-gap: 0.75rem }
   .toolbar button { flex: 1 1 40%; min-width: 0 }
-  aside { grid-template: none / repeat(auto-fit, minmax(15rem, 1fr)); align-items: start }
+  aside { display: grid; grid-template: none / repeat(auto-fit, minmax(15rem, 1fr)); align-items: start }
 }
 
 /* On a phone that's on its side, the controls go beside the stall, under the other thumb. */

@@ -6,6 +6,7 @@ import ./boards { Advice, SlimeBoard, TrickBoard }
 import ./controls
 import ./game
 import ./help { Help }
+import ./show_boards { ShowBoard, StartBoard }
 import ./sound
 import ./stage { Stage }
 import ./toolbar { Toolbar }
@@ -72,7 +73,12 @@ view Page() {
       <Toolbar/>
     </div>
     <aside>
-      <TrickBoard/>
+      if game.current_show is some(show) {
+        <ShowBoard show={show}/>
+      } else {
+        <StartBoard/>
+        <TrickBoard/>
+      }
       <SlimeBoard/>
     </aside>
     if game.is_paused {

@@ -4,10 +4,10 @@ import ./tricks { Progress, Trick }
 
 with test_tabs
 
-const stall = css("#stall")
+pub const stall = css("#stall")
 
 // The fish starts with its nose at 680, its thickest part at 580 and the end of its spine at 360.
-fn open_stall() -> BrowserTab {
+pub fn open_stall() -> BrowserTab {
   tab = open_tab("/")
   tab.resize(1280, 720)
   tab.set_frame_rate(20)
@@ -16,33 +16,33 @@ fn open_stall() -> BrowserTab {
 }
 
 fn scale(tab: BrowserTab) -> F64 { tab.bounding_box(stall).width / 1400.0 }
-fn point(tab: BrowserTab, x: F64, y: F64) { tab.point_at(stall, x * scale(tab), y * scale(tab)) }
+pub fn point(tab: BrowserTab, x: F64, y: F64) { tab.point_at(stall, x * scale(tab), y * scale(tab)) }
 
-fn color_at(tab: BrowserTab, x: F64, y: F64) -> TestColor {
+pub fn color_at(tab: BrowserTab, x: F64, y: F64) -> TestColor {
   tab.color_at(stall, x * scale(tab), y * scale(tab))
 }
 
 fn is_painted(tab: BrowserTab, x: F64, y: F64) -> Bool { color_at(tab, x, y).a == 255 }
 
-fn grab(tab: BrowserTab, x: F64) {
+pub fn grab(tab: BrowserTab, x: F64) {
   point(tab, x, 590.0)
   wait(1s)
   tab.pointer_down()
   wait(100ms)
 }
 
-fn sweep(tab: BrowserTab, from: (F64, F64), by: (F64, F64), steps: Int) {
+pub fn sweep(tab: BrowserTab, from: (F64, F64), by: (F64, F64), steps: Int) {
   for step in 1..=steps {
     point(tab, from.0 + by.0 * F64(step), from.1 + by.1 * F64(step))
     wait(50ms)
   }
 }
 
-fn done(tab: BrowserTab) -> List<Text> {
+pub fn done(tab: BrowserTab) -> List<Text> {
   tab.texts(css(".done")).map(text => text.replace("(done)", "").trim())
 }
 
-fn dabs(tab: BrowserTab) -> List<Int> {
+pub fn dabs(tab: BrowserTab) -> List<Int> {
   tab.texts(css(".dabs dd")).map(text => text.to_int() else panic("a count isn't a number"))
 }
 
@@ -267,7 +267,7 @@ test "the paper can be taken, flipped and given back" {
 }
 
 // Scoops the fish up in the paper, flips it, puts it down and gives the paper back.
-fn wipe(tab: BrowserTab, flips: Int) {
+pub fn wipe(tab: BrowserTab, flips: Int) {
   tab.press("p")
   for y in [400.0, 620.0] {
     point(tab, 530.0, y)

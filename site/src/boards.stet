@@ -38,13 +38,17 @@ pub view TrickBoard() {
         </li>
       }
     </ul>
-    <dl>
-      <div>
-        <dt>"Passes in a row"</dt>
-        <dd id="passes">"{game.passes} (best {game.progress.most_passes})"</dd>
-      </div>
-    </dl>
+    <Passes/>
   </section>
+}
+
+pub view Passes() {
+  <dl>
+    <div>
+      <dt>"Passes in a row"</dt>
+      <dd id="passes">"{game.passes} (best {game.progress.most_passes})"</dd>
+    </div>
+  </dl>
 }
 
 pub view SlimeBoard() {

@@ -4,6 +4,8 @@ import widgets/toasts
 import ./controls
 import ./flourishes { Flourishes }
 import ./physics/space { tick }
+import ./requests
+import ./show { Show, Sight }
 import ./sound
 import ./stall { Stall }
 import ./tricks { Progress, Trick }
@@ -13,6 +15,9 @@ pub var stall = Stall()
 var judge = Umpire()
 pub var flourishes = Flourishes()
 pub var is_paused = false
+
+// The show that's on, if any.
+pub var current_show: Show? = none
 
 // Time that has passed, but is too short for another tick.
 var spare_time = 0.0
@@ -35,6 +40,12 @@ pub fn pause() {
 
 pub fn resume() { @is_paused = false }
 
+pub fn start_show() {
+  @current_show = Show(requests.deal(Random.below(1_000_000_000)))
+}
+
+pub fn end_show() { @current_show = none }
+
 pub fn advance(seconds: F64) {
   if @is_paused { return }
   controls.follow_keys(seconds)
@@ -43,11 +54,23 @@ pub fn advance(seconds: F64) {
   while @spare_time >= tick {
     @spare_time -= tick
     @stall.tick(controls.wish)
-    for call in @judge.watch(@stall) {
+    calls = @judge.watch(@stall)
+    for call in calls {
       @flourishes.react(call, @stall, @passes)
       sound.play(call)
       score(call)
     }
+
+    play_show(calls)
+  }
+}
+
+fn play_show(calls: [Call]) {
+  if edit @current_show is some(playing) and playing.is_open {
+    run = playing.run
+    playing.tick(Sight(@judge, calls, @stall.slime.on_fish()))
+    if playing.run > run { sound.chime() }
+    if not playing.is_open { end_show() }
   }
 }
 

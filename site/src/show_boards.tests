@@ -1,0 +1,125 @@
+import test_tabs { BrowserTab, becomes_true, css, wait }
+import ./app { color_at, dabs, done, grab, open_stall, point, stall, sweep, wipe }
+
+with test_tabs
+
+// The clock, the takings, the run and the fish's dabs.
+fn figures(tab: BrowserTab) -> List<Text> { tab.texts(css(".figures dd")) }
+
+fn requests(tab: BrowserTab) -> List<Text> {
+  (stunts, wetness) = (tab.texts(css(".stunt")), tab.texts(css(".wetness")))
+  List.filled_by(stunts.size, index => "{wetness[index]}: {stunts[index]}")
+}
+
+// Starts one show after another, until the first customer asks for this.
+fn start_with(tab: BrowserTab, request: Str) {
+  for _ in 0..200 {
+    tab.click("Start a show")
+    if requests(tab) == [request] { return }
+    tab.click("End the show")
+  }
+
+  panic("nobody asked for that")
+}
+
+fn scoop(tab: BrowserTab) {
+  point(tab, 540.0, 620.0)
+  wait(1s)
+  sweep(tab, (540.0, 620.0), (0.0, -10.0), 18)
+}
+
+test "a cradle earns a tip, and still counts as a trick" {
+  set_time_limit(120s)
+  tab = open_stall()
+  start_with(tab, "Wet: Cradle it")
+  expect figures(tab) == ["3:00", "£0", "0", "96"] and tab.is_focused(stall)
+  expect tab.texts(css(".request .tip, .need, .patience")) == ["£4", "Fish suits", "45 s"]
+  scoop(tab)
+  wait(3500ms)
+  expect figures(tab) == ["2:55", "£4", "1", "{dabs(tab)[0]}"] and dabs(tab)[0] < 96
+
+  // The next customer offers a pound more than the table's price.
+  [next] = requests(tab) else panic("one more should have come")
+  price = prices.get(next) else panic("nobody should ask for that")
+  expect tab.texts(css(".request .tip")) == ["£{price + 1}"]
+  tab.click("End the show")
+  expect done(tab) == ["Cradle it"] and tab.is_focused(stall)
+}
+
+const prices = Map.of(
+  [
+    ("Dry: Cradle it", 2),
+    ("Dry: Flip it in paper", 2),
+    ("Wet: Flip it in paper", 4),
+    ("Dry: Toss and catch it", 3),
+    ("Wet: Toss and catch it", 5),
+    ("Dry: Throw it to Morag", 4),
+    ("Wet: Throw it to Morag", 6),
+    ("Dry: Catch her throw", 4),
+    ("Wet: Catch her throw", 6),
+    ("Dry: Dangle it by the tail", 5),
+  ],
+  ((request, price)) => (Text(request), price),
+)
+
+test "a half-wiped fish suits nobody, and starting or ending a show leaves it as it is" {
+  set_time_limit(120s)
+  tab = open_stall()
+  wipe(tab, 2)
+  for (request, need) in [("Wet: Cradle it", "Needs a rinse"), ("Dry: Cradle it", "Needs a wipe")] {
+    expect dabs(tab) == [32, 0, 64] and tab.texts(css("#paper-grip")) == ["+64% (3 catches)"]
+    start_with(tab, request)
+    wait(500ms)
+    expect tab.texts(css(".need")) == [need] and figures(tab)[3] == "32"
+    expect dabs(tab) == [32, 0, 64] and tab.texts(css("#paper-grip")) == ["+64% (3 catches)"]
+    tab.click("End the show")
+  }
+}
+
+test "the help stops the show's clock and every customer's" {
+  set_time_limit(120s)
+  tab = open_stall()
+  tab.resize(390, 844)
+  tab.click("Start a show")
+  wait(30200ms)
+  expect figures(tab)[0] == "2:30" and tab.texts(css(".patience")) == ["15 s", "20 s", "25 s"]
+  tab.click("How to play")
+  tab.set_frame_rate(5)
+  wait(1m)
+  tab.set_frame_rate(20)
+  tab.click("Back to the fish")
+  expect figures(tab)[0] == "2:30" and tab.texts(css(".patience")) == ["15 s", "20 s", "25 s"]
+  wait(1s)
+  expect figures(tab)[0] == "2:29" and tab.texts(css(".patience")) == ["14 s", "19 s", "24 s"]
+}
+
+// Throws the fish to Morag, and notes the slime, the passes and a row of the picture on the way.
+fn throw_and_watch(tab: BrowserTab) -> List<Text> {
+  grab(tab, 500.0)
+  sweep(tab, (500.0, 590.0), (15.0, -32.0), 10)
+  var seen = List<Text>()
+  for _ in 0..5 {
+    wait(700ms)
+    seen.append(tab.texts(css(".dabs dd, #passes")))
+    for x in 700..1300 by 60 {
+      color = color_at(tab, F64(x), 420.0)
+      seen.push("{color.r} {color.g} {color.b}")
+    }
+  }
+
+  tab.pointer_up()
+  seen
+}
+
+test "the fish moves just the same in a show, and passes still count" {
+  set_time_limit(120s)
+  tab = open_stall()
+  tab.reload()
+  wait(1s)
+  without = throw_and_watch(tab)
+  tab.store(:local, "progress", none)
+  tab.reload()
+  wait(1s)
+  tab.click("Start a show")
+  expect throw_and_watch(tab) == without and without.has("1 (best 1)")
+}
