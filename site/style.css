@@ -49,7 +49,7 @@ hgroup p { margin: 0; color: var(--faint) }
 .advice strong { color: #b23f31 }
 
 aside { display: flex; flex-direction: column; gap: 0.75rem }
-.tricks, .show { flex: 1 }
+.tricks, .show, .receipt { flex: 1 }
 
 .board {
   display: flex;
@@ -77,6 +77,7 @@ aside { display: flex; flex-direction: column; gap: 0.75rem }
 .tricks .done svg { color: var(--slime) }
 
 .board.start { flex-direction: row; align-items: center; justify-content: space-between; padding-block: 0.6rem }
+.start dl > div { display: block; line-height: 1.2; text-align: end }
 
 .board.show { padding: 0.7rem }
 .board .figures { display: flex; justify-content: space-between; padding-inline: 0.3rem }
@@ -84,6 +85,7 @@ aside { display: flex; flex-direction: column; gap: 0.75rem }
 .figures dd { font-size: 1.2rem; line-height: 1.2 }
 #clock { color: var(--salmon) }
 .show footer { display: flex; align-items: center; justify-content: space-between; margin-top: auto; padding-left: 0.3rem }
+.end-show { border-color: #ffffff40; background: #1d4b57 }
 .show footer dl > div { display: block; font-size: 0.85rem; line-height: 1.2 }
 
 /* There's always room for three, so that nothing moves as they come and go. */
@@ -99,7 +101,15 @@ aside { display: flex; flex-direction: column; gap: 0.75rem }
 .request .dry { color: #85490c; font-weight: 600 }
 .request .need { color: #b23f31 }
 .request .suits { color: #1d6b36 }
-.request progress { width: 100%; height: 0.25rem; color: #15323b; accent-color: #15323b }
+.request progress { width: 100%; height: 0.25rem; background: #15323b26 }
+
+.board.receipt { background: #fff4e2; color: #15323b }
+.receipt header, .receipt li { display: flex; align-items: center; justify-content: space-between; gap: 0.5rem; margin: 0 }
+.receipt h2, .board.receipt dt { color: inherit }
+.receipt button { border: 0; background: var(--board); color: var(--chalk) }
+.receipt p, .receipt ol { flex: 1 1 7rem; min-height: 0; margin: 0; padding: 0.4rem 0; border-block: 1px dashed #15323b80; font-size: 0.85rem }
+.receipt ol { contain: size; overflow-y: auto }
+.receipt .takings :is(dt, dd) { font-size: 1.2rem; font-weight: 700 }
 
 .fish { --swatch: var(--slime) }
 .mitts { --swatch: #ffc933 }
@@ -117,8 +127,8 @@ aside { display: flex; flex-direction: column; gap: 0.75rem }
 .toolbar label span { display: flex; justify-content: space-between; color: var(--faint) }
 .toolbar label b { color: var(--chalk); font-variant-numeric: tabular-nums }
 .toolbar input { width: 100%; min-width: 0 }
-.toolbar .swap, .end-show { border-color: #ffffff26; background: var(--board) }
-.toolbar .swap:hover, .end-show:hover { background: #1d4b57 }
+.toolbar .swap { border-color: #ffffff26; background: var(--board) }
+.toolbar .swap:hover { background: #1d4b57 }
 .toolbar .squeeze { display: none; touch-action: none; user-select: none; -webkit-user-select: none }
 
 @media (any-pointer: coarse) {

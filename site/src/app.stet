@@ -6,7 +6,7 @@ import ./boards { Advice, SlimeBoard, TrickBoard }
 import ./controls
 import ./game
 import ./help { Help }
-import ./show_boards { ShowBoard, StartBoard }
+import ./show_boards { Receipt, ShowBoard, StartBoard }
 import ./sound
 import ./stage { Stage }
 import ./toolbar { Toolbar }
@@ -73,11 +73,11 @@ view Page() {
       <Toolbar/>
     </div>
     <aside>
-      if game.current_show is some(show) {
+      if game.current_show is some(show) and show.is_open {
         <ShowBoard show={show}/>
       } else {
         <StartBoard/>
-        <TrickBoard/>
+        if game.current_show is some(closed) { <Receipt show={closed}/> } else { <TrickBoard/> }
       }
       <SlimeBoard/>
     </aside>

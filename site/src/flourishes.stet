@@ -71,6 +71,8 @@ pub fn Flourishes.celebrate(edit self) {
   @say(["You're hired!"])
 }
 
+pub fn Flourishes.close_show(edit self) { @say(["That's the show!"]) }
+
 fn Flourishes.burst(edit self, origin: Vector, words: [Str], drops: Int = 0) {
   @turn += 1
   @bursts.push(Burst { origin, word: words[@turn % words.size], drops })

@@ -16,7 +16,7 @@ var judge = Umpire()
 pub var flourishes = Flourishes()
 pub var is_paused = false
 
-// The show that's on, if any.
+// A show stays here after it has closed, until its receipt is dismissed.
 pub var current_show: Show? = none
 
 // Time that has passed, but is too short for another tick.
@@ -44,7 +44,15 @@ pub fn start_show() {
   @current_show = Show(requests.deal(Random.below(1_000_000_000)))
 }
 
-pub fn end_show() { @current_show = none }
+pub fn end_show() {
+  if edit @current_show is some(playing) { playing.close() }
+  takings = @current_show?.takings() else return
+  @saved.change(it => it.record_takings(takings))
+  @flourishes.close_show()
+  sound.chime()
+}
+
+pub fn dismiss_receipt() { @current_show = none }
 
 pub fn advance(seconds: F64) {
   if @is_paused { return }

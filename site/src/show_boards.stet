@@ -4,6 +4,10 @@ import ./boards { Passes }
 import ./game
 import ./show { Customer, Show, patience, second }
 
+fn best_takings() -> Text {
+  if game.progress.best_takings is some(best) { "£{best}" } else { "None yet" }
+}
+
 // Each of these buttons gives the focus back, so that Space goes on squeezing.
 pub view StartBoard() {
   <section class="board start" aria-label="Show">
@@ -16,6 +20,7 @@ pub view StartBoard() {
     >
       "Start a show"
     </button>
+    <dl><div><dt>"Best takings"</dt><dd id="best">{best_takings()}</dd></div></dl>
   </section>
 }
 
@@ -82,4 +87,41 @@ view Waiting(customer: Customer, tip: Int, seconds: Int, is_suited: Bool) {
       <progress aria-hidden="true" max={patience / second} value={seconds}></progress>
     </div>
   </li>
+}
+
+// This takes neither the focus nor the pointer, so a squeeze that's held at closing goes on, and
+// letting go of it presses nothing here.
+pub view Receipt(show: Show) {
+  <section class="board receipt" aria-label="Receipt">
+    <header>
+      <h2>"Receipt"</h2>
+      <button
+        class="small"
+        aria-label="Dismiss the receipt"
+        on.click={
+          game.dismiss_receipt()
+          Window.focus("stall")
+        }
+      >
+        "Dismiss"
+      </button>
+    </header>
+    if show.served().is_empty() {
+      <p>"Nobody was served."</p>
+    } else {
+      <ol aria-label="Requests served" tabindex="0">
+        for customer in show.served() {
+          <li>
+            "{customer.request.trick.title}, {customer.request.wetness.name} "
+            <b>"£{customer.tip()}"</b>
+          </li>
+        }
+      </ol>
+    }
+    <dl>
+      <div><dt>"Walk-offs"</dt><dd>{show.walk_offs()}</dd></div>
+      <div class="takings"><dt>"Takings"</dt><dd>"£{show.takings()}"</dd></div>
+      <div><dt>"Best takings"</dt><dd>{best_takings()}</dd></div>
+    </dl>
+  </section>
 }

@@ -1,10 +1,15 @@
+import json
 import test_tabs { BrowserTab, becomes_true, css, wait }
 import ./app { color_at, dabs, done, grab, open_stall, point, stall, sweep, wipe }
+import ./tricks { Progress }
 
 with test_tabs
 
 // The clock, the takings, the run and the fish's dabs.
 fn figures(tab: BrowserTab) -> List<Text> { tab.texts(css(".figures dd")) }
+
+// The receipt's walk-offs, takings and best takings.
+fn totals(tab: BrowserTab) -> List<Text> { tab.texts(css(".receipt dd")) }
 
 fn requests(tab: BrowserTab) -> List<Text> {
   (stunts, wetness) = (tab.texts(css(".stunt")), tab.texts(css(".wetness")))
@@ -43,6 +48,8 @@ test "a cradle earns a tip, and still counts as a trick" {
   price = prices.get(next) else panic("nobody should ask for that")
   expect tab.texts(css(".request .tip")) == ["£{price + 1}"]
   tab.click("End the show")
+  expect tab.texts(css(".receipt li")) == ["Cradle it, wet £4"] and totals(tab) == ["0", "£4", "£4"]
+  tab.click("Dismiss the receipt")
   expect done(tab) == ["Cradle it"] and tab.is_focused(stall)
 }
 
@@ -122,4 +129,57 @@ test "the fish moves just the same in a show, and passes still count" {
   wait(1s)
   tab.click("Start a show")
   expect throw_and_watch(tab) == without and without.has("1 (best 1)")
+}
+
+fn best(tab: BrowserTab) -> List<Text> { tab.texts(css("#best")) }
+
+fn earn_four_pounds(tab: BrowserTab) {
+  start_with(tab, "Wet: Cradle it")
+  scoop(tab)
+  expect becomes_true(4s, () => figures(tab)[1] == "£4")
+}
+
+test "old progress opens with no best takings, and a reload keeps those of a show that's ended" {
+  set_time_limit(120s)
+  tab = open_stall()
+  tab.store(
+    :local,
+    "progress",
+    `{"done":["squirt_forward","cradle","toss","flip"],"most_passes":3}`,
+  )
+  tab.reload()
+  expect tab.is_visible("4 of 10") and tab.is_visible("0 (best 3)") and best(tab) == ["None yet"]
+  earn_four_pounds(tab)
+  tab.click("End the show")
+  tab.reload()
+  expect tab.is_visible("4 of 10") and tab.is_visible("0 (best 3)") and best(tab) == ["£4"]
+}
+
+test "the best takings outlast a worse show, and a better one that's abandoned" {
+  set_time_limit(120s)
+  (saved, is_ended) = each((25, true), (3, false))
+  tab = open_stall()
+  tab.store(:local, "progress", json.encode(Progress { best_takings: saved }))
+  earn_four_pounds(tab)
+  if is_ended {
+    tab.click("End the show")
+    expect totals(tab) == ["0", "£4", "£25"]
+  }
+
+  tab.reload()
+  expect best(tab) == ["£{saved}"] and tab.count(css(".show, .receipt")) == 0
+}
+
+test "the receipt stays through a double click, the game's keys and play, until it's dismissed" {
+  set_time_limit(120s)
+  tab = open_stall()
+  if each(false, true) { tab.resize(390, 844) }
+  tab.double_click("Start a show")
+  tab.double_click("End the show")
+  for key in ["space", "enter", "a"] { tab.press(key) }
+  tab.click(stall)
+  wait(2s)
+  expect tab.is_visible("Nobody was served.") and totals(tab) == ["0", "£0", "£0"]
+  tab.click("Dismiss the receipt")
+  expect tab.count(css(".receipt")) == 0 and tab.is_visible("0 of 10")
 }

@@ -20,7 +20,7 @@ Trick is Json
 const rally_length = 5
 
 // What's kept from one visit to the next.
-pub data Progress { done: List<Trick> = [], most_passes: Size = 0 }
+pub data Progress { done: List<Trick> = [], most_passes: Size = 0, best_takings: Size? = none }
 pub Progress is Json
 
 // The tricks that a call completes. `passes` includes the catch that's being called.
@@ -48,9 +48,18 @@ pub fn Progress.record(edit self, tricks: [Trick], passes: Size) {
   }
 
   claim @most_passes == max(old @most_passes, passes)
+  claim @best_takings == old @best_takings
 
   @done = Trick.all.filter(trick => @done.has(trick) or tricks.has(trick))
   @most_passes = max(@most_passes, passes)
+}
+
+pub fn Progress.record_takings(edit self, takings: Size) {
+  claim @best_takings
+    == if old @best_takings is some(best) and best > takings { best } else { takings }
+  claim @done == old @done and @most_passes == old @most_passes
+
+  @best_takings = max(@best_takings else takings, takings)
 }
 
 pub fn Progress.count(self) -> Int { Trick.all.count(trick => @done.has(trick)) }

@@ -33,3 +33,13 @@ test "a trick that's done twice counts once, and the next is the first that's mi
   progress.record(Trick.all, 0)
   expect progress.count() == 10 and progress.next() is none
 }
+
+test "progress from before there were shows has no best takings, and the best never goes down" {
+  var progress =
+    json.decode<Progress>(`{"done":["squirt_forward","cradle","toss","flip"],"most_passes":3}`)
+  expect (progress.count(), progress.most_passes) == (4, 3) and progress.best_takings is none
+  for (takings, best) in [(0, 0), (25, 25), (10, 25), (30, 30)] {
+    progress.record_takings(takings)
+    expect progress.best_takings == best and (progress.count(), progress.most_passes) == (4, 3)
+  }
+}
