@@ -91,7 +91,8 @@ aside { display: flex; flex-direction: column; gap: 0.75rem }
 /* There's always room for three, so that nothing moves as they come and go. */
 .queue { display: grid; grid-auto-rows: 4.75rem; gap: 0.35rem; height: 14.95rem; margin: 0; padding: 0; list-style: none }
 .queue li { display: flex; margin: 0; border-radius: 10px; background: #fff4e2; color: #15323b; overflow: hidden }
-.request { display: grid; flex: 1; grid-template-columns: 1fr auto; align-content: space-between; padding: 0.3rem 0.5rem 0.35rem; font-size: 0.85rem; line-height: 1.2; white-space: nowrap }
+.queue .portrait { flex: none; width: 3.6rem; height: 100%; background: #cbe8f3 }
+.request { display: grid; flex: 1; grid-template-columns: 1fr auto; align-content: space-between; padding: 0.3rem 0.45rem 0.35rem; font-size: 0.85rem; line-height: 1.2; white-space: nowrap }
 .request span { display: flex; align-items: center; gap: 0.25rem }
 .request svg { width: 0.95rem; height: 0.95rem }
 .request .stunt, .request progress { grid-column: 1 / -1 }
@@ -102,6 +103,17 @@ aside { display: flex; flex-direction: column; gap: 0.75rem }
 .request .need { color: #b23f31 }
 .request .suits { color: #1d6b36 }
 .request progress { width: 100%; height: 0.25rem; background: #15323b26 }
+
+.leaving { display: flex; gap: 0.35rem; height: 4.5rem; overflow: hidden }
+.leaving p { display: flex; flex: 0 1 8.5rem; align-items: center; gap: 0.3rem; min-width: 0; margin: 0; color: var(--slime); font-size: 0.85rem; font-weight: 600; line-height: 1.2 }
+.leaving .cross { color: var(--salmon) }
+.leaving .portrait { flex: 0 1 auto; width: auto; min-width: 2rem; height: 100%; border-radius: 10px; background: currentColor }
+
+@media (prefers-reduced-motion: no-preference) {
+  .queue li, .leaving p { animation: step-in 0.3s ease-out }
+}
+
+@keyframes step-in { from { opacity: 0; translate: -0.5rem } }
 
 .board.receipt { background: #fff4e2; color: #15323b }
 .receipt header, .receipt li { display: flex; align-items: center; justify-content: space-between; gap: 0.5rem; margin: 0 }
@@ -154,6 +166,12 @@ aside { display: flex; flex-direction: column; gap: 0.75rem }
   .toolbar { column-gap: 0.75rem }
   .toolbar button { flex: 1 1 40%; min-width: 0 }
   aside { display: grid; grid-template: none / repeat(auto-fit, minmax(15rem, 1fr)); align-items: start }
+  .queue { grid-auto-rows: 3.6rem; height: 11.5rem }
+  .queue .portrait { width: 2.9rem }
+  .request { grid-template-columns: auto 1fr auto; column-gap: 0.75rem; font-size: 0.95rem }
+  .request .stunt { grid-column: 1 / 3 }
+  .request .tip { grid-area: 1 / 3 }
+  .leaving { height: 3.25rem }
 }
 
 /* On a phone that's on its side, the controls go beside the stall, under the other thumb. */

@@ -16,7 +16,10 @@ pub fn open_stall() -> BrowserTab {
 }
 
 fn scale(tab: BrowserTab) -> F64 { tab.bounding_box(stall).width / 1400.0 }
-pub fn point(tab: BrowserTab, x: F64, y: F64) { tab.point_at(stall, x * scale(tab), y * scale(tab)) }
+
+pub fn point(tab: BrowserTab, x: F64, y: F64) {
+  tab.point_at(stall, x * scale(tab), y * scale(tab))
+}
 
 pub fn color_at(tab: BrowserTab, x: F64, y: F64) -> TestColor {
   tab.color_at(stall, x * scale(tab), y * scale(tab))

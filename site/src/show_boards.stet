@@ -2,7 +2,11 @@
 import icons { Icon }
 import ./boards { Passes }
 import ./game
+import ./picture/customers { Portrait }
 import ./show { Customer, Show, patience, second }
+
+// How long a customer is seen for, once they've been served or have walked off.
+const time_to_leave = 3 * second
 
 fn best_takings() -> Text {
   if game.progress.best_takings is some(best) { "£{best}" } else { "None yet" }
@@ -48,6 +52,16 @@ pub view ShowBoard(show: Show) {
         />
       }
     </ol>
+    <div class="leaving" role="status">
+      for customer in show.customers {
+        if not customer.is_waiting() and show.now - customer.left < time_to_leave {
+          <p class.cross={customer.fate == :walked_off}>
+            <Portrait customer={customer}/>
+            if customer.fate is :served(tip) { "Tipped £{tip}" } else { "Walked off" }
+          </p>
+        }
+      }
+    </div>
     <footer>
       <Passes/>
       <button
@@ -67,6 +81,7 @@ view Waiting(customer: Customer, tip: Int, seconds: Int, is_suited: Bool) {
   live wetness = customer.request.wetness
 
   <li>
+    <Portrait customer={customer}/>
     <div class="request">
       <b class="stunt">{customer.request.trick.title}</b>
       <span class="wetness {@wetness.name}">

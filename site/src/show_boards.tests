@@ -1,5 +1,5 @@
 import json
-import test_tabs { BrowserTab, becomes_true, css, wait }
+import test_tabs { BrowserTab, becomes_true, css, role, wait }
 import ./app { color_at, dabs, done, grab, open_stall, point, stall, sweep, wipe }
 import ./tricks { Progress }
 
@@ -10,6 +10,11 @@ fn figures(tab: BrowserTab) -> List<Text> { tab.texts(css(".figures dd")) }
 
 // The receipt's walk-offs, takings and best takings.
 fn totals(tab: BrowserTab) -> List<Text> { tab.texts(css(".receipt dd")) }
+
+// How the one customer who's leaving looks, and what's said of them.
+fn leaving(tab: BrowserTab) -> (Text, Text) {
+  (tab.name_of(css(".leaving .portrait")), tab.texts(css(".leaving p")).join(", "))
+}
 
 fn requests(tab: BrowserTab) -> List<Text> {
   (stunts, wetness) = (tab.texts(css(".stunt")), tab.texts(css(".wetness")))
@@ -42,6 +47,8 @@ test "a cradle earns a tip, and still counts as a trick" {
   scoop(tab)
   wait(3500ms)
   expect figures(tab) == ["2:55", "£4", "1", "{dabs(tab)[0]}"] and dabs(tab)[0] < 96
+
+  expect leaving(tab) == ("A pleased customer", "Tipped £4")
 
   // The next customer offers a pound more than the table's price.
   [next] = requests(tab) else panic("one more should have come")
@@ -182,4 +189,25 @@ test "the receipt stays through a double click, the game's keys and play, until 
   expect tab.is_visible("Nobody was served.") and totals(tab) == ["0", "£0", "£0"]
   tab.click("Dismiss the receipt")
   expect tab.count(css(".receipt")) == 0 and tab.is_visible("0 of 10")
+}
+
+test "a customer who walks off looks cross, and someone different comes at once" {
+  set_time_limit(120s)
+  tab = open_stall()
+  tab.resize(390, 844)
+  tab.click("Start a show")
+  wait(44500ms)
+  before = requests(tab)
+  expect tab.count(role(:img, "A patient customer")) == 3 and tab.count(css(".leaving p")) == 0
+  wait(1s)
+  expect leaving(tab) == ("A cross customer", "Walked off")
+  expect requests(tab)[..2] == before[1..] and not before.has(requests(tab)[2])
+  expect tab.texts(css(".patience")) == ["5 s", "10 s", "45 s"]
+  faces =
+    [1, 2, 3].map(row => tab.attribute(css(".queue li:nth-child({row}) svg > ellipse"), "fill"))
+  expect Set.of(faces).size == 3
+  wait(3s)
+  expect tab.count(css(".leaving p")) == 0
+  tab.click("End the show")
+  expect totals(tab) == ["1", "£0", "£0"]
 }
