@@ -119,7 +119,7 @@ aside { display: flex; flex-direction: column; gap: 0.75rem }
 .receipt header, .receipt li { display: flex; align-items: center; justify-content: space-between; gap: 0.5rem; margin: 0 }
 .receipt h2, .board.receipt dt { color: inherit }
 .receipt button { border: 0; background: var(--board); color: var(--chalk) }
-.receipt p, .receipt ol { flex: 1 1 7rem; min-height: 0; margin: 0; padding: 0.4rem 0; border-block: 1px dashed #15323b80; font-size: 0.85rem }
+.receipt p, .receipt ol { flex: 1 1 8.5rem; min-height: 0; margin: 0; padding: 0.4rem 0; border-block: 1px dashed #15323b80; font-size: 0.85rem }
 .receipt ol { contain: size; overflow-y: auto }
 .receipt .takings :is(dt, dd) { font-size: 1.2rem; font-weight: 700 }
 
@@ -165,13 +165,28 @@ aside { display: flex; flex-direction: column; gap: 0.75rem }
   .toasts { --toasts-inset: auto 0.5rem 0.5rem auto }
   .toolbar { column-gap: 0.75rem }
   .toolbar button { flex: 1 1 40%; min-width: 0 }
-  aside { display: grid; grid-template: none / repeat(auto-fit, minmax(15rem, 1fr)); align-items: start }
+  aside { display: grid; grid-template: none / repeat(auto-fit, minmax(max(15rem, 40%), 1fr)); align-items: start }
+  .start, .show { grid-column: 1 / -1 }
+  .leaving { height: 3.25rem }
+}
+
+/* Under the stall, each request has room to be wide and low. */
+@media (max-width: 58rem) and (orientation: portrait) {
   .queue { grid-auto-rows: 3.6rem; height: 11.5rem }
   .queue .portrait { width: 2.9rem }
   .request { grid-template-columns: auto 1fr auto; column-gap: 0.75rem; font-size: 0.95rem }
   .request .stunt { grid-column: 1 / 3 }
   .request .tip { grid-area: 1 / 3 }
-  .leaving { height: 3.25rem }
+  .has-show .toasts { --toasts-inset: auto auto 0.5rem 0.5rem; width: 15rem }
+}
+
+/* In a small, wide window there's no room under the stall, so a show stays beside it. */
+@media (max-width: 58rem) and (orientation: landscape) {
+  main.has-show { grid-template: auto auto 1fr / minmax(0, 1fr) 16rem; column-gap: 0.5rem }
+  .has-show > header, .has-show .play { grid-column: 1; grid-template-rows: auto 1fr }
+  .has-show .toolbar label { min-width: 8rem }
+  .has-show aside { grid-area: 1 / 2 / 4; align-content: start }
+  .has-show .toasts { --toasts-inset: auto 17rem 0.5rem auto }
 }
 
 /* On a phone that's on its side, the controls go beside the stall, under the other thumb. */

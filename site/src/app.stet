@@ -42,6 +42,7 @@ fn try_shortcut(event: KeyEvent) {
 view Page() {
   <main
     class="dark"
+    class.has-show={game.current_show is not none}
     on.pointerdown={if not event.touch { sound.wake() }}
     on.pointerup={sound.wake()}
     on.keydown={press_key(event)}

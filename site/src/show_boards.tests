@@ -1,5 +1,5 @@
 import json
-import test_tabs { BrowserTab, becomes_true, css, role, wait }
+import test_tabs { BrowserTab, becomes_true, css, open_blank_tab, role, wait }
 import ./app { color_at, dabs, done, grab, open_stall, point, stall, sweep, wipe }
 import ./tricks { Progress }
 
@@ -210,4 +210,33 @@ test "a customer who walks off looks cross, and someone different comes at once"
   expect tab.count(css(".leaving p")) == 0
   tab.click("End the show")
   expect totals(tab) == ["1", "£0", "£0"]
+}
+
+test "a show fits without scrolling, and covers none of the stall" {
+  set_time_limit(120s)
+  (width, height) = each((1280, 720), (390, 844))
+  tab = open_blank_tab()
+  if width == 390 { tab.add_touch_screen() }
+  tab.resize(width, height)
+  tab.set_frame_rate(20)
+  tab.visit("/")
+
+  // This hint is one of the longest.
+  tab.click("Dangle it by the tail")
+  picture = tab.bounding_box(stall)
+  start_with(tab, "Dry: Dangle it by the tail")
+  wait(10500ms)
+  expect tab.count(css(".request")) == 3 and tab.bounding_box(stall) == picture
+  expect not tab.overflows_horizontally(css("html, .figures, .queue li, .request"))
+  expect_in_view(tab, "main > header, .toolbar, .show", F64(height))
+  tab.click("End the show")
+  expect tab.bounding_box(stall) == picture
+  expect_in_view(tab, "main > header, .toolbar, .start, .receipt", F64(height))
+}
+
+fn expect_in_view(tab: BrowserTab, parts: Str, height: F64) {
+  for box in tab.bounding_boxes(css(parts)) {
+    expect 0.0 <= box.y and box.y + box.height <= height
+    expect not box.overlaps(tab.bounding_box(stall))
+  }
 }
