@@ -147,7 +147,13 @@ aside { display: flex; flex-direction: column; gap: 0.75rem }
   .toolbar .squeeze { display: inline-flex }
 }
 
-.help { width: 38rem; background: var(--board) }
+.help { width: 62rem; background: var(--board) }
+.help .topics { display: grid; grid-template-columns: 5fr 3fr; gap: 1.5rem 2.5rem }
+.help h2 { margin-bottom: 0.4rem }
+.help p + p { margin-top: 0.75rem }
+
+/* The button has the focus, so it stays in view, or the help would open scrolled to its end. */
+.help footer { position: sticky; bottom: 0; background: var(--board); box-shadow: 0 1rem 0 1.5rem var(--board) }
 .help p, .help dt { color: var(--chalk); font-size: inherit }
 .help dl { display: grid; gap: 0; margin-block: 0.75rem 0 }
 .help dl + dl { margin-top: 0 }
@@ -166,6 +172,7 @@ aside { display: flex; flex-direction: column; gap: 0.75rem }
   .toolbar { column-gap: 0.75rem }
   .toolbar button { flex: 1 1 40%; min-width: 0 }
   aside { display: grid; grid-template: none / repeat(auto-fit, minmax(max(15rem, 40%), 1fr)); align-items: start }
+  .help .topics { grid-template-columns: none }
   .start, .show { grid-column: 1 / -1 }
   .leaving { height: 3.25rem }
 }

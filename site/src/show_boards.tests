@@ -90,7 +90,7 @@ test "a half-wiped fish suits nobody, and starting or ending a show leaves it as
   }
 }
 
-test "the help stops the show's clock and every customer's" {
+test "the help explains the show, and stops the show's clock and every customer's" {
   set_time_limit(120s)
   tab = open_stall()
   tab.resize(390, 844)
@@ -98,6 +98,8 @@ test "the help stops the show's clock and every customer's" {
   wait(30200ms)
   expect figures(tab)[0] == "2:30" and tab.texts(css(".patience")) == ["15 s", "20 s", "25 s"]
   tab.click("How to play")
+  expect tab.has_text(css(".help"), "wet (48 dabs or more on it) or dry (24 or fewer)")
+  expect tab.bounding_box(role(:heading, "How to play")).y > 0.0
   tab.set_frame_rate(5)
   wait(1m)
   tab.set_frame_rate(20)
