@@ -2,46 +2,22 @@
 """Plays the built page in Chromium, on keyboards that aren't QWERTY.
 
 A page test can't do that, since its keyboard is always QWERTY and has no Caps Lock. Here each key
-is given by its place and by what it types. Frames come only when they're asked for, so a slow
-machine gets the same answers.
+is given by its place and by what it types.
 """
-import contextlib
-import functools
-import http.server
-import json
-import os
-import shutil
-import signal
-import subprocess
 import sys
-import tempfile
-import threading
 import unicodedata
+
+sys.dont_write_bytecode = True
+from chromium import expect, failures, open_page
 
 CTRL, SHIFT = 2, 8
 
 # This runs in the page, before its own script.
 HELPERS = """
-const waiting = new Map()
-let lastId = 0, now = 0, firstStrength = 100
-requestAnimationFrame = callback => (waiting.set(++lastId, callback), lastId)
-cancelAnimationFrame = id => waiting.delete(id)
-
-const settle = () => new Promise(done => setTimeout(done))
-const find = selector => document.querySelector(selector)
+let firstStrength = 100
 const slider = label => find(`input[aria-label=${label}]`)
 const soundIsOff = () => find('[aria-label="Turn the sound on"]') != null
 const hasPaper = () => find('.swap').textContent.includes('Give')
-
-async function play(frames) {
-  for (let frame = 0; frame < frames; frame++) {
-    const due = [...waiting.values()]
-    waiting.clear()
-    now += 50
-    due.forEach(callback => callback(now))
-    await settle()
-  }
-}
 
 function slide(label, value) {
   slider(label).value = value
@@ -56,6 +32,7 @@ function isPainted(x, y) {
   return stall.getContext('2d').getImageData(x * scale, y * scale, 1, 1).data[3] == 255
 }
 
+// Plays a tenth of a second, and names all that isn't as it was at first.
 async function changes() {
   await play(2)
   if (find('dialog')) return ['help']
@@ -87,99 +64,13 @@ async function reset() {
 """
 
 
-class Page:
-    """One tab, driven by the DevTools protocol over a pair of pipes."""
-
-    def __init__(self, commands, replies, address):
-        self.commands, self.replies = commands, replies
-        self.unread, self.session, self.last_id = b"", {}, 0
-        tab = self.call("Target.createTarget", url="about:blank")
-        self.session = self.call("Target.attachToTarget", targetId=tab["targetId"], flatten=True)
-        self.call("Page.enable")
-        self.call("Page.addScriptToEvaluateOnNewDocument", source=HELPERS)
-        self.call("Page.navigate", url=address)
-        while not self.run("!!document.querySelector('#stall') && waiting.size > 0"):
-            pass
-        self.run("play(20)")
-
-    def call(self, method, **params):
-        self.last_id += 1
-        message = {"id": self.last_id, "method": method, "params": params, **self.session}
-        self.commands.write(json.dumps(message).encode() + b"\0")
-        while True:
-            while b"\0" not in self.unread:
-                self.unread += self.replies.read(65536) or sys.exit("Chromium has gone")
-            text, self.unread = self.unread.split(b"\0", 1)
-            reply = json.loads(text)
-            if reply.get("id") == self.last_id:
-                return reply["result"] if "result" in reply else sys.exit(f"{method}: {reply}")
-
-    def run(self, code):
-        reply = self.call("Runtime.evaluate", expression=code, awaitPromise=True, returnByValue=True)
-        return sys.exit(reply) if "exceptionDetails" in reply else reply["result"].get("value")
-
-    def key(self, kind, typed, place, modifiers=0, is_repeat=False):
-        code = f"Key{place}" if len(place) == 1 else place
-        self.call("Input.dispatchKeyEvent", type=kind, key=typed, code=code, modifiers=modifiers,
-                  autoRepeat=is_repeat)
-
-    def down(self, *key, **options):
-        self.key("rawKeyDown", *key, **options)
-
-    def up(self, *key):
-        self.key("keyUp", *key)
-
-    def changes(self):
-        """Plays a tenth of a second, and names all that isn't as it was at first."""
-        return self.run("changes()")
-
-    def reset(self):
-        self.run("reset()")
-
-
-class QuietHandler(http.server.SimpleHTTPRequestHandler):
-    def log_message(self, *_):
-        pass
-
-
-@contextlib.contextmanager
-def open_page():
-    handler = functools.partial(QuietHandler, directory=os.environ["SITE"])
-    server = http.server.ThreadingHTTPServer(("127.0.0.1", 0), handler)
-    threading.Thread(target=server.serve_forever, daemon=True).start()
-    names = [os.environ.get("CHROME"), os.environ.get("CHROME_PATH"), "chromium", "google-chrome"]
-    chromium = next(filter(None, (name and shutil.which(name) for name in names)), None)
-    with tempfile.TemporaryDirectory(ignore_cleanup_errors=True) as profile:
-        flags = ["--headless", "--remote-debugging-pipe", "--window-size=1280,800", "--mute-audio",
-                 "--disable-gpu", "--disable-background-networking", f"--user-data-dir={profile}"]
-        if os.environ.get("STET_NO_BROWSER_SANDBOX"):
-            flags.append("--no-sandbox")
-
-        # Chromium reads its commands from descriptor 3, and answers on 4.
-        launch = ["sh", "-c", 'exec "$@" 3<&0 4>&1 </dev/null >/dev/null 2>&1', "sh"]
-        with subprocess.Popen(launch + [chromium or sys.exit("This needs Chromium.")] + flags,
-                              stdin=subprocess.PIPE, stdout=subprocess.PIPE, bufsize=0) as browser:
-            try:
-                yield Page(browser.stdin, browser.stdout, f"http://127.0.0.1:{server.server_port}/")
-            finally:
-                browser.terminate()
-
-
-failures = []
-
-
-def expect(what, seen, expected):
-    if seen != expected:
-        failures.append(f"{what}: expected {expected}, but got {seen}")
-
-
 def try_key(page, layout, key, expected):
     """Holds a key, sees what it does, and sees that it does no more once it's up."""
     page.down(*key)
-    expect(f"{layout}, holding {key}", page.changes(), expected)
+    expect(f"{layout}, holding {key}", page.run("changes()"), expected)
     page.up(*key)
-    page.reset()
-    expect(f"{layout}, after {key}", page.changes(), [])
+    page.run("reset()")
+    expect(f"{layout}, after {key}", page.run("changes()"), [])
 
 
 def test_keys_that_have_moved(page):
@@ -253,16 +144,14 @@ def test_keys_that_change_while_held(page):
         what = f"{first} that turns into {then}"
         page.down(first, place)
         page.down(then, place, modifiers, is_repeat=True)
-        expect(f"holding {what}", page.changes(), [job])
+        expect(f"holding {what}", page.run("changes()"), [job])
         page.up(then, place, modifiers)
-        page.reset()
-        expect(f"after {what}", page.changes(), [])
+        page.run("reset()")
+        expect(f"after {what}", page.run("changes()"), [])
 
 
 def main():
-    signal.signal(signal.SIGALRM, lambda *_: sys.exit("The page has stopped answering."))
-    signal.alarm(300)
-    with open_page() as page:
+    with open_page(HELPERS) as page:
         test_keys_that_have_moved(page)
         test_keys_that_change_while_held(page)
 
