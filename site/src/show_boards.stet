@@ -3,7 +3,7 @@ import icons { Icon }
 import ./boards { Passes }
 import ./game
 import ./picture/customers { Portrait }
-import ./show { Customer, Show, patience, second }
+import ./show { Customer, Show, patience, second, tip_for }
 
 // How long a customer is seen for, once they've been served or have walked off.
 const time_to_leave = 3 * second
@@ -46,7 +46,7 @@ pub view ShowBoard(show: Show) {
       for customer in show.waiting() {
         <Waiting
           customer={customer}
-          tip={show.tip_for(customer.request)}
+          tip={tip_for(customer.request, show.run)}
           seconds={show.time_left_for(customer).ceil_div(second)}
           is_suited={customer.request.is_suited_by(@dabs)}
         />
