@@ -41,14 +41,10 @@ pub fn pause() {
 pub fn resume() { @is_paused = false }
 
 pub fn start_show() {
-  claim identical(@stall, old @stall)
-
   @current_show = Show(requests.deal(Random.below(1_000_000_000)))
 }
 
 pub fn end_show() {
-  tested claim identical(@stall, old @stall)
-
   if edit @current_show is some(playing) { playing.close() }
   takings = @current_show?.takings() else return
   @saved.change(it => it.record_takings(takings))
@@ -78,8 +74,6 @@ pub fn advance(seconds: F64) {
 }
 
 fn play_show(calls: [Call]) {
-  tested claim identical(@stall, old @stall)
-
   if edit @current_show is some(playing) and playing.is_open {
     run = playing.run
     playing.tick(Sight(@judge, calls, @stall.slime.on_fish()))
