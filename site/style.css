@@ -91,6 +91,7 @@ aside { display: flex; flex-direction: column; gap: 0.75rem }
 /* There's always room for three, so that nothing moves as they come and go. */
 .queue { display: grid; grid-auto-rows: 4.75rem; gap: 0.35rem; height: 14.95rem; margin: 0; padding: 0; list-style: none }
 .queue li { display: flex; margin: 0; border-radius: 10px; background: #fff4e2; color: #15323b; overflow: hidden }
+.queue .nobody { place-content: center; align-items: center; background: #ffffff0d; color: var(--faint) }
 .queue .portrait { flex: none; width: 3.6rem; height: 100%; background: #cbe8f3 }
 .request { display: grid; flex: 1; grid-template-columns: 1fr auto; align-content: space-between; padding: 0.3rem 0.45rem 0.35rem; font-size: 0.85rem; line-height: 1.2; white-space: nowrap }
 .request span { display: flex; align-items: center; gap: 0.25rem }
@@ -106,8 +107,9 @@ aside { display: flex; flex-direction: column; gap: 0.75rem }
 
 .leaving { display: flex; gap: 0.35rem; height: 4.5rem; overflow: hidden }
 .leaving p { display: flex; flex: 0 1 8.5rem; align-items: center; gap: 0.3rem; min-width: 0; margin: 0; color: var(--slime); font-size: 0.85rem; font-weight: 600; line-height: 1.2 }
+.leaving:has(p:nth-child(3)) p { flex-direction: column; gap: 0; white-space: nowrap }
 .leaving .cross { color: var(--salmon) }
-.leaving .portrait { flex: 0 1 auto; width: auto; min-width: 2rem; height: 100%; border-radius: 10px; background: currentColor }
+.leaving .portrait { width: auto; height: 100%; min-height: 0; border-radius: 10px; background: currentColor }
 
 @media (prefers-reduced-motion: no-preference) {
   .queue li, .leaving p { animation: step-in 0.3s ease-out }
@@ -120,7 +122,7 @@ aside { display: flex; flex-direction: column; gap: 0.75rem }
 .receipt h2, .board.receipt dt { color: inherit }
 .receipt button { border: 0; background: var(--board); color: var(--chalk) }
 .receipt p, .receipt ol { flex: 1 1 8.5rem; min-height: 0; margin: 0; padding: 0.4rem 0; border-block: 1px dashed #15323b80; font-size: 0.85rem }
-.receipt ol { contain: size; overflow-y: auto }
+.receipt ol { contain: size; overflow-y: auto; scrollbar-width: thin; scrollbar-color: #15323b transparent }
 .receipt .takings :is(dt, dd) { font-size: 1.2rem; font-weight: 700 }
 
 .fish { --swatch: var(--slime) }

@@ -43,6 +43,7 @@ pub view ShowBoard(show: Show) {
       <div><dt>"On fish"</dt><dd>{@dabs}</dd></div>
     </dl>
     <ol class="queue" aria-label="Customers">
+      if show.waiting().is_empty() { <li class="nobody">"Someone's on the way."</li> }
       for customer in show.waiting() {
         <Waiting
           customer={customer}

@@ -146,6 +146,7 @@ fn earn_four_pounds(tab: BrowserTab) {
   start_with(tab, "Wet: Cradle it")
   scoop(tab)
   expect becomes_true(4s, () => figures(tab)[1] == "£4")
+  expect tab.texts(css(".queue li")) == ["Someone's on the way."]
 }
 
 test "old progress opens with no best takings, and a reload keeps those of a show that's ended" {
