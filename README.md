@@ -33,12 +33,12 @@ Your tricks, your best rally and your best takings are kept in the browser. A re
 fish, and abandons a show.
 
     stet run --watch    # serves it at http://127.0.0.1:8080
-    stet test --scripts # needs Chromium, and Python 3.10 for the script
+    stet test --scripts # needs Chromium, and Python 3.10 for the scripts
     stet prove
     stet release        # writes the site to site/dist
 
 It's written in Stet, whose pages are experimental. It has only been tried in Chromium, where touch
-and the keyboard layouts were emulated. Nobody has listened to the sounds.
+and the keyboard layouts were emulated, and not on a Mac. Nobody has listened to the sounds.
 
 ## The show
 
@@ -80,7 +80,8 @@ Where the ticket was silent:
 - **The show's time is the game's time,** so it also stops while the tab is hidden.
 - **The receipt lies beside the stall, and play goes on,** so closing doesn't take your hands off the
   fish. Starting another show dismisses it too.
-- **The show takes the place of the list of tricks** until its receipt is dismissed.
+- **The show takes the place of the list of tricks** until its receipt is dismissed. The hint under
+  the stall goes on as before.
 - **A show that takes nothing** makes £0 the best, if there was none.
 
 ## Where the brief was silent
@@ -153,8 +154,22 @@ These are proved for every input, short of a count overflowing 64 bits.
 - **The gauge goes by the slime as it lies.** Its limit is the lightest squeeze, from 30% up, that
   by itself drives the fish out of the grip. That it's drawn, and green that far, is only tested.
 - **A key counts as just one of the game's keys, or as none,** by the rule above, and is no longer
-  held once it comes up, whatever it types by then. Which characters belong to another alphabet,
-  where QWERTY has each key, and that the page then does the key's job, are only tested.
+  held once it comes up, whatever it types by then. ⌘ coming up lets go of them all. Which
+  characters belong to another alphabet, where QWERTY has each key, and that the page then does the
+  key's job, are only tested.
+- **A customer tips once at most, and only for their own request, done while they waited.** A stunt
+  serves the one who has waited longest of those it suits, even in their last tick. A cradle or a
+  dangle takes its full time since they came, since the slime was last wrong, and since it last
+  served someone.
+- **The takings are the sum of the tips,** and so are the receipt's lines. Each tip is the price plus
+  the run, up to £3 extra, and just a drop or a walk-off ends the run. The prices are only tested.
+- **Everyone who came has been served, has walked off or gone home, or is waiting,** and no more than
+  three wait. They come and walk off just when the rules say, and nobody walks off at closing.
+- **A catch meets the request for its trick and its slime at take-off,** and that slime isn't read
+  again in flight. Which moment is the take-off is only tested.
+- **Each eleven requests that are dealt all differ.** That the shuffles vary is only tested.
+- **Recording a show's takings keeps the larger as the best,** and leaves the tricks and the rally.
+  That the page records them at closing, and only then, is only tested.
 
 The proofs stop at the motion, which is in floating point, and is only tested. That includes which
 places are touched, whether the fish is on the ice or in a fist, what the load is, which way it's
@@ -169,6 +184,13 @@ take turns, and how seldom the fish springs. The games of drawn moves also check
 it's in the stall, and that each place is within a quarter of its length. Page tests play it by
 mouse, keys and touch, and read back the figures, the slime on the fish, the arrows and the gauge.
 A page test's keyboard is always QWERTY, so test/layouts.py sends Chromium the keys of eight layouts.
+
+Whole shows are compared with a plain model of the rules, and each stunt is played for a customer
+with the real fish. A show is never given the stall, only told about it. Page tests check that the
+fish moves the same with a show as without, that the help stops the clocks, what the customers and
+the receipt say, and that it all fits 1280 by 720 and 390 by 844. test/shows.py lets two shows run
+out on the built page, with Space and the mouse button held at closing.
+
 The rest of the picture was checked by eye. None of these rules relies on a check at run time.
 
 ## The code
@@ -181,9 +203,13 @@ The page is all in site/src.
 | physics/ | The spine, the mitts, the paper, the sprayer and Morag |
 | stall.stet | One tick of all that, 480 times a second |
 | umpire.stet, tricks.stet, flourishes.stet | What happened, what it earns, and what's said about it |
+| requests.stet, show.stet | What customers ask for, and the show's rules, with their claims |
 | picture/ | The drawing |
 | game.stet, controls.stet, sound.stet | The page's state |
-| app.stet, stage.stet, toolbar.stet, boards.stet, help.stet | Its views |
+| app.stet, stage.stet, toolbar.stet, boards.stet, show_boards.stet, help.stet | Its views |
 
 The page uses Stet's look, icons, dialog, toasts and shortcuts. The keys that are held down have their
-own handlers, since the shortcuts widget reports presses and not releases.
+own handlers, since the shortcuts widget reports presses and not releases. The receipt
+isn't a dialog, since that would take the pointer and the keys from a player who has the fish. Nor is
+it a data_table, since it's a plain list that keeps the order of the tips, with nothing to sort or
+filter. The customers aren't avatars, which only show initials.
