@@ -12,9 +12,10 @@ keep up and a show to put on for tips.
 | Tilt them | Wheel | Slider | Q and E |
 | Limit your strength | Slider | Slider | S and W |
 | Take the paper, or give it back | Button | Button | P |
+| Get a fresh sheet | Button | Button | F |
 | Turn the sound off or on | Button | Button | M |
 
-The eight letter keys follow one rule on every keyboard.
+The nine letter keys follow one rule on every keyboard.
 
 - A key that types one of those letters, small or capital, does that letter's job wherever it is.
 - A key that types a letter of another alphabet, such as Cyrillic or Greek, goes by its place on
@@ -39,6 +40,26 @@ fish, and abandons a show.
 
 It's written in Stet, whose pages are experimental. It has only been tried in Chromium, where touch
 and the keyboard layouts were emulated, and not on a Mac. Nobody has listened to the sounds.
+
+## A fresh sheet
+
+"Fresh sheet" gives whoever has the paper a new one, held in the same way: clean, uncreased and at
+"+0% (0 catches)". It's free, in a show or out of one, and leaves the fish and the mitts as they are.
+It never by itself makes a catch, a pass, a trick or a tip, or ends a rally, a run, a cradle or a
+dangle.
+
+While the fish touches the sheet, and for half a second after, the button looks unavailable, and a
+press does nothing and isn't kept for later. Nor does F do anything while the help is open.
+
+Where the ticket was silent:
+
+- **The old sheet goes in the bin with its slime,** since only rinsing may change the total. Those
+  dabs stay there until a reload, and the slime's board shows them as "Bin" once there are any.
+- **Handing the paper over doesn't cut the half second short.**
+- **A bounce is still part of the same catch.** If a fish that's been caught bounces out of the old
+  sheet and comes down in the new one, it's wiped again, but that's no new catch. Any other landing
+  in the new sheet counts as usual.
+- **Holding F down changes the sheet once at most,** as the key goes down.
 
 ## The show
 
@@ -71,6 +92,8 @@ A show shuffles these eleven requests, deals them all, and then shuffles again.
 - **A stunt that finishes just as time runs out** is in time, and is paid first.
 - **At closing,** or at "End the show", anyone still waiting goes home, and isn't a walk-off. The
   takings then count toward the best, and a receipt stays until it's dismissed.
+- **The hint under the stall** is for the stunt of whoever has waited longest. With nobody waiting,
+  it's the one that you'd see without a show.
 
 Where the ticket was silent:
 
@@ -80,8 +103,7 @@ Where the ticket was silent:
 - **The show's time is the game's time,** so it also stops while the tab is hidden.
 - **The receipt lies beside the stall, and play goes on,** so closing doesn't take your hands off the
   fish. Starting another show dismisses it too.
-- **The show takes the place of the list of tricks** until its receipt is dismissed. The hint under
-  the stall goes on as before.
+- **The show takes the place of the list of tricks** until its receipt is dismissed.
 - **A show that takes nothing** makes £0 the best, if there was none.
 
 ## Where the brief was silent
