@@ -12,11 +12,14 @@ pub type Slime {
   pub readonly left_mitt: Coat = 0,
   pub readonly right_mitt: Coat = 0,
   pub readonly paper: Int = 0,
+  // The dabs on sheets that have been thrown away. They still count, but nothing can reach them.
+  pub readonly bin: Int = 0,
   // The dabs that rinsing has brought out, less those that it has washed away.
   pub readonly net_rinsed: Int = 0,
 }
-  claim @fish.size == place_count and @paper >= 0
-  claim @fish.sum() + @left_mitt + @right_mitt + @paper == place_count * full_coat + @net_rinsed
+  claim @fish.size == place_count and @paper >= 0 and @bin >= 0
+  claim @fish.sum() + @left_mitt + @right_mitt + @paper + @bin
+    == place_count * full_coat + @net_rinsed
 
 // A fresh fish, with clean mitts and clean paper.
 pub fn Slime.new() -> Slime {
@@ -36,13 +39,13 @@ pub fn Slime.on_mitt(self, side: Side) -> Coat {
 pub fn Slime.total(self) -> Int {
   claim result == @all_dabs()
 
-  @on_fish() + @left_mitt + @right_mitt + @paper
+  @on_fish() + @left_mitt + @right_mitt + @paper + @bin
 }
 
 // The total as claims know it, which can't overflow.
-pub spec fn Slime.all_dabs(self) -> Int { @fish.sum() + @left_mitt + @right_mitt + @paper }
+pub spec fn Slime.all_dabs(self) -> Int { @fish.sum() + @left_mitt + @right_mitt + @paper + @bin }
 
-// Everywhere that a dab can be.
+// Everywhere that a dab can be, until it's in the bin.
 pub type Spot = fish(Place) | mitt(Side) | paper
 
 pub spec fn Slime.dabs(self, spot: Spot) -> Int {
@@ -117,6 +120,14 @@ pub fn Slime.wipe_mitt(edit self, side: Side) {
   if mitt == 0 { return }
   mitt -= 1
   @paper += 1
+}
+
+// The paper's dabs go in the bin with it, and a clean sheet takes its place.
+pub fn Slime.bin_paper(edit self) {
+  claim @all_dabs() == old @all_dabs()
+  claim identical(self, Slime { ..old self, paper: 0, bin: @bin })
+
+  @bin += replace(edit @paper, 0)
 }
 
 // Water washes a dab off a mitt or the paper, but it brings out a fresh one on the fish.

@@ -25,3 +25,14 @@ test "water cleans mitts and paper, and makes the fish slimy again" {
   for _ in 0..5 { slime.rinse(:fish(4)) }
   expect slime.fish[4] == 6 and slime.total() == 96
 }
+
+test "dabs that go in the bin stay in the total, and water doesn't reach them" {
+  var slime = Slime()
+  for wipes in [3, 0, 2] {
+    for _ in 0..wipes { slime.wipe_fish(4) }
+    slime.bin_paper()
+  }
+
+  slime.rinse(:paper)
+  expect (slime.on_fish(), slime.paper, slime.bin, slime.total()) == (91, 0, 5, 96)
+}
