@@ -60,7 +60,7 @@ test "no throw of a wiped fish stays on her side, or counts twice" {
 
 // The hands settle at `wish`. Then a fish of any shape and dryness comes flying from above `x`, at
 // a paper that has made any number of catches.
-fn landing(edit rng: Rng, wish: Wish, x: F64) -> Player {
+pub fn landing(edit rng: Rng, wish: Wish, x: F64) -> Player {
   (dabs, catches) = (rng.below(7), [0, 1, 2, 3, 5, 10, 50, 1000][rng.below(8)])
   var player = Player { wish, stall: stall_with(Fish(at(400.0, -3000.0)), dabs, catches: catches) }
   player.wait(1.0)
@@ -72,7 +72,7 @@ fn landing(edit rng: Rng, wish: Wish, x: F64) -> Player {
   player
 }
 
-const out_of_the_way = Wish { target: at(300.0, 130.0) }
+pub const out_of_the_way = Wish { target: at(300.0, 130.0) }
 
 fn expect_one_catch_unless_dropped(seed: u32) {
   var rng = random.new(seed)

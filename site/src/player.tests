@@ -64,6 +64,17 @@ pub fn Player.flip(edit self) {
   @wait(2.0)
 }
 
+// Swings the fish up toward Morag, gathering speed, and lets go near the end.
+pub fn Player.swing(edit self) {
+  start = @wish.target
+  for step in 1..=20 {
+    share = F64(step) / 20.0
+    if share > 0.85 { @wish.squeezing = [] }
+    point = start.mix(at(800.0, 280.0), share * share * (3.0 - 2.0 * share))
+    @move(point.x, point.y, 0.03)
+  }
+}
+
 // The pointer jumps to a point and stays there, as it does in a page test.
 pub fn Player.point(edit self, x: F64, y: F64, seconds: F64) {
   @wish.target = at(x, y)

@@ -15,6 +15,9 @@ import ./rules/slime { Slime, Spot }
 // Things that touch trade a dab of slime about six times a second.
 const ticks_per_dab = 80
 
+// The sheet can't be changed until the fish has been off it for half a second.
+const ticks_before_change = 240
+
 // How a jammed fish springs out. That's always away from the near wall, which is what most often
 // stops it or sends it back into the mitts.
 const rebound = at(700.0, -200.0)
@@ -31,6 +34,9 @@ pub type Stall {
   pub readonly verdict: Verdict? = none,
   pub readonly clench: Clench = Clench(),
   ticks: Int = 0,
+  // The ticks until the sheet may be changed, and the catches that earlier sheets made.
+  sheet_wait: Size = 0,
+  binned_catches: Size = 0,
 }
 
 pub fn Stall.new() -> Stall { Stall {} }
@@ -43,6 +49,18 @@ pub fn Stall.touches(self) -> List<Touch> { pinch.touches(@hands, @slime) }
 pub fn Stall.squirting(self) -> Way? {
   :slips(way) = try @verdict else return none
   if grip.judge(@touches(), 0) == :slips(way) { way } else { none }
+}
+
+// The catches that all the sheets have made.
+pub fn Stall.all_catches(self) -> Int { @binned_catches + @paper.catches }
+
+pub fn Stall.can_change_sheet(self) -> Bool { @sheet_wait == 0 }
+
+pub fn Stall.change_sheet(edit self) {
+  if not @can_change_sheet() { return }
+  @binned_catches += @paper.catches
+  @paper.renew()
+  @slime.bin_paper()
 }
 
 pub fn Stall.tick(edit self, wish: Wish) {
@@ -136,6 +154,7 @@ pub fn Stall.tick(edit self, wish: Wish) {
   is_kept = @mate.task == :holding or @paper.is_holding_still()
   if is_kept and not @is_on_ice and not @hands.is_touching() { @paper.prolong_landing() }
   @slime.wipe_all(@paper.note_touches(on_paper, @fish.velocity(), @is_on_ice))
+  @sheet_wait = if @paper.is_touching { ticks_before_change } else { max(@sheet_wait - 1, 0) }
 
   @is_tap_running = tap.is_running(@hands)
   if @ticks % ticks_per_dab != 0 { return }

@@ -11,11 +11,11 @@ import ./umpire { Call }
 fn show_in(player: Player) -> Show { player.show else panic("there's no show") }
 
 // What each customer who has been served asked for and tipped.
-fn tips(player: Player) -> List<(Request, Size)> {
+pub fn tips(player: Player) -> List<(Request, Size)> {
   show_in(player).served().map(customer => (customer.request, customer.tip()))
 }
 
-fn wait_until(edit player: Player, condition: fn(Player) -> Bool) {
+pub fn wait_until(edit player: Player, condition: fn(Player) -> Bool) {
   for _ in 0..10 * 480 {
     if condition(player) { return }
     player.wait(tick)

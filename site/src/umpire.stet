@@ -47,7 +47,7 @@ pub type Umpire {
   was_sending: Bool = false,
   has_squirted: Bool = false,
   net_rinsed: Int = 0,
-  paper_catches: Size = 0,
+  paper_catches: Int = 0,
 }
 
 pub fn Umpire.new() -> Umpire { Umpire {} }
@@ -125,7 +125,7 @@ fn Umpire.watch_flight(edit self, stall: Stall) -> Call? {
 
   // If the paper hasn't counted another catch, a fish that's in it has only bounced.
   has_bounced =
-    holder != :mitts and replace(edit @paper_catches, stall.paper.catches) == stall.paper.catches
+    holder != :mitts and replace(edit @paper_catches, stall.all_catches()) == stall.all_catches()
   if not is_arriving or has_bounced { return none }
   if is_pass { @passes += 1 }
   @dabs_at_take_off = dabs

@@ -149,17 +149,6 @@ test "a rinse is called for water on a wiped fish, but not for water that change
   expect player.stall.is_tap_running and player.calls.has(:rinsed) == (dabs == 5)
 }
 
-// Swings the fish up toward Morag, gathering speed, and lets go near the end.
-fn Player.swing(edit self) {
-  start = @wish.target
-  for step in 1..=20 {
-    share = F64(step) / 20.0
-    if share > 0.85 { @wish.squeezing = [] }
-    point = start.mix(at(800.0, 280.0), share * share * (3.0 - 2.0 * share))
-    @move(point.x, point.y, 0.03)
-  }
-}
-
 fn Player.wait_for_passes(edit self, passes: Int) {
   for _ in 0..60 {
     if @umpire.passes == passes { return }

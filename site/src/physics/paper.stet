@@ -52,6 +52,10 @@ pub fn Paper.prolong_landing(edit self) { @time_empty = 0.0 }
 // Ends any landing. The paper keeps its grip, but whoever gets it starts with nothing in it.
 pub fn Paper.hand_over(edit self) { self = Paper { ..Paper(@sheet), catches: @catches } }
 
+// Becomes a sheet that has caught and wiped nothing. The landing's clocks run on, so a fish that's
+// in the middle of a bounce is neither caught a second time nor given up by Morag.
+pub fn Paper.renew(edit self) { (@catches, @wiped) = (0, []) }
+
 // Moves toward the way that it's being held, and returns whether it has got there.
 pub fn Paper.follow(edit self, held: Sheet) -> Bool {
   @previous = @sheet
