@@ -128,9 +128,10 @@ aside { display: flex; flex-direction: column; gap: 0.75rem }
 .fish { --swatch: var(--slime) }
 .mitts { --swatch: #ffc933 }
 .paper { --swatch: #f7ecd2 }
+.bin { --swatch: #7f9aa3 }
 .shares { display: flex; height: 0.7rem; border-radius: 1rem; background: #0b242b; overflow: hidden }
 .shares div { background: var(--swatch); transition: flex-grow 0.2s }
-.board .dabs { display: grid; grid-template-columns: repeat(3, 1fr) }
+.board .dabs { display: grid; grid-auto-flow: column; grid-auto-columns: 1fr }
 .board .dabs > div { display: block }
 .dabs dt::before { content: "● " / ""; color: var(--swatch) }
 .dabs dd { font-size: 1.2rem }
@@ -141,9 +142,19 @@ aside { display: flex; flex-direction: column; gap: 0.75rem }
 .toolbar label span { display: flex; justify-content: space-between; color: var(--faint) }
 .toolbar label b { color: var(--chalk); font-variant-numeric: tabular-nums }
 .toolbar input { width: 100%; min-width: 0 }
-.toolbar .swap { border-color: #ffffff26; background: var(--board) }
-.toolbar .swap:hover { background: #1d4b57 }
 .toolbar .squeeze { display: none; touch-action: none; user-select: none; -webkit-user-select: none }
+
+/* Where room is short, these two share the space of one, so that the toolbar gets no taller. */
+.paper-buttons { container-type: inline-size; display: flex; flex: 20 1 11.5rem; gap: 0.4rem; max-width: 21.5rem }
+.paper-buttons button { flex: 2; min-width: 0; padding-inline: 0.3rem; border-color: #ffffff26; background: var(--board) }
+.paper-buttons .swap { flex: 3 }
+.paper-buttons button:hover { background: #1d4b57 }
+.paper-buttons [aria-disabled="true"] { opacity: 0.4; cursor: not-allowed }
+
+@container (max-width: 21rem) {
+  .paper-buttons button { font-size: 0.9rem; line-height: 1.1; white-space: normal }
+  .paper-buttons svg { display: none }
+}
 
 @media (any-pointer: coarse) {
   .toolbar .squeeze { display: inline-flex }
@@ -172,7 +183,7 @@ aside { display: flex; flex-direction: column; gap: 0.75rem }
   hgroup p { display: none }
   .toasts { --toasts-inset: auto 0.5rem 0.5rem auto }
   .toolbar { column-gap: 0.75rem }
-  .toolbar button { flex: 1 1 40%; min-width: 0 }
+  .toolbar .squeeze, .paper-buttons { flex: 1 1 40%; min-width: 0; max-width: none }
   aside { display: grid; grid-template: none / repeat(auto-fit, minmax(max(15rem, 40%), 1fr)); align-items: start }
   .help .topics { grid-template-columns: none }
   .start, .show { grid-column: 1 / -1 }
@@ -204,7 +215,7 @@ aside { display: flex; flex-direction: column; gap: 0.75rem }
   aside { order: 2 }
   .play { display: grid; grid-template-columns: 11rem minmax(0, calc((100dvh - 4.25rem) * 1400 / 740)); column-gap: 0.75rem; justify-content: center }
   .toolbar { grid-area: 1 / 1 / 3; flex-flow: column; align-items: stretch; margin: 0 }
-  .toolbar button, .toolbar label { flex: none }
+  .paper-buttons, .toolbar label { flex: none }
   .toolbar .squeeze { order: 1; flex: 1 }
   .advice { min-height: 2.75rem; padding: 0.2rem 0.6rem; font-size: 0.85rem }
 }

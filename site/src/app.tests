@@ -227,6 +227,7 @@ test "Space still squeezes, whichever control was clicked last" {
     ["Turn the sound off"],
     ["How to play", "Back to the fish"],
     ["Take the paper", "Give the paper back"],
+    ["Fresh sheet"],
     ["Strength"],
     ["Tilt"],
     ["Spread"],

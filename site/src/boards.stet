@@ -55,6 +55,7 @@ pub view SlimeBoard() {
   live on_fish = game.stall.slime.on_fish()
   live on_mitts = game.stall.slime.left_mitt + game.stall.slime.right_mitt
   live on_paper = game.stall.slime.paper
+  live in_bin = game.stall.slime.bin
   live total = game.stall.slime.total()
   live catches = game.stall.paper.catches
 
@@ -64,11 +65,13 @@ pub view SlimeBoard() {
       <div class="fish" style.flex-grow={@on_fish}></div>
       <div class="mitts" style.flex-grow={@on_mitts}></div>
       <div class="paper" style.flex-grow={@on_paper}></div>
+      <div class="bin" style.flex-grow={@in_bin}></div>
     </div>
     <dl class="dabs">
       <div><dt class="fish">"Fish"</dt><dd>{@on_fish}</dd></div>
       <div><dt class="mitts">"Mitts"</dt><dd>{@on_mitts}</dd></div>
       <div><dt class="paper">"Paper"</dt><dd>{@on_paper}</dd></div>
+      if @in_bin > 0 { <div><dt class="bin">"Bin"</dt><dd>{@in_bin}</dd></div> }
     </dl>
     <dl>
       <div>

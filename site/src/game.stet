@@ -40,6 +40,10 @@ pub fn pause() {
 
 pub fn resume() { @is_paused = false }
 
+pub fn change_sheet() {
+  if not @is_paused { @stall.change_sheet() }
+}
+
 pub fn start_show() {
   @current_show = Show(requests.deal(Random.below(1_000_000_000)))
 }

@@ -1,6 +1,7 @@
 // The controls under the stall.
 import icons { Icon }
 import ./controls { least_strength, narrowest_spread, steepest_tilt, widest_spread }
+import ./game
 
 pub view Toolbar() {
   <div class="toolbar">
@@ -17,16 +18,7 @@ pub view Toolbar() {
       <Icon name={icons.hand_grab}/>
       "Hold to squeeze"
     </button>
-    <button
-      class="swap"
-      on.click={
-        controls.swap_paper()
-        Window.focus("stall")
-      }
-    >
-      <Icon name={icons.scroll}/>
-      if controls.has_paper { "Give the paper back" } else { "Take the paper" }
-    </button>
+    <PaperButtons/>
     <Slider
       label="Strength"
       unit="%"
@@ -53,6 +45,33 @@ pub view Toolbar() {
       is_idle={controls.has_paper}
       on.slide={controls.set_spread(value * 4)}
     />
+  </div>
+}
+
+view PaperButtons() {
+  <div class="paper-buttons">
+    <button
+      class="swap"
+      on.click={
+        controls.swap_paper()
+        Window.focus("stall")
+      }
+    >
+      <Icon name={icons.scroll}/>
+      if controls.has_paper { "Give the paper back" } else { "Take the paper" }
+    </button>
+    // This isn't `disabled`, so that a click that comes too soon still gives the focus back.
+    <button
+      class="fresh"
+      aria-disabled={not game.stall.can_change_sheet()}
+      on.click={
+        game.change_sheet()
+        Window.focus("stall")
+      }
+    >
+      <Icon name={icons.sparkles}/>
+      "Fresh sheet"
+    </button>
   </div>
 }
 
