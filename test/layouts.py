@@ -61,6 +61,28 @@ async function reset() {
   slide('Strength', firstStrength)
   await play(hadPaper ? 10 : 1)
 }
+
+async function pointAt(x, y, frames) {
+  const stall = find('#stall'), box = stall.getBoundingClientRect(), scale = box.width / 1400
+  const place = { clientX: box.x + x * scale, clientY: box.y + y * scale }
+  stall.dispatchEvent(new PointerEvent('pointermove', { ...place, bubbles: true }))
+  await play(frames)
+}
+
+// Scoops the fish up in the paper, puts it down and gives the paper back.
+async function makeCatch() {
+  find('.swap').click()
+  await pointAt(530, 620, 40)
+  for (let y = 620; y > 420; y -= 10) await pointAt(530, y, 1)
+  await play(20)
+  for (let y = 420; y <= 620; y += 10) await pointAt(530, y, 1)
+  await play(20)
+  find('.swap').click()
+  await play(20)
+}
+
+let wasPrevented = null
+addEventListener('keydown', event => setTimeout(() => wasPrevented = event.defaultPrevented), true)
 """
 
 
@@ -95,7 +117,7 @@ def test_keys_that_have_moved(page):
         try_key(page, layout, key, expected)
 
 
-# What the help says that each letter does, from a strength of 80%.
+# What the help says that each letter does, from a strength of 80%. F has a test of its own.
 JOBS = {"a": "left mitt", "d": "right mitt", "q": "tilt up", "e": "tilt down", "p": "paper",
         "s": "strength 70", "w": "strength 90", "m": "sound off"}
 
@@ -150,6 +172,34 @@ def test_keys_that_change_while_held(page):
         expect(f"after {what}", page.run("changes()"), [])
 
 
+def test_fresh_sheet(page):
+    """F only shows on a sheet that's been used, so each key is tried on one."""
+    def grip():
+        return page.run("play(1).then(() => find('#paper-grip').textContent)")
+
+    def press(*key):
+        page.down(*key)
+        page.up(*key)
+        return grip()
+
+    for layout, key in [("Colemak", ("f", "E")), ("Russian", ("а", "F")), ("QWERTY", ("F", "F"))]:
+        page.run("makeCatch()")
+        used = "+21% (1 catch)"
+        expect("unavailable", page.run("find('.fresh').ariaDisabled"), "false")
+        expect("Colemak's t, at F's place", press("t", "F"), used)
+        expect(f"{layout}, Ctrl with {key}", press(*key, CTRL), used)
+        expect(f"{layout}, Ctrl with {key} kept from the browser", page.run("wasPrevented"), False)
+
+        # With the focus nowhere, the help's dialog doesn't stop the key.
+        press("?", "Slash", SHIFT)
+        expect(f"{layout}, {key} in the help", press(*key), used)
+        page.run("document.activeElement.blur()")
+        expect(f"{layout}, {key} behind the help", press(*key), used)
+        page.run("find('dialog .primary').click()")
+        expect("the sheet, once the help is closed", grip(), used)
+        expect(f"{layout}, {key}", press(*key), "+0% (0 catches)")
+
+
 def main():
     with open_page(HELPERS) as page:
         test_keys_that_have_moved(page)
@@ -162,6 +212,7 @@ def main():
         test_every_key(page, ["QWERTY", "AZERTY", "Russian"], str.upper, 0)
         page.run("slider('Tilt').focus()")
         test_every_key(page, ["QWERTY", "Turkish F", "Greek"], str.upper, SHIFT)
+        test_fresh_sheet(page)
     sys.exit("\n".join(failures) or None)
 
 

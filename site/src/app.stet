@@ -32,6 +32,7 @@ fn try_shortcut(event: KeyEvent) {
   shortcut = @listener.press(event, help.commands) else return
   match shortcut {
     :swap_paper => if not event.repeat { controls.swap_paper() }
+    :change_sheet => if not event.repeat { game.change_sheet() }
     :weaker => controls.set_strength(controls.strength - 10)
     :stronger => controls.set_strength(controls.strength + 10)
     :mute => if not event.repeat { sound.toggle() }

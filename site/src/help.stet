@@ -3,10 +3,11 @@ import widgets/dialog
 import widgets/shortcuts { Command }
 import ./requests { dry_dabs, wet_dabs }
 
-pub type Shortcut = swap_paper | weaker | stronger | mute | help
+pub type Shortcut = swap_paper | change_sheet | weaker | stronger | mute | help
 
 pub const commands: List<Command<Shortcut>> = [
   Command { id: Shortcut.swap_paper, label: "Take the paper, or give it back", keys: "p" },
+  Command { id: Shortcut.change_sheet, label: "Fresh sheet", keys: "f" },
   Command { id: Shortcut.weaker, label: "Less strength", keys: "s" },
   Command { id: Shortcut.stronger, label: "More strength", keys: "w" },
   Command { id: Shortcut.mute, label: "Sound on or off", keys: "m" },
@@ -33,7 +34,8 @@ pub view Help(on.close) {
         </p>
         <p>
           "Slime makes everything worse. It rubs off on your mitts, and paper wipes it away and grips "
-          "better after every catch. Only the sprayer changes how much there is."
+          "better after every catch. Only the sprayer changes how much there is, so an old sheet takes "
+          "its slime to the bin."
         </p>
         <dl class="moves">
           for (action, how) in moves key action { <div><dt>{action}</dt><dd>{how}</dd></div> }

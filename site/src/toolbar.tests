@@ -125,10 +125,29 @@ test "with the fish in either paper, a press does nothing, then or later" {
   before = dabs(tab)
   expect tab.is_disabled("Fresh sheet")
   press(tab)
+  tab.key_down("f")
   expect paper_grip(tab) == "+21% (1 catch)" and dabs(tab) == before and tab.is_focused(stall)
 
   // Morag throws it within 1.2 seconds, and the player lowers it onto the ice.
   if not is_morags { sweep(tab, (530.0, 420.0), (0.0, 10.0), 20) }
   wait(if is_morags { 2200ms } else { 1s })
+  tab.key_repeat("f")
   expect tab.is_enabled("Fresh sheet") and paper_grip(tab) == "+21% (1 catch)"
+  tab.key_up("f")
+  tab.press("F")
+  expect paper_grip(tab) == "+0% (0 catches)"
+}
+
+test "the help lists F, which does nothing until it's closed" {
+  set_time_limit(120s)
+  tab = open_stall()
+  wipe(tab, 0)
+  tab.click("How to play")
+  expect tab.texts(css(".help dt")).has("Fresh sheet") and tab.texts(css(".help kbd")).has("F")
+  tab.press("f")
+  tab.click("Back to the fish")
+  wait(200ms)
+  expect paper_grip(tab) == "+21% (1 catch)"
+  tab.press("f")
+  expect paper_grip(tab) == "+0% (0 catches)"
 }

@@ -8,6 +8,7 @@ pub table Key | place: Str   | letter: Str? {
   q           | "KeyQ"       | "q"
   e           | "KeyE"       | "e"
   p           | "KeyP"       | "p"
+  f           | "KeyF"       | "f"
   s           | "KeyS"       | "s"
   w           | "KeyW"       | "w"
   m           | "KeyM"       | "m"
@@ -29,7 +30,7 @@ fn is_in_another_alphabet(typed: Str) -> Bool {
 }
 
 fn key_for(typed: Str, place: Str) -> Key? {
-  // One of the eight letters does its own job wherever it is.
+  // One of the nine letters does its own job wherever it is.
   claim every key: Key {
     if key.letter is some(letter) and typed.lower_ascii() == letter { result == key }
   }

@@ -1,6 +1,6 @@
-const letters: List<Key> = [:a, :d, :q, :e, :p, :s, :w, :m]
+const letters: List<Key> = [:a, :d, :q, :e, :p, :f, :s, :w, :m]
 
-test "each of the eight letters does its own job, small or capital, at any place" {
+test "each of the nine letters does its own job, small or capital, at any place" {
   for key in letters {
     for typed in [key.name, key.name.upper_ascii()] {
       for place in Key.all.map(other => other.place) + ["KeyG", "Semicolon", ""] {
@@ -14,13 +14,13 @@ test "a letter of another alphabet goes by its place on QWERTY" {
   typed =
     each("ф", "Ф", "ς", "Σ", "ש", "ش", "لا", "ა", "ฟ", "\u{094b}", "\u{094d}", "क्ष", "ㅁ", "ち")
   for key in letters { expect key_for(typed, "Key{key.name.upper_ascii()}") == key }
-  expect key_for(typed, "KeyF") is none
+  expect key_for(typed, "KeyG") is none
 }
 
 test "other Latin letters, digits, punctuation and keys that type nothing do none of those jobs" {
   ascii = List
     .filled_by(128, code => "{Char(u8(code))}")
-    .filter(typed => not "adqepswmADQEPSWM".contains(typed))
+    .filter(typed => not "adqepfswmADQEPFSWM".contains(typed))
   others = "é À ß ſ ı ğ ạ ａ µ ٣ ५ ، । № € \u{301} Dead Process Unidentified Shift"
   for typed in ascii + others.split(' ').list().map(word => "{word}") + [""] {
     for key in letters { expect key_for(typed, key.place) is none }
