@@ -198,6 +198,9 @@ aside { display: flex; flex-direction: column; gap: 0.75rem }
   .request .stunt { grid-column: 1 / 3 }
   .request .tip { grid-area: 1 / 3 }
   .has-show .toasts { --toasts-inset: auto auto 0.5rem 0.5rem; width: 15rem }
+
+  /* There's room for three lines, so that a new customer's hint doesn't move the buttons under a thumb. */
+  .has-show .advice { min-height: 4.4rem }
 }
 
 /* In a small, wide window there's no room under the stall, so a show stays beside it. */

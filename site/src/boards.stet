@@ -6,7 +6,7 @@ import ./tricks { Trick }
 
 pub view Advice() {
   <p class="advice" role="status">
-    if game.current_trick is some(trick) {
+    if game.hinted_trick is some(trick) {
       <strong>"{trick.title}. "</strong>
       {trick.hint}
     } else {

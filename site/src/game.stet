@@ -31,6 +31,9 @@ pub live progress = @saved.value
 pub live passes = @judge.passes
 pub live current_trick = if @chosen is none { @progress.next() } else { @chosen }
 
+// What the hint under the stall is for. A waiting customer's stunt comes before the player's trick.
+pub live hinted_trick = if @current_show?.next_stunt() is some(stunt) { some(stunt) } else { @current_trick }
+
 pub fn choose(trick: Trick) { @chosen = trick }
 
 pub fn pause() {

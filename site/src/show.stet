@@ -130,6 +130,11 @@ pub fn Show.walk_offs(self) -> Int { @customers.count(customer => customer.fate 
 // Whoever has waited longest is first.
 pub fn Show.waiting(self) -> List<Customer> { @customers.filter(customer => customer.is_waiting()) }
 
+// The stunt that whoever has waited longest wants, if anyone's waiting.
+pub fn Show.next_stunt(self) -> Trick? {
+  @customers.first_where(customer => customer.is_waiting())?.request.trick
+}
+
 // Those who were served, in the order that they tipped.
 pub fn Show.served(self) -> List<Customer> {
   claim is_permutation(result, @customers.filter(customer => customer.fate is :served(_)))

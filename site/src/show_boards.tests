@@ -1,7 +1,7 @@
 import json
 import test_tabs { BrowserTab, becomes_true, css, open_blank_tab, role, wait }
 import ./app { color_at, dabs, done, grab, open_stall, point, stall, sweep, wipe }
-import ./tricks { Progress }
+import ./tricks { Progress, Trick }
 
 with test_tabs
 
@@ -88,6 +88,52 @@ test "a half-wiped fish suits nobody, and starting or ending a show leaves it as
     expect dabs(tab) == [32, 0, 64] and tab.texts(css("#paper-grip")) == ["+64% (3 catches)"]
     tab.click("End the show")
   }
+}
+
+fn hint(tab: BrowserTab) -> Text { tab.texts(css(".advice")).join("") }
+
+fn hint_for(title: Str) -> Text {
+  trick = Trick.all.first_where(it => it.title == title) else panic("there's no such trick")
+  "{title}. {trick.hint}"
+}
+
+test "the hint is for whoever has waited longest, until the show ends" {
+  set_time_limit(120s)
+  tab = open_stall()
+  wipe(tab, 3)
+  expect dabs(tab)[0] <= 24
+  start_with(tab, "Dry: Cradle it")
+  expect hint(tab) == hint_for("Cradle it")
+  wait(5500ms)
+  [_, later] = tab.texts(css(".stunt")) else panic("a second customer should have come")
+  expect later != "Cradle it" and hint(tab) == hint_for("Cradle it")
+  scoop(tab)
+  expect becomes_true(4s, () => figures(tab)[1] == "£2")
+  expect hint(tab) == hint_for(later)
+  tab.click("End the show")
+  expect hint(tab) == hint_for("Squirt it forward")
+}
+
+test "a customer's stunt takes the place of any other hint, but only while someone's waiting" {
+  set_time_limit(120s)
+  is_fishmonger = each(false, true)
+  tab = open_stall()
+  if is_fishmonger {
+    tab.store(:local, "progress", json.encode(Progress { done: Trick.all }))
+    tab.reload()
+  } else {
+    tab.click("Have a rinse")
+  }
+
+  usual = hint(tab)
+  expect usual.starts_with(if is_fishmonger { "You're a fishmonger!" } else { "Have a rinse." })
+  start_with(tab, "Wet: Cradle it")
+  expect hint(tab) == hint_for("Cradle it")
+  scoop(tab)
+  expect becomes_true(4s, () => tab.is_visible("Someone's on the way."))
+  expect hint(tab) == usual
+  wait(1s)
+  expect hint(tab) == hint_for(tab.texts(css(".stunt"))[0])
 }
 
 test "the help explains the show, and stops the show's clock and every customer's" {
@@ -235,6 +281,31 @@ test "a show fits without scrolling, and covers none of the stall" {
   tab.click("End the show")
   expect tab.bounding_box(stall) == picture
   expect_in_view(tab, "main > header, .toolbar, .start, .receipt", F64(height))
+}
+
+test "the paper's buttons and a show stay in view and in place, whichever stunt is hinted at" {
+  set_time_limit(120s)
+  (width, height, has_touch) = each((1280, 720, false), (1280, 720, true), (390, 844, true))
+  tab = open_blank_tab()
+  if has_touch { tab.add_touch_screen() }
+  tab.resize(width, height)
+  tab.set_frame_rate(20)
+  tab.visit("/")
+  tab.click("Take the paper")
+  expect_in_view(tab, ".toolbar", F64(height))
+  var places = List<F64>(), hints = Set<Text>()
+  while hints.size < 6 {
+    tab.click("Start a show")
+    hints.add(hint(tab))
+    (swap, fresh) = (tab.bounding_box("Give the paper back"), tab.bounding_box("Fresh sheet"))
+    expect fresh.y == swap.y and 0.0 < fresh.x - (swap.x + swap.width) < 10.0
+    expect not tab.overflows_horizontally(css("html, .toolbar button"))
+    expect_in_view(tab, ".toolbar, .show", F64(height))
+    places.push(fresh.y)
+    tab.click("End the show")
+  }
+
+  expect places.min() == places.max()
 }
 
 fn expect_in_view(tab: BrowserTab, parts: Str, height: F64) {
