@@ -31,8 +31,10 @@ pub live progress = @saved.value
 pub live passes = @judge.passes
 pub live current_trick = if @chosen is none { @progress.next() } else { @chosen }
 
+live next_stunt = @current_show?.next_stunt()
+
 // What the hint under the stall is for. A waiting customer's stunt comes before the player's trick.
-pub live hinted_trick = if @current_show?.next_stunt() is some(stunt) { some(stunt) } else { @current_trick }
+pub live hinted_trick = if @next_stunt is none { @current_trick } else { @next_stunt }
 
 pub fn choose(trick: Trick) { @chosen = trick }
 

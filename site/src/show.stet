@@ -93,6 +93,9 @@ pub type Show {
       and customer.request == @dealt[number]
       and number * 5 * 480 <= customer.came <= @now
   }
+  claim every later in 0..@customers.size {
+    every earlier in 0..later { @customers[earlier].came <= @customers[later].came }
+  }
   // Nobody waits past 45 seconds or closing, walks off sooner, or is served outside their wait.
   claim every customer in @customers {
     (price, deadline) = (customer.request.price, customer.came + 45 * 480)
@@ -132,6 +135,13 @@ pub fn Show.waiting(self) -> List<Customer> { @customers.filter(customer => cust
 
 // The stunt that whoever has waited longest wants, if anyone's waiting.
 pub fn Show.next_stunt(self) -> Trick? {
+  claim (result is none) == every customer in @customers { not customer.is_waiting() }
+  claim result is none or any customer in @customers {
+    customer.is_waiting()
+      and result == customer.request.trick
+      and every other in @customers { not other.is_waiting() or customer.came <= other.came }
+  }
+
   @customers.first_where(customer => customer.is_waiting())?.request.trick
 }
 

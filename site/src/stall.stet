@@ -34,9 +34,8 @@ pub type Stall {
   pub readonly verdict: Verdict? = none,
   pub readonly clench: Clench = Clench(),
   ticks: Int = 0,
-  // The ticks until the sheet may be changed, and the catches that earlier sheets made.
+  // The ticks until the sheet may be changed.
   sheet_wait: Size = 0,
-  binned_catches: Size = 0,
 }
 
 pub fn Stall.new() -> Stall { Stall {} }
@@ -51,14 +50,29 @@ pub fn Stall.squirting(self) -> Way? {
   if grip.judge(@touches(), 0) == :slips(way) { way } else { none }
 }
 
-// The catches that all the sheets have made.
-pub fn Stall.all_catches(self) -> Int { @binned_catches + @paper.catches }
-
 pub fn Stall.can_change_sheet(self) -> Bool { @sheet_wait == 0 }
 
 pub fn Stall.change_sheet(edit self) {
+  claim @slime.all_dabs() == old @slime.all_dabs()
+
+  // A press that comes too soon does nothing, and leaves nothing for later. Any other gives a sheet
+  // that has caught, wiped and soaked up nothing.
+  claim if old @sheet_wait > 0 {
+    identical(self, old self)
+  } else {
+    @paper.is_unused() and @slime.paper == 0
+  }
+
+  // The new sheet is held as the old one was, and nothing else moves or loses a dab.
+  claim identical(@paper.sheet, old @paper.sheet)
+  claim every spot: Spot { spot == :paper or @slime.dabs(spot) == old @slime.dabs(spot) }
+  claim identical(self, Stall { ..old self, paper: @paper, slime: @slime })
+
+  // It makes no catch, and ends none.
+  claim @paper.all_catches == old @paper.all_catches
+  claim @paper.has_caught() == old @paper.has_caught()
+
   if not @can_change_sheet() { return }
-  @binned_catches += @paper.catches
   @paper.renew()
   @slime.bin_paper()
 }
@@ -107,6 +121,13 @@ pub fn Stall.tick(edit self, wish: Wish) {
 
   // The paper keeps the catches that it has made, and makes none while the fish is on the ice.
   claim 0 <= @paper.catches - old @paper.catches <= if @is_on_ice { 0 } else { 1 }
+  claim @paper.all_catches - old @paper.all_catches == @paper.catches - old @paper.catches
+
+  // The sheet can be changed once the fish has been off it for half a second, whoever has it.
+  claim @sheet_wait == if @paper.is_touching { 480 / 2 } else { max(old @sheet_wait - 1, 0) }
+
+  // Nothing reaches the slime on the sheets that have been thrown away.
+  claim @slime.bin == old @slime.bin
 
   // A catch is never handed over with the paper, so whoever gets it has to make their own.
   spec is_handed_over = wish.has_paper != old @hands.has_paper

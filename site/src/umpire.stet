@@ -47,7 +47,7 @@ pub type Umpire {
   was_sending: Bool = false,
   has_squirted: Bool = false,
   net_rinsed: Int = 0,
-  paper_catches: Int = 0,
+  paper_catches: Size = 0,
 }
 
 pub fn Umpire.new() -> Umpire { Umpire {} }
@@ -87,6 +87,24 @@ pub fn Umpire.watch(edit self, stall: Stall) -> List<Call> {
   calls
 }
 
+// An umpire can't tell that the sheet has been changed, so that makes no call and ends nothing.
+pub proof fn a_fresh_sheet_goes_unseen(umpire: Umpire, stall: Stall) {
+  // These only keep the counts from overflowing.
+  require umpire.passes < 1 << 56 and stall.slime.all_dabs() < 1 << 56
+
+  claim identical(seen(umpire, changed(stall)), seen(umpire, stall))
+}
+
+fn changed(take stall: Stall) -> Stall {
+  stall.change_sheet()
+  stall
+}
+
+fn seen(take umpire: Umpire, stall: Stall) -> (List<Call>, Umpire) {
+  calls = umpire.watch(stall)
+  (calls, umpire)
+}
+
 fn Umpire.watch_grip(edit self, stall: Stall) -> Call? {
   was_gripped = replace(edit @was_gripped, stall.verdict is not none)
   if @was_gripped and not was_gripped {
@@ -124,8 +142,8 @@ fn Umpire.watch_flight(edit self, stall: Stall) -> Call? {
   }
 
   // If the paper hasn't counted another catch, a fish that's in it has only bounced.
-  has_bounced =
-    holder != :mitts and replace(edit @paper_catches, stall.all_catches()) == stall.all_catches()
+  catches = stall.paper.all_catches
+  has_bounced = holder != :mitts and replace(edit @paper_catches, catches) == catches
   if not is_arriving or has_bounced { return none }
   if is_pass { @passes += 1 }
   @dabs_at_take_off = dabs

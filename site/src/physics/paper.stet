@@ -30,7 +30,9 @@ pub fn Sheet.point(self, share: F64) -> Vector {
 pub type Paper {
   pub readonly sheet: Sheet,
   previous: Sheet,
+  // The catches that this sheet has made, and that all the sheets have.
   pub readonly catches: Size = 0,
+  pub readonly all_catches: Size = 0,
   pub readonly is_touching: Bool = false,
   // The places that have been wiped in this landing, and how long the paper has borne the fish.
   wiped: List<Place> = [],
@@ -50,11 +52,15 @@ pub fn Paper.is_holding_still(self) -> Bool { @has_caught() and not @has_moved_s
 pub fn Paper.prolong_landing(edit self) { @time_empty = 0.0 }
 
 // Ends any landing. The paper keeps its grip, but whoever gets it starts with nothing in it.
-pub fn Paper.hand_over(edit self) { self = Paper { ..Paper(@sheet), catches: @catches } }
+pub fn Paper.hand_over(edit self) {
+  self = Paper { ..Paper(@sheet), catches: @catches, all_catches: @all_catches }
+}
 
 // Becomes a sheet that has caught and wiped nothing. The landing's clocks run on, so a fish that's
 // in the middle of a bounce is neither caught a second time nor given up by Morag.
 pub fn Paper.renew(edit self) { (@catches, @wiped) = (0, []) }
+
+pub spec fn Paper.is_unused(self) -> Bool { @catches == 0 and @wiped.is_empty() }
 
 // Moves toward the way that it's being held, and returns whether it has got there.
 pub fn Paper.follow(edit self, held: Sheet) -> Bool {
@@ -108,6 +114,7 @@ pub fn Paper.note_touches(
   is_on_ice: Bool,
 ) -> List<Place> {
   claim @catches == old @catches + (if @has_caught() and not old @has_caught() { 1 } else { 0 })
+  claim @all_catches - old @all_catches == @catches - old @catches
   claim if is_on_ice { @catches == old @catches }
   claim if old @time_held == 0.0 and old @time_at_rest == 0.0 { not @has_caught() }
 
@@ -140,7 +147,11 @@ pub fn Paper.note_touches(
   is_at_rest = @time_empty <= absence and not is_on_ice and drift.length() < resting_speed
   @time_at_rest = if is_at_rest { @time_at_rest + tick } else { 0.0 }
   if @time_at_rest >= rest_time and not @has_caught() { @time_held = catch_time }
-  if @has_caught() and not had_caught { @catches += 1 }
+  if @has_caught() and not had_caught {
+    @catches += 1
+    @all_catches += 1
+  }
+
   @has_moved_since_catch = had_caught and (@has_moved_since_catch or own_velocity.length() > 1.0)
 
   var fresh = List<Place>()
