@@ -132,7 +132,7 @@ aside { display: flex; flex-direction: column; gap: 0.75rem }
 .shares { display: flex; height: 0.7rem; border-radius: 1rem; background: #0b242b; overflow: hidden }
 .shares div { background: var(--swatch); transition: flex-grow 0.2s }
 .board .dabs { display: grid; grid-auto-flow: column; grid-auto-columns: 1fr }
-.board .dabs > div { display: block }
+.board .dabs > div { display: block; white-space: nowrap }
 .dabs dt::before { content: "● " / ""; color: var(--swatch) }
 .dabs dd { font-size: 1.2rem }
 
