@@ -146,11 +146,12 @@ These are proved for every input, short of a count overflowing 64 bits.
 
 - **Only rinsing changes the total slime.** No tick of the game changes it unless the sprayer is
   running. It rises only if water falls on the fish, and falls only if water falls on a mitt or the
-  paper. Dabs are whole, and no count goes below zero.
-- **Slime comes and goes only where something touches or the water falls.** Where only the water
-  does, a place gains a dab, or a mitt or the paper loses some, six times a second. A smear or a wipe
-  moves one dab at most, between just the two things named. The paper wipes just the places that
-  press on it, once each in a landing.
+  paper. Dabs are whole, and no count goes below zero. Changing the sheet leaves the total alone,
+  and no tick changes what's in the bin.
+- **Slime comes and goes only where something touches or the water falls,** unless it goes to the
+  bin with its sheet. Where only the water falls, a place gains a dab, or a mitt or the paper loses
+  some, six times a second. A smear or a wipe moves one dab at most, between just the two things
+  named. A sheet wipes just the places that press on it, once each in a landing.
 - **Each touch goes by the slime at the place touched,** and by the slime on that mitt or the catches
   that the paper has made. That's so for a squeeze, a palm, the paper and the ice.
 - **A grip holds just when its friction can take the squeeze's push and the load,** and otherwise the
@@ -167,8 +168,17 @@ These are proved for every input, short of a count overflowing 64 bits.
   it then gets clear and stays out is only tested.
 - **Morag only throws or shoves a fish that lies on the ice or in her paper,** and never one that
   you grip. That she does return it, and in time, is only tested.
-- **The paper never counts a catch while the fish is on the ice,** and never loses one. Whoever is
+- **A sheet never counts a catch while the fish is on the ice,** and never loses one. Whoever is
   handed the paper has to make a catch of their own.
+- **A fresh sheet has caught, wiped and soaked up nothing,** and hangs just as the old one did. The
+  fish, the mitts, their slime and Morag are left as they were. That it then plays just as the first
+  sheet did, and is drawn clean, is only tested.
+- **The sheet can be changed just when the fish has been off it for half a second,** and a press
+  before that changes nothing. That the button looks unavailable, and that F does nothing in the
+  help, are only tested.
+- **The umpire judges the stall the same with the new sheet as with the old,** so the change itself
+  makes no catch, pass, trick or tip, and ends no rally, run, cradle or dangle. What happens when the
+  fish next lands in it is only tested.
 - **No cradle or dangle counts while the fish touches the ice or the paper.**
 - **The scales have less traction head first** on mitts, paper and ice, and every dab on the fish or
   on a mitt lowers the traction.
@@ -189,6 +199,8 @@ These are proved for every input, short of a count overflowing 64 bits.
   three wait. They come and walk off just when the rules say, and nobody walks off at closing.
 - **A catch meets the request for its trick and its slime at take-off,** and that slime isn't read
   again in flight. Which moment is the take-off is only tested.
+- **A show picks the stunt of whoever has waited longest for the hint,** and none just if nobody's
+  waiting. That the page then shows that hint is only tested.
 - **Each eleven requests that are dealt all differ.** That the shuffles vary is only tested.
 - **Recording a show's takings keeps the larger as the best,** and leaves the tricks and the rally.
   That the page records them at closing, and only then, is only tested.
@@ -206,6 +218,8 @@ take turns, and how seldom the fish springs. The games of drawn moves also check
 it's in the stall, and that each place is within a quarter of its length. Page tests play it by
 mouse, keys and touch, and read back the figures, the slime on the fish, the arrows and the gauge.
 A page test's keyboard is always QWERTY, so test/layouts.py sends Chromium the keys of eight layouts.
+Other games change the sheet during a flip, a bounce, a rally, a cradle and a dangle, and at drawn
+moments.
 
 Whole shows are compared with a plain model of the rules, and each stunt is played for a customer
 with the real fish. A show is never given the stall, only told about it. Page tests check that the
