@@ -142,22 +142,25 @@ Where the ticket was silent:
 
 ## The rules, and how they're checked
 
-These are proved for every input, short of a count overflowing 64 bits.
+These are proved for every input, short of a count overflowing 64 bits, except where they say
+otherwise. The proofs cover the rules, and not the page around them. That the page hands each press
+and each stunt to the rules, and shows and saves their answers, is only tested.
 
 - **Only rinsing changes the total slime.** No tick of the game changes it unless the sprayer is
   running. It rises only if water falls on the fish, and falls only if water falls on a mitt or the
   paper. Dabs are whole, and no count goes below zero. Changing the sheet leaves the total alone,
   and no tick changes what's in the bin.
 - **Slime comes and goes only where something touches or the water falls,** unless it goes to the
-  bin with its sheet. Where only the water falls, a place gains a dab, or a mitt or the paper loses
-  some, six times a second. A smear or a wipe moves one dab at most, between just the two things
-  named. A sheet wipes just the places that press on it, once each in a landing.
+  bin with its sheet. Six times a second, water adds a dab to each of the fish's 16 places that it
+  falls on and that has room, and washes some off a mitt or the paper. A smear or a wipe moves one
+  dab at most, between the two things that touch. A sheet wipes just the places that press on it,
+  once each in a landing.
 - **Each touch goes by the slime at the place touched,** and by the slime on that mitt or the catches
   that the paper has made. That's so for a squeeze, a palm, the paper and the ice.
 - **A grip holds just when its friction can take the squeeze's push and the load,** and otherwise the
   fish slips the way that it's pushed.
-- **A steeper taper pushes harder, and every dab loosens a grip.** A grip is also weaker head first,
-  and both mitts count. Under 2% or over 98% of full strength, it has no friction at all to lose.
+- **A steeper taper pushes harder, and both mitts count.** From 2% to 98% of full strength, every dab
+  loosens a grip, and it's weaker head first.
 - **A squeeze by itself never goes the wrong way.** Behind the thickest part it can't send the fish
   back, and ahead of it, it can't send it forward. The spring after 3 seconds isn't bound by that.
 - **A full squeeze by itself always makes the fish slip,** with one mitt or two, however dry it is.
@@ -174,12 +177,12 @@ These are proved for every input, short of a count overflowing 64 bits.
   fish, the mitts, their slime and Morag are left as they were. That it then plays just as the first
   sheet did, and is drawn clean, is only tested.
 - **The sheet can be changed just when the fish has been off it for half a second,** and a press
-  before that changes nothing. That the button looks unavailable, and that F does nothing in the
-  help, are only tested.
-- **The umpire judges the stall the same with the new sheet as with the old,** so the change itself
-  makes no catch, pass, trick or tip, and ends no rally, run, cradle or dangle. What happens when the
-  fish next lands in it is only tested.
-- **No cradle or dangle counts while the fish touches the ice or the paper.**
+  before that changes nothing.
+- **Changing the sheet makes no catch, pass, trick or tip, and ends no rally, run, cradle or
+  dangle.** That's proved for the moment of the change. What follows, such as the fish's next
+  landing, is only tested.
+- **No cradle or dangle counts while the fish touches the ice or the paper.** That's proved for the
+  tricks, and not for a customer's tip.
 - **The scales have less traction head first** on mitts, paper and ice, and every dab on the fish or
   on a mitt lowers the traction.
 - **Paper that has made more catches has more traction.**
@@ -187,30 +190,27 @@ These are proved for every input, short of a count overflowing 64 bits.
   by itself drives the fish out of the grip. That it's drawn, and green that far, is only tested.
 - **A key counts as just one of the game's keys, or as none,** by the rule above, and is no longer
   held once it comes up, whatever it types by then. ⌘ coming up lets go of them all. Which
-  characters belong to another alphabet, where QWERTY has each key, and that the page then does the
-  key's job, are only tested.
-- **A customer tips once at most, and only for their own request, done while they waited.** A stunt
-  serves the one who has waited longest of those it suits, even in their last tick. A cradle or a
-  dangle takes its full time since they came, since the slime was last wrong, and since it last
-  served someone.
+  characters belong to another alphabet, where QWERTY has each key, and that a key then does its own
+  job and no other, are only tested.
+- **A customer tips once at most, and only for their own request, finished while they waited.** A
+  stunt serves the one who has waited longest of those it suits, even in their last tick. A cradle or
+  a dangle is timed afresh when they come, when the slime becomes right, and when it serves someone.
 - **The takings are the sum of the tips,** and so are the receipt's lines. Each tip is the price plus
   the run, up to £3 extra, and just a drop or a walk-off ends the run. The prices are only tested.
 - **Everyone who came has been served, has walked off or gone home, or is waiting,** and no more than
   three wait. They come and walk off just when the rules say, and nobody walks off at closing.
-- **A catch meets the request for its trick and its slime at take-off,** and that slime isn't read
-  again in flight. Which moment is the take-off is only tested.
-- **A show picks the stunt of whoever has waited longest for the hint,** and none just if nobody's
-  waiting. That the page then shows that hint is only tested.
-- **Each eleven requests that are dealt all differ.** That the shuffles vary is only tested.
+- **A catch meets the request for its stunt, wet or dry by the slime that was noted for its flight.**
+  That the slime is noted at take-off, and not again in the air, is only tested.
+- **While anyone's waiting, a show picks the hint for whoever has waited longest.**
+- **Each shuffle deals all eleven requests, once each.** That the shuffles vary is only tested.
 - **Recording a show's takings keeps the larger as the best,** and leaves the tricks and the rally.
-  That the page records them at closing, and only then, is only tested.
 
 The proofs stop at the motion, which is in floating point, and is only tested. That includes which
 places are touched, whether the fish is on the ice or in a fist, what the load is, which way it's
 sliding over a palm, the paper or the ice, when the sprayer runs and where its water reaches, where
-one landing ends, and what counts as a catch, a pass or a trick. It also includes that the fish
-really does shoot, drape, slide and come back within reach. Sliding is tested on the ice, a palm and
-the paper with the fish facing either way.
+one landing ends, and what counts as a catch, a drop, a pass or a trick. It also includes that the
+fish really does shoot, drape, slide and come back within reach. Sliding is tested on the ice, a palm
+and the paper with the fish facing either way.
 
 Whole games are played on drawn landings, squeezes and moves. They check that a fish at rest in the
 paper is one catch, that Morag's return and the escape from a full squeeze come in time, that passes
