@@ -15,7 +15,7 @@ pub fn open_stall() -> BrowserTab {
   tab
 }
 
-fn scale(tab: BrowserTab) -> F64 { tab.bounding_box(stall).width / 1400.0 }
+pub fn scale(tab: BrowserTab) -> F64 { tab.bounding_box(stall).width / 1400.0 }
 
 pub fn point(tab: BrowserTab, x: F64, y: F64) {
   tab.point_at(stall, x * scale(tab), y * scale(tab))
@@ -25,7 +25,7 @@ pub fn color_at(tab: BrowserTab, x: F64, y: F64) -> TestColor {
   tab.color_at(stall, x * scale(tab), y * scale(tab))
 }
 
-fn is_painted(tab: BrowserTab, x: F64, y: F64) -> Bool { color_at(tab, x, y).a == 255 }
+pub fn is_painted(tab: BrowserTab, x: F64, y: F64) -> Bool { color_at(tab, x, y).a == 255 }
 
 pub fn grab(tab: BrowserTab, x: F64) {
   point(tab, x, 590.0)
@@ -125,7 +125,7 @@ fn hold(tab: BrowserTab, key: Str, time: Duration) {
 }
 
 // Empty hands at (470, 400) are drawn here only while the left one is a fist.
-fn is_left_fist(tab: BrowserTab) -> Bool { is_painted(tab, 410.0, 395.0) }
+pub fn is_left_fist(tab: BrowserTab) -> Bool { is_painted(tab, 410.0, 395.0) }
 fn is_right_fist(tab: BrowserTab) -> Bool { is_painted(tab, 530.0, 395.0) }
 
 test "it can be played with the keyboard alone" {

@@ -23,7 +23,7 @@ fn look_at_paper(tab: BrowserTab) -> List<TestColor> {
   colors_along(tab, 480.0, 2.5, 290.0)
 }
 
-fn scoop(tab: BrowserTab) {
+pub fn scoop(tab: BrowserTab) {
   point(tab, 530.0, 620.0)
   wait(1s)
   sweep(tab, (530.0, 620.0), (0.0, -10.0), 20)
