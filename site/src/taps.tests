@@ -1,5 +1,6 @@
+import random
 import test_tabs { BrowserTab, css, open_blank_tab, wait }
-import ./app { is_left_fist, is_painted, scale, stall, wipe }
+import ./app { grab, is_left_fist, is_painted, point, scale, stall, wipe }
 import ./toolbar { scoop }
 
 with test_tabs
@@ -53,8 +54,13 @@ test "a second finger gets a fresh sheet, and the mitts stay shut until the firs
   set_time_limit(120s)
   tab = open_on_touch_screen(390, 844)
   wipe(tab, 0)
-  steer(tab)
-  tab.finger_up()
+
+  // The mitts slide out from under the fish, and go back to where they started.
+  for (x, y) in [(150.0, 620.0), (150.0, 400.0), (470.0, 400.0)] {
+    point(tab, x, y)
+    wait(700ms)
+  }
+
   tab.finger_down("Hold to squeeze", 20.0, 20.0)
   expect tab.texts(css("#paper-grip")) == ["+21% (1 catch)"]
   tap_with(tab, 2, "Fresh sheet")
@@ -74,4 +80,123 @@ test "it gets none while the fish touches the sheet" {
   steer(tab)
   tap_with(tab, 2, "Fresh sheet")
   expect tab.texts(css("#paper-grip")) == ["+21% (1 catch)"]
+}
+
+// Places for a finger that's doing something else. The page scrolls from the last.
+const perches: List<Text> = [stall, "Hold to squeeze", css("h1")]
+
+test "every button answers a tap once, wherever another finger is" {
+  set_time_limit(120s)
+  perch = perches[each(0..3)]
+  tab = open_on_touch_screen(390, 844)
+  grab(tab, 690.0)
+  wait(1500ms)
+  tab.pointer_up()
+  tab.finger_down(perch, 150.0, 20.0)
+
+  // A toast's button is the widget's, and not one of ours.
+  expect tab.is_visible("Done: Squirt it backward")
+  tap_with(tab, 2, css(".toast button"))
+  wait(500ms)
+  expect not tab.is_visible("Done: Squirt it backward")
+  for (button, answer) in [
+    ("Turn the sound off", "Turn the sound on"),
+    ("Take the paper", "Give the paper back"),
+    ("Have a rinse", css(".advice strong", text: "Have a rinse.")),
+    ("Start a show", "End the show"),
+    ("End the show", "Nobody was served."),
+    ("Dismiss the receipt", css(".tricks")),
+    ("How to play", "Back to the fish"),
+  ] {
+    expect not tab.is_visible(answer)
+    tap_with(tab, 2, button)
+    wait(100ms)
+    expect tab.is_visible(answer)
+  }
+
+  tap_with(tab, 2, "Back to the fish")
+  expect tab.count(css(".help")) == 0
+}
+
+fn is_toggled(tab: BrowserTab) -> List<Bool> {
+  [tab.is_visible("Give the paper back"), tab.is_visible("Turn the sound on")]
+}
+
+test "however four fingers come and go, each tap counts once, and nothing else does" {
+  set_time_limit(120s)
+  var rng = random.new(each(1..=3))
+  tab = open_on_touch_screen(390, 844)
+  targets: List<Text> = [css(".swap"), css("header .icon")] + perches
+
+  // Which of those each finger is on.
+  var fingers = List.filled<Int?>(4, none), expected: List<Bool> = [false, false]
+  for _ in 0..60 {
+    finger = rng.below(4)
+    if fingers[finger].take() is some(lifted) {
+      tab.finger_up(finger: finger + 1)
+      if lifted < 2 { expected[lifted] = not expected[lifted] }
+    } else if rng.chance(0.6) {
+      target = rng.below(targets.size)
+      tab.finger_down(targets[target], 12.0 + 4.0 * F64(finger), 12.0, finger: finger + 1)
+      fingers[finger] = target
+    }
+
+    expect is_toggled(tab) == expected
+  }
+}
+
+test "a finger that scrolls or swipes from a button presses nothing, even if it comes back" {
+  set_time_limit(120s)
+  (is_steering, comes_back) = (each(false, true), each(false, true))
+  tab = open_on_touch_screen(390, 844)
+  top = tab.bounding_box(stall).y
+  if is_steering { steer(tab) }
+  tab.finger_down("Take the paper", 12.0, 40.0, finger: 2)
+  tab.finger_move("Take the paper", 12.0, 4.0, finger: 2)
+  expect (tab.bounding_box(stall).y < top) == not is_steering
+  if comes_back { tab.finger_move("Take the paper", 12.0, 40.0, finger: 2) }
+  tab.finger_up(finger: 2)
+  expect tab.is_visible("Take the paper")
+
+  // A tap may wobble a little.
+  tab.finger_down("Take the paper", 12.0, 12.0, finger: 2)
+  tab.finger_move("Take the paper", 17.0, 15.0, finger: 2)
+  tab.finger_up(finger: 2)
+  expect tab.is_visible("Give the paper back")
+}
+
+test "a tap counts beside a finger that has scrolled the page, and is still down" {
+  tab = open_on_touch_screen(390, 844)
+  tab.finger_down(css(".advice"), 12.0, 40.0)
+  tab.finger_move(css(".advice"), 12.0, 4.0)
+  tap_with(tab, 2, "Take the paper")
+  expect tab.is_visible("Give the paper back")
+}
+
+test "a finger that's pinching, interrupted or covered by the help presses nothing" {
+  set_time_limit(120s)
+  tab = open_on_touch_screen(390, 844)
+  tab.finger_down("Take the paper", 12.0, 12.0)
+  tab.finger_down("How to play", 12.0, 12.0, finger: 2)
+  way = each("pinch", "interruption", "help")
+  if way == "pinch" { tab.finger_move(stall, 380.0, 150.0, finger: 2) }
+  if way == "interruption" {
+    tab.cancel_touch()
+  } else {
+    tab.finger_up(finger: 2)
+    tab.finger_up()
+  }
+
+  expect tab.count(css(".help")) == if way == "help" { 1 } else { 0 }
+  expect tab.texts(css(".swap")) == ["Take the paper"]
+}
+
+test "a tap that opens the help ends the other finger's squeeze" {
+  tab = open_on_touch_screen(390, 844)
+  tab.finger_down("Hold to squeeze", 20.0, 20.0)
+  wait(200ms)
+  expect is_left_fist(tab)
+  for button in ["How to play", "Back to the fish"] { tap_with(tab, 2, button) }
+  wait(200ms)
+  expect not is_left_fist(tab)
 }
