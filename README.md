@@ -15,6 +15,10 @@ keep up and a show to put on for tips.
 | Get a fresh sheet | Button | Button | F |
 | Turn the sound off or on | Button | Button | M |
 
+Every button answers a tap once, whatever other fingers are down, and they go on steering or
+squeezing unless the tap opens the help. A finger that scrolls, pinches or strays by more than 15
+pixels presses nothing.
+
 The nine letter keys follow one rule on every keyboard.
 
 - A key that types one of those letters, small or capital, does that letter's job wherever it is.
@@ -241,7 +245,7 @@ The page is all in site/src.
 | umpire.stet, tricks.stet, flourishes.stet | What happened, what it earns, and what's said about it |
 | requests.stet, show.stet | What customers ask for, and the show's rules, with their claims |
 | picture/ | The drawing |
-| game.stet, controls.stet, sound.stet | The page's state |
+| game.stet, controls.stet, taps.stet, sound.stet | The page's state |
 | app.stet, stage.stet, toolbar.stet, boards.stet, show_boards.stet, help.stet | Its views |
 
 The page uses Stet's look, icons, dialog, toasts and shortcuts. The keys that are held down have their

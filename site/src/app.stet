@@ -9,6 +9,7 @@ import ./help { Help }
 import ./show_boards { Receipt, ShowBoard, StartBoard }
 import ./sound
 import ./stage { Stage }
+import ./taps
 import ./toolbar { Toolbar }
 
 var listener = shortcuts.Listener()
@@ -44,6 +45,7 @@ view Page() {
   <main
     class="dark"
     class.has-show={game.current_show is not none}
+    on.mount={taps.listen()}
     on.pointerdown={if not event.touch { sound.wake() }}
     on.pointerup={sound.wake()}
     on.keydown={press_key(event)}
