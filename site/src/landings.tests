@@ -1,6 +1,9 @@
 // Whole games, in which the paper has to tell a catch from a brush or a bounce, and do so in time.
-import ./physics/space { tick }
-import ./player { Player }
+import random
+import ./catches { landing, out_of_the_way }
+import ./physics/hands { Wish }
+import ./physics/space { at, tick }
+import ./player { Player, between }
 import ./show { show_of }
 import ./stunts { wait_until }
 import ./umpire { Call }
@@ -54,4 +57,81 @@ test "with the hands left still, it's caught within a second, and just once" {
   player.wait(10.0)
   expect player.stall.paper.catches == 4
   expect player.calls == List.filled(3, Call.caught(:own_paper, :own_paper))
+}
+
+// What an onlooker sees of the fish's stay in the paper, which a hop of under 0.3 seconds doesn't
+// end.
+data Stay { ticks: Int = 0, ticks_away: Int = 0, catches: Int = 0 }
+
+// Plays one tick, and expects a stay to be one catch at most, and to be one within a second.
+fn Stay.watch(edit self, edit player: Player) {
+  before = player.stall.paper.catches
+  player.wait(tick)
+  @ticks_away = if player.stall.paper.is_touching { 0 } else { @ticks_away + 1 }
+  if @ticks_away >= 144 or player.stall.is_on_ice {
+    (@ticks, @catches) = (0, 0)
+  } else if @ticks > 0 or @ticks_away == 0 {
+    @ticks += 1
+  }
+
+  @catches += player.stall.paper.catches - before
+  expect @catches <= 1 and (@ticks < 480 or player.stall.paper.has_caught())
+}
+
+fn held_anyhow(edit rng: random.Rng) -> Wish {
+  Wish {
+    target: at(500.0, between(edit rng, 300.0, 500.0)),
+    tilt: rng.between(-30, 30),
+    has_paper: true,
+  }
+}
+
+test "however it lands in either paper, a stay is a catch in a second, and a brush isn't" (
+  seed: u32,
+) {
+  var rng = random.new(seed)
+  for (wish, x) in [(out_of_the_way, 1020.0), (held_anyhow(edit rng), 450.0)] {
+    var player = landing(edit rng, wish, x), stay = Stay {}, ticks_since_touch = 0
+    player.calls = []
+    while player.stall.seconds() < 5.0 and not player.stall.is_on_ice {
+      stay.watch(edit player)
+      if ticks_since_touch > 0 or stay.ticks > 0 { ticks_since_touch += 1 }
+      is_called = player.calls.any(call => call is :caught(_, _))
+      if stay.ticks >= 480 { expect is_called }
+      if ticks_since_touch < 192 { expect not is_called and not player.stall.paper.has_caught() }
+    }
+  }
+}
+
+test "every plain flip that stays is a catch within a second" {
+  var player = holding_at(each(480.0, 520.0, 560.0), each(360.0, 440.0)), stay = Stay {}
+  for _ in 0..4 {
+    snap(edit player)
+    stay = Stay {}
+    for _ in 0..4 * 480 { stay.watch(edit player) }
+  }
+}
+
+test "however it lands, lowering it after 0.4 seconds is no drop, unless it falls again" (
+  seed: u32,
+) {
+  var rng = random.new(seed)
+  wish = held_anyhow(edit rng)
+  var player = landing(edit rng, wish, 450.0), stay = Stay {}
+  while stay.ticks < 192 or stay.ticks_away > 0 {
+    stay.watch(edit player)
+
+    // One that only brushes past, or misses, is dropped.
+    if player.stall.is_on_ice {
+      expect player.calls.has(:dropped)
+      return
+    }
+  }
+
+  ticks = rng.between(240, 960)
+  while not player.stall.is_on_ice and stay.ticks_away < 144 {
+    player.wish.target.y += (620.0 - wish.target.y) / F64(ticks)
+    stay.watch(edit player)
+    expect not player.calls.has(:dropped) and player.stall.seconds() < 10.0
+  }
 }

@@ -40,7 +40,12 @@ pub type Paper {
   time_empty: F64 = 0.0,
   time_at_rest: F64 = 0.0,
   has_moved_since_catch: Bool = false,
+  // The ticks since the fish landed or was last on the ice, and since it last touched the paper.
+  ticks_stayed: Int = 0,
+  ticks_away: Int = 0,
 }
+  // No fish stays for a second without being caught.
+  claim @ticks_stayed < 480 or @time_held >= 0.4
 
 pub fn Paper.new(sheet: Sheet) -> Paper { Paper { sheet, previous: sheet } }
 
@@ -118,6 +123,12 @@ pub fn Paper.note_touches(
   claim if is_on_ice { @catches == old @catches }
   claim if old @time_held == 0.0 and old @time_at_rest == 0.0 { not @has_caught() }
 
+  // A stay begins with any touch, and lasts until the fish is on the ice or has been away for 0.3
+  // seconds.
+  claim @ticks_away == if touched.is_empty() { old @ticks_away + 1 } else { 0 }
+  spec is_staying = not touched.is_empty() or old @ticks_stayed > 0 and old @ticks_away + 1 < 144
+  claim @ticks_stayed == if is_staying and not is_on_ice { old @ticks_stayed + 1 } else { 0 }
+
   // A place is wiped when it first touches, and not again until the fish has been away.
   claim @is_touching == not touched.is_empty()
   claim every place: Place {
@@ -134,6 +145,9 @@ pub fn Paper.note_touches(
 
   had_caught = @has_caught()
   @is_touching = not touched.is_empty()
+  @ticks_away = if @is_touching { 0 } else { @ticks_away + 1 }
+  is_there = @is_touching or @ticks_stayed > 0 and @ticks_away < 144
+  @ticks_stayed = if is_there and not is_on_ice { @ticks_stayed + 1 } else { 0 }
   @time_empty = if @is_touching { 0.0 } else { @time_empty + tick }
   if @time_empty > absence {
     @wiped = []
