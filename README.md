@@ -127,10 +127,14 @@ Where the ticket was silent:
   sent the fish to the near wall. In about one in 150, the spring goes against the squeeze with no
   wall to blame. Tests keep those rates under one in six and one in sixty.
 - **A catch in paper** is 0.4 seconds of lying in it, clear of the ice, or 0.6 seconds at rest there,
-  in any shape and however little of the fish touches. Each landing wipes one dab from each place
-  that it touches. Slime that the paper has soaked up doesn't make it slippery. A bounce is
+  or any touch once it has stayed for 0.7, in any shape, still or rocking. A hop of under 0.3 seconds
+  doesn't end a stay, so the catch always comes within a second. Each landing wipes one dab from each
+  place that it touches, and so does a touch after more than 0.25 seconds away. Slime that the paper has soaked up doesn't make it slippery. A bounce is
   part of the same catch, in Morag's paper or in yours while you hold it still. Handing the paper
   over ends a catch.
+- **A drop takes 0.3 seconds in the air,** so slithering off the mitts may not be one. Once the fish
+  has been in your paper for 0.4 seconds, that has broken its fall, even if it isn't caught yet. So
+  lowering it gently onto the ice is no drop, and nor is its slithering out.
 - **Morag has the fish back on your side within 10 seconds,** unless you keep it in the air. If it's
   still loose on hers after 6, say because it keeps glancing off your mitts, she heaves it high over
   them.

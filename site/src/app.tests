@@ -118,7 +118,7 @@ test "choosing a trick shows its hint until it's done" {
   expect done(tab) == ["Cradle it"] and tab.has_text(css(".advice"), "Squirt it forward.")
 }
 
-fn hold(tab: BrowserTab, key: Str, time: Duration) {
+pub fn hold(tab: BrowserTab, key: Str, time: Duration) {
   tab.key_down(key)
   wait(time)
   tab.key_up(key)
@@ -297,7 +297,7 @@ test "a fish that arches in Morag's paper is counted, and she sends it back" {
   wipe(tab, 0)
   grab(tab, 470.0)
   sweep(tab, (470.0, 590.0), (25.0, -30.0), 10)
-  wait(4s)
+  wait(2500ms)
   tab.pointer_up()
   point(tab, 300.0, 130.0)
 

@@ -7,14 +7,14 @@ import ./physics/space { at, tick }
 import ./player { Player, after_wiping, between }
 import ./stall { put_in, stall_with }
 
-// Picks the fish up at `x`, and carries it up and forward until it squirts. Then stands clear until
-// it's back, or has been away for ten seconds.
-fn throw(edit player: Player, x: Int, across: Int, up: Int) {
+// Picks the fish up at `x`, and carries it up and forward until it squirts. After `seconds`, stands
+// clear until it's back, or has been away for ten seconds.
+fn throw(edit player: Player, x: Int, across: Int, up: Int, seconds: F64 = 4.0) {
   player.point(F64(x), 590.0, 1.0)
   player.squeeze()
   player.wait(0.1)
   player.sweep(F64(across), -F64(up), 10)
-  player.wait(4.0)
+  player.wait(seconds)
   player.wish.squeezing = []
   player.point(300.0, 130.0, 0.1)
   while 0.0 < player.time_away < 10.0 { player.wait(0.1) }
@@ -22,7 +22,7 @@ fn throw(edit player: Player, x: Int, across: Int, up: Int) {
 
 test "a fish that arches in Morag's paper is a catch and a pass, and comes back" {
   var player = after_wiping(0)
-  throw(edit player, 470, 25, 30)
+  throw(edit player, 470, 25, 30, seconds: 2.5)
   expect player.stall.paper.catches == 2 and player.most_passes == 1
   expect player.calls.filter(call => call is :caught(_, _)) == [:caught(:mitts, :morag)]
   expect player.calls.has(:sent_back) and player.longest_away < 10.0

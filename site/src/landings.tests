@@ -1,10 +1,12 @@
 // Whole games, in which the paper has to tell a catch from a brush or a bounce, and do so in time.
 import random
 import ./catches { landing, out_of_the_way }
+import ./physics/fish { posed }
 import ./physics/hands { Wish }
 import ./physics/space { at, tick }
 import ./player { Player, between }
 import ./show { show_of }
+import ./stall { put_in }
 import ./stunts { wait_until }
 import ./umpire { Call }
 
@@ -26,8 +28,8 @@ fn snap(edit player: Player) {
   player.wish.squeezing = []
 }
 
-// The third flip of a show is in the air, and will land curled up.
-fn about_to_rock() -> Player {
+// The third flip of a show is in the air.
+fn third_flip() -> Player {
   var player = holding_at(480.0, 360.0)
   player.show = show_of([:wet_flip])
   for _ in 0..2 {
@@ -40,8 +42,8 @@ fn about_to_rock() -> Player {
   player
 }
 
-test "a fish that lands curled up and rocks is caught, and putting it down doesn't end the run" {
-  var player = about_to_rock()
+test "a third flip in a row is caught, and putting it down doesn't end the run" {
+  var player = third_flip()
   player.wait(1.2)
   player.sweep(0.0, 13.0, 20)
   player.wait(1.0)
@@ -50,13 +52,26 @@ test "a fish that lands curled up and rocks is caught, and putting it down doesn
 }
 
 test "with the hands left still, it's caught within a second, and just once" {
-  var player = about_to_rock()
+  var player = third_flip()
   wait_until(edit player, it => it.stall.paper.is_touching)
   player.wait(1.0)
   expect player.stall.paper.catches == 4
   player.wait(10.0)
   expect player.stall.paper.catches == 4
   expect player.calls == List.filled(3, Call.caught(:own_paper, :own_paper))
+}
+
+test "a fish that lands curled up is caught as it rocks, and may be put down sooner than that" {
+  is_lowered = each(false, true)
+  var player = Player { wish: Wish { target: at(500.0, 500.0), has_paper: true } }
+  put_in(edit player.stall, posed(at(400.0, -3000.0), 0.0, 0.0))
+  player.wait(1.0)
+  put_in(edit player.stall, posed(at(440.0, 300.0), 0.0, 0.25))
+  wait_until(edit player, it => it.stall.paper.is_touching)
+  player.wait(0.4)
+  if is_lowered { player.move(500.0, 620.0, 0.6) } else { player.wait(0.6) }
+  expect player.stall.is_on_ice == is_lowered and not player.calls.has(:dropped)
+  expect player.stall.paper.catches == if is_lowered { 0 } else { 1 }
 }
 
 // What an onlooker sees of the fish's stay in the paper, which a hop of under 0.3 seconds doesn't

@@ -119,7 +119,7 @@ test "a rally goes on through a new sheet for each of Morag's catches" {
 
 // From these seeds, Morag jolts a fish that she has caught into the air for over half a second.
 test "a bounce that comes down in a fresh sheet is wiped, but isn't another catch or a drop" {
-  var rng = random.new(each(128, 520, 958))
+  var rng = random.new(each(128, 726, 958))
   var player = landing(edit rng, out_of_the_way, 1020.0)
   wait_until(edit player, it => it.stall.paper.has_caught())
   coat(edit player.stall, 96)

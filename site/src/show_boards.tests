@@ -1,6 +1,6 @@
 import json
 import test_tabs { BrowserTab, becomes_true, css, open_blank_tab, role, wait }
-import ./app { color_at, dabs, done, grab, open_stall, point, stall, sweep, wipe }
+import ./app { color_at, dabs, done, grab, hold, open_stall, point, stall, sweep, wipe }
 import ./tricks { Progress, Trick }
 
 with test_tabs
@@ -58,6 +58,28 @@ test "a cradle earns a tip, and still counts as a trick" {
   expect tab.texts(css(".receipt li")) == ["Cradle it, wet £4"] and totals(tab) == ["0", "£4", "£4"]
   tab.click("Dismiss the receipt")
   expect done(tab) == ["Cradle it"] and tab.is_focused(stall)
+}
+
+test "a run goes on through three flips, and putting the fish down soon after the last" {
+  set_time_limit(120s)
+  tab = open_stall()
+  tab.press("p")
+  for y in [400.0, 620.0] {
+    point(tab, 480.0, y)
+    wait(1s)
+  }
+
+  sweep(tab, (480.0, 620.0), (0.0, -13.0), 20)
+  wait(3s)
+  start_with(tab, "Wet: Flip it in paper")
+  for pause in [5600ms, 5600ms, 1200ms] {
+    hold(tab, "space", 400ms)
+    wait(pause)
+  }
+
+  sweep(tab, (480.0, 360.0), (0.0, 13.0), 20)
+  wait(1s)
+  expect figures(tab)[1..3] == ["£4", "1"] and tab.texts(css("#paper-grip")) == ["+85% (4 catches)"]
 }
 
 const prices = Map.of(

@@ -99,9 +99,15 @@ test "a throw goes by the slime that left the mitts, and her return by what left
   send_off(edit player, thrown)
   wait_until(edit player, it => it.umpire.passes == 1)
   expect player.umpire.dabs_at_take_off == thrown and player.stall.slime.on_fish() <= thrown - 8
-  coat(edit player.stall, returned)
   player.wish.strength = 50
   player.move(550.0, 400.0, 0.3)
+
+  // It goes on being wiped as it rocks in her paper.
+  while not player.calls.has(:sent_back) {
+    coat(edit player.stall, returned)
+    player.wait(tick)
+  }
+
   wait_until(edit player, it => it.umpire.passes == 2)
   expect player.umpire.dabs_at_take_off == returned and tips(player) == served
 }

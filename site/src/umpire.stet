@@ -1,10 +1,8 @@
 // Watches the stall tick by tick, and calls out what happens.
+import ./physics/paper { shortest_flight }
 import ./physics/space { tick }
 import ./rules/grip { Way }
 import ./stall { Stall }
-
-// Anything less than this many seconds in the air is only a bounce.
-const shortest_flight = 0.3
 
 // The mitts have caught the fish once they've kept it for this long.
 const catch_time = 0.4
@@ -38,8 +36,10 @@ pub type Umpire {
   // with.
   dabs_held: Int = 0,
   pub readonly dabs_at_take_off: Int = 0,
-  // The time in the air since `last_holder` had it, and in the mitts since it came down.
-  flight: F64 = 0.0,
+  // The ticks in the air since `last_holder` had it, and since anything broke its fall.
+  flight: Size = 0,
+  fall: Size = 0,
+  // The time in the mitts since it came down.
   time_in_mitts: F64 = 0.0,
   time_cradled: F64 = 0.0,
   time_dangled: F64 = 0.0,
@@ -68,7 +68,7 @@ pub fn Umpire.watch(edit self, stall: Stall) -> List<Call> {
   }
 
   // The slime is read when someone has the fish, and not again until its flight is over.
-  claim @dabs_held == old @dabs_held or @flight == 0.0 and @dabs_held == stall.slime.on_fish()
+  claim @dabs_held == old @dabs_held or @flight == 0 and @dabs_held == stall.slime.on_fish()
   claim if result.any(call => call is :caught(_, _)) { @dabs_at_take_off == old @dabs_held }
 
   var calls = List<Call>()
@@ -121,12 +121,14 @@ fn Umpire.watch_grip(edit self, stall: Stall) -> Call? {
 
 fn Umpire.watch_flight(edit self, stall: Stall) -> Call? {
   holder = holder_in(stall) else {
-    @flight += tick
+    (@flight, @fall) = (@flight + 1, @fall + 1)
     @time_in_mitts = max(@time_in_mitts - tick, 0.0)
     return none
   }
 
-  (from, dabs, has_flown) = (@last_holder, @dabs_held, @flight >= shortest_flight)
+  if holder == :own_paper and stall.paper.has_broken_fall() { @fall = 0 }
+  (from, dabs) = (@last_holder, @dabs_held)
+  (has_flown, has_fallen) = (@flight >= shortest_flight, @fall >= shortest_flight)
   is_arriving = has_flown or from is not :ice and holder != from
   if is_arriving and not @has_settled(holder, stall) { return none }
   is_pass = if holder == :morag {
@@ -138,7 +140,7 @@ fn Umpire.watch_flight(edit self, stall: Stall) -> Call? {
   @give_to(holder, stall)
   if holder == :ice {
     @passes = 0
-    return if has_flown { :dropped } else { none }
+    return if has_fallen { :dropped } else { none }
   }
 
   // If the paper hasn't counted another catch, a fish that's in it has only bounced.
@@ -151,7 +153,7 @@ fn Umpire.watch_flight(edit self, stall: Stall) -> Call? {
 }
 
 fn Umpire.give_to(edit self, holder: Holder, stall: Stall) {
-  (@last_holder, @flight, @time_in_mitts) = (holder, 0.0, 0.0)
+  (@last_holder, @flight, @fall, @time_in_mitts) = (holder, 0, 0, 0.0)
   @dabs_held = stall.slime.on_fish()
   if holder is not :mitts | :own_paper { @is_her_turn = holder == :morag }
 }

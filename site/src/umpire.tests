@@ -135,7 +135,7 @@ test "the mitts have to keep a tossed fish for 0.4 seconds" {
   var player = Player {}
   player.scoop()
   player.wait(1.0)
-  after_flight = Umpire { last_holder: :mitts, flight: 1.0 }
+  after_flight = Umpire { last_holder: :mitts, flight: 480 }
   expect (seconds_until(after_flight, player.stall, :caught(:mitts, :mitts)) else 0.0).is_near(
     0.4,
     0.01,

@@ -16,8 +16,16 @@ const catch_time = 0.4
 const resting_speed = 60.0
 const rest_time = 0.6
 
-// After this long away from the paper, the fish's next touch is a new landing.
-const absence = 0.25
+// Fewer ticks than this in the air, which is 0.3 seconds, are only a hop. After a flight, the
+// fish's next touch is a new landing.
+pub const shortest_flight = 144
+
+// However it lies or rocks, a touch this many ticks after it landed is a catch. That's within a
+// second, even if it has to come back from a hop first.
+const longest_wait = 480 - shortest_flight
+
+// The paper wipes afresh once the fish has been away for more ticks than this, or 0.25 seconds.
+const absence = 120
 
 // `sag` is how far the middle hangs below the line between the ends.
 pub data Sheet { left: Vector, right: Vector, sag: F64 = slack }
@@ -37,24 +45,29 @@ pub type Paper {
   // The places that have been wiped in this landing, and how long the paper has borne the fish.
   wiped: List<Place> = [],
   pub readonly time_held: F64 = 0.0,
-  time_empty: F64 = 0.0,
   time_at_rest: F64 = 0.0,
   has_moved_since_catch: Bool = false,
   // The ticks since the fish landed or was last on the ice, and since it last touched the paper.
-  ticks_stayed: Int = 0,
-  ticks_away: Int = 0,
+  ticks_stayed: Size = 0,
+  ticks_away: Size = 0,
 }
   // No fish stays for a second without being caught.
   claim @ticks_stayed < 480 or @time_held >= 0.4
+  claim @ticks_stayed == 0 or @time_held >= 0.4 or @ticks_stayed - @ticks_away < longest_wait
 
 pub fn Paper.new(sheet: Sheet) -> Paper { Paper { sheet, previous: sheet } }
 
 pub fn Paper.has_caught(self) -> Bool { @time_held >= catch_time }
 
+// Whether the fish has been here for as long as the quickest catch takes, caught or not.
+pub fn Paper.has_broken_fall(self) -> Bool { F64(@ticks_stayed) * tick >= catch_time }
+
 pub fn Paper.is_holding_still(self) -> Bool { @has_caught() and not @has_moved_since_catch }
 
-// Makes the fish's next touch part of the same landing, however long it has been in the air.
-pub fn Paper.prolong_landing(edit self) { @time_empty = 0.0 }
+// Makes a caught fish's next touch part of the same landing, however long it has been in the air.
+pub fn Paper.prolong_landing(edit self) {
+  if @has_caught() { @ticks_away = 0 }
+}
 
 // Ends any landing. The paper keeps its grip, but whoever gets it starts with nothing in it.
 pub fn Paper.hand_over(edit self) {
@@ -121,7 +134,9 @@ pub fn Paper.note_touches(
   claim @catches == old @catches + (if @has_caught() and not old @has_caught() { 1 } else { 0 })
   claim @all_catches - old @all_catches == @catches - old @catches
   claim if is_on_ice { @catches == old @catches }
-  claim if old @time_held == 0.0 and old @time_at_rest == 0.0 { not @has_caught() }
+  claim if old @time_held == 0.0 and old @time_at_rest == 0.0 and old @ticks_stayed == 0 {
+    not @has_caught()
+  }
 
   // A stay begins with any touch, and lasts until the fish is on the ice or has been away for 0.3
   // seconds.
@@ -146,11 +161,11 @@ pub fn Paper.note_touches(
   had_caught = @has_caught()
   @is_touching = not touched.is_empty()
   @ticks_away = if @is_touching { 0 } else { @ticks_away + 1 }
-  is_there = @is_touching or @ticks_stayed > 0 and @ticks_away < 144
+  has_left = @ticks_away >= shortest_flight
+  is_there = @is_touching or @ticks_stayed > 0 and not has_left
   @ticks_stayed = if is_there and not is_on_ice { @ticks_stayed + 1 } else { 0 }
-  @time_empty = if @is_touching { 0.0 } else { @time_empty + tick }
-  if @time_empty > absence {
-    @wiped = []
+  if @ticks_away > absence { @wiped = [] }
+  if has_left {
     @time_held = 0.0
   } else if touched.size >= 4 and not is_on_ice {
     @time_held += tick
@@ -158,9 +173,10 @@ pub fn Paper.note_touches(
 
   own_velocity = (@sheet.point(0.5) - @previous.point(0.5)) / tick
   drift = velocity - own_velocity
-  is_at_rest = @time_empty <= absence and not is_on_ice and drift.length() < resting_speed
+  is_at_rest = @ticks_away <= absence and not is_on_ice and drift.length() < resting_speed
   @time_at_rest = if is_at_rest { @time_at_rest + tick } else { 0.0 }
-  if @time_at_rest >= rest_time and not @has_caught() { @time_held = catch_time }
+  has_stayed = @is_touching and @ticks_stayed >= longest_wait
+  if @time_at_rest >= rest_time or has_stayed { @time_held = catch_time }
   if @has_caught() and not had_caught {
     @catches += 1
     @all_catches += 1

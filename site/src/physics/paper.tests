@@ -90,10 +90,29 @@ test "a catch takes 0.4 seconds of lying in the paper, or 0.6 at rest on a corne
   expect paper.catches == 1
 }
 
+test "a fish that rocks on a corner is caught after 0.7 seconds, or once it's back from a hop" {
+  hop = each(0, 1, 143)
+  var paper = new_paper()
+  _ = touch_for(edit paper, [0], 335, speed: 100.0)
+  _ = touch_for(edit paper, [], hop, speed: 100.0)
+  expect paper.catches == 0
+  _ = touch_for(edit paper, [0], 1, speed: 100.0)
+  expect paper.catches == 1
+}
+
+test "a landing after 0.3 seconds in the air is another catch, and one any sooner isn't" {
+  (ticks, catches) = each((121, 1), (143, 1), (144, 2))
+  var paper = new_paper()
+  _ = touch_for(edit paper, [4, 5, 6, 7], 480)
+  _ = touch_for(edit paper, [], ticks)
+  _ = touch_for(edit paper, [4, 5, 6, 7], 480)
+  expect paper.catches == catches
+}
+
 test "a brush, a corner that's sliding past or a fish that's still on the ice isn't a catch" {
   var paper = new_paper()
   _ = touch_for(edit paper, [4, 5, 6, 7], 100)
-  _ = touch_for(edit paper, [0, 1], 480, speed: 100.0)
+  _ = touch_for(edit paper, [0, 1], 230, speed: 100.0)
   _ = touch_for(edit paper, [0, 1], 480, is_on_ice: true)
   _ = touch_for(edit paper, [4, 5, 6, 7], 480, is_on_ice: true)
   expect paper.catches == 0
