@@ -7,7 +7,7 @@ import ./physics/space { at, tick }
 import ./player { Player, between }
 import ./show { show_of }
 import ./stall { put_in }
-import ./stunts { wait_until }
+import ./stunts { tips, wait_until }
 import ./umpire { Call }
 
 // Scoops the fish up in the paper at `x`, and holds it still at `y`.
@@ -149,4 +149,43 @@ test "however it lands, lowering it after 0.4 seconds is no drop, unless it fall
     stay.watch(edit player)
     expect not player.calls.has(:dropped) and player.stall.seconds() < 10.0
   }
+}
+
+fn tilt_through(edit player: Player, tilts: [Int], seconds: F64) {
+  for tilt in tilts {
+    player.wish.tilt = tilt
+    player.wait(seconds)
+  }
+}
+
+test "a flip that's made by tilting counts, whether or not the pointer has moved" {
+  var player = holding_at(540.0, 440.0)
+  player.show = show_of([:wet_flip])
+  player.point(each(540.0, 542.0), 440.0, 0.5)
+  expect (player.stall.paper.catches, player.stall.slime.on_fish()) == (1, 64)
+  tilt_through(edit player, [30, -30, 0], 0.4)
+  player.wait(4.0)
+  expect player.calls == [:caught(:own_paper, :own_paper)] and tips(player) == [(:wet_flip, 4)]
+  expect player.stall.paper.catches == 2 and player.stall.slime.on_fish() <= 56
+}
+
+test "so does one that follows a catch in still paper, though a hop of under 0.3 seconds doesn't" {
+  (tilt, flips) = each((40, 1), (30, 0))
+  var player = holding_at(520.0, 440.0)
+  snap(edit player)
+  player.wait(5.0)
+  (player.calls, player.show) = ([], show_of([:wet_flip]))
+  before = player.stall.slime.on_fish()
+  tilt_through(edit player, [tilt, -tilt, 0], 0.4)
+  player.wait(4.0)
+  expect player.calls == List.filled(flips, Call.caught(:own_paper, :own_paper))
+  expect tips(player).size == flips and player.stall.paper.catches == 2 + flips
+  expect (player.stall.slime.on_fish() <= before - 8) == (flips == 1)
+}
+
+test "tilting so slowly that the fish stays in the paper makes no catch" {
+  var player = holding_at(540.0, 440.0)
+  tilt_through(edit player, List.filled_by(21, step => 10 - (step - 10).abs()), 0.1)
+  player.wait(3.0)
+  expect player.calls == [] and player.stall.paper.catches == 1
 }
