@@ -1,6 +1,6 @@
 // Whole games, in which the paper has to tell a catch from a brush or a bounce, and do so in time.
 import random
-import ./catches { landing, out_of_the_way }
+import ./catches { holding_out, landing, out_of_the_way }
 import ./physics/fish { posed }
 import ./physics/hands { Wish }
 import ./physics/space { at, tick }
@@ -188,4 +188,38 @@ test "tilting so slowly that the fish stays in the paper makes no catch" {
   tilt_through(edit player, List.filled_by(21, step => 10 - (step - 10).abs()), 0.1)
   player.wait(3.0)
   expect player.calls == [] and player.stall.paper.catches == 1
+}
+
+// Each way of sending the fish up is tried by itself, and some tries are too weak.
+fn jolt(edit wish: Wish, edit rng: random.Rng, way: Int) {
+  match way {
+    0 => wish.tilt = rng.between(30, 45) * if wish.tilt > 0 { -1 } else { 1 }
+    1 => wish.target.y = between(edit rng, 300.0, 450.0)
+    else => wish.squeezing = if rng.chance(0.5) { [:left, :right] } else { [] }
+  }
+}
+
+test "whatever sends it up for 0.3 seconds makes a flip, and nothing less does" (seed: u32) {
+  var rng = random.new(seed)
+  var resting = holding_out(Wish { target: at(500.0, 400.0), has_paper: true }, 500.0, dabs: 6)
+  resting.wait(3.0)
+  resting.calls = []
+  for way in 0..3 {
+    var player = copy resting, stay = Stay {}, flights = 0, has_touched_ice = false
+    pause = rng.between(168, 288)
+    for ticks in 0..5 * 480 {
+      if ticks % pause == 0 and ticks < 2 * pause { jolt(edit player.wish, edit rng, way) }
+      if ticks == 2 * pause { (player.wish.tilt, player.wish.squeezing) = (0, []) }
+      stay.watch(edit player)
+      if stay.ticks_away == 144 { flights += 1 }
+      if player.stall.is_on_ice { has_touched_ice = true }
+    }
+
+    // A later flight may be only a bounce.
+    if has_touched_ice or stay.ticks < 480 { continue }
+    flips = player.stall.paper.catches - resting.stall.paper.catches
+    expect min(flights, 1) <= flips <= flights
+    expect player.calls == List.filled(flips, Call.caught(:own_paper, :own_paper))
+    if flips > 0 { expect player.stall.slime.paper > resting.stall.slime.paper }
+  }
 }
