@@ -129,8 +129,8 @@ Where the ticket was silent:
 - **A catch in paper** is 0.4 seconds of lying in it, clear of the ice, or 0.6 seconds at rest there,
   or any touch once it has stayed for 0.7, in any shape, still or rocking. A hop of under 0.3 seconds
   doesn't end a stay, so the catch always comes within a second. Each landing wipes one dab from each
-  place that it touches, and so does a touch after more than 0.25 seconds away. Slime that the paper has soaked up doesn't make it slippery. A bounce is
-  part of the same catch, in Morag's paper or in yours while you hold it still. Handing the paper
+  place that it touches, and before the catch so does a touch after more than 0.25 seconds away. Slime that the paper has soaked up doesn't make it slippery. A bounce is
+  part of the same catch, in Morag's paper or in yours while you hold it still. Tilting it isn't holding it still, so a tilt that sends the fish up for 0.3 seconds makes a flip. Handing the paper
   over ends a catch.
 - **A drop takes 0.3 seconds in the air,** so slithering off the mitts may not be one. Once the fish
   has been in your paper for 0.4 seconds, that has broken its fall, even if it isn't caught yet. So

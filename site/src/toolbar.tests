@@ -151,3 +151,25 @@ test "the help lists F, which does nothing until it's closed" {
   tab.press("f")
   expect paper_grip(tab) == "+0% (0 catches)"
 }
+
+test "the Tilt slider can flip the fish, with the pointer still" {
+  set_time_limit(120s)
+  tab = open_stall()
+  tab.press("p")
+  for y in [400.0, 620.0] {
+    point(tab, 540.0, y)
+    wait(1s)
+  }
+
+  sweep(tab, (540.0, 620.0), (0.0, -9.0), 20)
+  wait(3500ms)
+  expect paper_grip(tab) == "+21% (1 catch)" and dabs(tab)[0] == 64
+  for tilt in ["30", "-30", "0"] {
+    tab.type("Tilt", tilt)
+    wait(400ms)
+  }
+
+  wait(3s)
+  expect paper_grip(tab) == "+42% (2 catches)" and dabs(tab)[0] <= 56
+  expect done(tab) == ["Flip it in paper"]
+}

@@ -24,7 +24,7 @@ pub const shortest_flight = 144
 // second, even if it has to come back from a hop first.
 const longest_wait = 480 - shortest_flight
 
-// The paper wipes afresh once the fish has been away for more ticks than this, or 0.25 seconds.
+// Until it's caught, a fish that's away for more ticks than this, or 0.25 seconds, is wiped afresh.
 const absence = 120
 
 // `sag` is how far the middle hangs below the line between the ends.
@@ -87,6 +87,15 @@ pub fn Paper.follow(edit self, held: Sheet) -> Bool {
   @sheet.right += (held.right - @sheet.right).limited_to(3000.0 * tick)
   @sheet.sag = approach(@sheet.sag, held.sag, 900.0)
   (held.left - @sheet.left).length() + (held.right - @sheet.right).length() < 1.0
+}
+
+fn Paper.velocity_at(self, share: F64) -> Vector {
+  (@sheet.point(share) - @previous.point(share)) / tick
+}
+
+// A tilt moves only the ends, and a snap leaves them still.
+fn Paper.is_moving(self) -> Bool {
+  [0.0, 0.5, 1.0].any(share => @velocity_at(share).length() > 1.0)
 }
 
 // Holds up whatever lies on the paper, and returns the places that touch it.
@@ -158,21 +167,19 @@ pub fn Paper.note_touches(
     result.is_empty()
   }
 
-  had_caught = @has_caught()
+  (had_caught, drift) = (@has_caught(), velocity - @velocity_at(0.5))
   @is_touching = not touched.is_empty()
   @ticks_away = if @is_touching { 0 } else { @ticks_away + 1 }
   has_left = @ticks_away >= shortest_flight
   is_there = @is_touching or @ticks_stayed > 0 and not has_left
   @ticks_stayed = if is_there and not is_on_ice { @ticks_stayed + 1 } else { 0 }
-  if @ticks_away > absence { @wiped = [] }
+  if has_left or @ticks_away > absence and not had_caught { @wiped = [] }
   if has_left {
     @time_held = 0.0
   } else if touched.size >= 4 and not is_on_ice {
     @time_held += tick
   }
 
-  own_velocity = (@sheet.point(0.5) - @previous.point(0.5)) / tick
-  drift = velocity - own_velocity
   is_at_rest = @ticks_away <= absence and not is_on_ice and drift.length() < resting_speed
   @time_at_rest = if is_at_rest { @time_at_rest + tick } else { 0.0 }
   has_stayed = @is_touching and @ticks_stayed >= longest_wait
@@ -182,7 +189,7 @@ pub fn Paper.note_touches(
     @all_catches += 1
   }
 
-  @has_moved_since_catch = had_caught and (@has_moved_since_catch or own_velocity.length() > 1.0)
+  @has_moved_since_catch = had_caught and (@has_moved_since_catch or @is_moving())
 
   var fresh = List<Place>()
   spec already = @wiped
