@@ -1,0 +1,63 @@
+// Whole games, in which a cradle may only finish with the fish on the mitts.
+import ./physics/space { tick }
+import ./player { Player }
+import ./show { Show, Sight, show_of }
+import ./stall { Stall }
+import ./stunts { tips }
+import ./umpire { Umpire }
+
+// The fish has just been lifted, for a customer who wants a wet cradle.
+fn cradling() -> Player {
+  var player = Player {}
+  player.wait(1.0)
+  player.show = show_of([:wet_cradle, :wet_cradle])
+  player.point(540.0, 620.0, 1.5)
+  player.move(540.0, 300.0, 1.5)
+  player
+}
+
+test "a cradle that's left alone is paid just under two seconds after the lift" {
+  var player = cradling()
+  player.wait(1.8)
+  expect tips(player) == [] and player.calls == []
+  player.wait(0.2)
+  expect tips(player) == [(:wet_cradle, 4)] and player.calls == [:cradled]
+}
+
+test "one that's dropped just before that earns no tip and no trick" {
+  var player = cradling()
+  player.wait(each(1.6, 1.7, 1.8))
+  player.wish.has_paper = true
+  player.point(110.0, 130.0, 3.0)
+  expect tips(player) == [] and player.calls == [:dropped]
+}
+
+// The stall with the fish on the mitts, and then with it just off them.
+fn on_and_off() -> (Stall, Stall) {
+  var player = cradling()
+  on = copy player.stall
+  player.wish.has_paper = true
+  player.wait(tick)
+  expect on.lie() == :with_player and player.stall.lie() == :in_air
+  (on, player.stall)
+}
+
+// The ticks in which the trick is done and in which anyone tips, if the fish is off the mitts in
+// just the ticks for which `is_off`. Two customers are waiting from the start.
+fn finishes(ticks: Int, is_off: fn(Int) -> Bool) -> (List<Int>, List<Int>) {
+  (on, off) = on_and_off()
+  var umpire = Umpire(), show = show_of([:wet_cradle, :wet_cradle]), tricks = List<Int>()
+  for _ in 0..5 * 480 { show.tick(Sight {}) }
+  for now in 1..=ticks {
+    calls = if is_off(now) { umpire.watch(off) } else { umpire.watch(on) }
+    show.tick(Sight(umpire, calls, 96))
+    if calls.has(:cradled) { tricks.push(now) }
+  }
+
+  (tricks, show.served().map(customer => customer.left - 5 * 480))
+}
+
+test "a hop of 0.2 seconds counts toward a cradle, which finishes once the fish is back" {
+  (hop, finish) = each((1392, 1488), (480, 1440))
+  expect finishes(5 * 480, now => hop <= now < hop + 96) == ([finish], [finish])
+}
