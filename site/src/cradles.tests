@@ -1,10 +1,9 @@
 // Whole games, in which a cradle may only finish with the fish on the mitts.
+import random
 import ./physics/space { tick }
 import ./player { Player }
-import ./show { Show, Sight, show_of }
-import ./stall { Stall }
+import ./show { show_of }
 import ./stunts { tips }
-import ./umpire { Umpire }
 
 // The fish has just been lifted, for a customer who wants a wet cradle.
 fn cradling() -> Player {
@@ -60,4 +59,25 @@ fn finishes(ticks: Int, is_off: fn(Int) -> Bool) -> (List<Int>, List<Int>) {
 test "a hop of 0.2 seconds counts toward a cradle, which finishes once the fish is back" {
   (hop, finish) = each((1392, 1488), (480, 1440))
   expect finishes(5 * 480, now => hop <= now < hop + 96) == ([finish], [finish])
+}
+
+test "however it hops, a cradle finishes in its first tick on the mitts once its time is up" (
+  seed: u32,
+) {
+  var rng = random.new(seed), is_off: List<Bool> = [false]
+
+  // The last hop begins shortly before the time is up, and half of those never come back.
+  last = rng.between(1300, 1445)
+  while is_off.size < last {
+    is_off.grow_by(rng.between(1, 300), false)
+    is_off.grow_by(rng.between(1, 143), true)
+  }
+
+  is_off.truncate(last - 1)
+  is_off.push(false)
+  is_off.grow_by(if rng.chance(0.5) { rng.between(1, 143) } else { 480 }, true)
+  is_off.grow_by(480, false)
+  expected = is_off[1440..1600].find(false)
+  ticks: List<Int> = if expected is some(delay) { [1440 + delay] } else { [] }
+  expect finishes(is_off.size - 1, now => is_off[now]) == (ticks, ticks)
 }

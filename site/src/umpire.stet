@@ -67,6 +67,9 @@ pub fn Umpire.watch(edit self, stall: Stall) -> List<Call> {
       and not result.has(:dangled)
   }
 
+  // Neither finishes while the fish is in the air.
+  claim if result.has(:cradled) or result.has(:dangled) { stall.hands.is_touching() }
+
   // The slime is read when someone has the fish, and not again until its flight is over.
   claim @dabs_held == old @dabs_held or @flight == 0 and @dabs_held == stall.slime.on_fish()
   claim if result.any(call => call is :caught(_, _)) { @dabs_at_take_off == old @dabs_held }
