@@ -89,7 +89,8 @@ A show shuffles these eleven requests, deals them all, and then shuffles again.
 - **A flight** counts for a customer who's waiting when the catch is made. Its slime is read at
   take-off, and a bounce isn't a new take-off.
 - **A cradle or a dangle** needs its full time with that customer waiting and the slime right
-  throughout. Once it has served someone, its time starts again.
+  throughout, and finishes only with the fish on the mitts. Once it has served someone, its time
+  starts again.
 - **One stunt serves one customer:** whoever it suits that has waited longest. They tip and leave.
 - **A tip** is the table's price, plus £1 for each customer already served in the run, up to £3
   extra. A walk-off or a drop ends the run, and costs no money.
@@ -132,6 +133,9 @@ Where the ticket was silent:
   place that it touches, and before the catch so does a touch after more than 0.25 seconds away. Slime that the paper has soaked up doesn't make it slippery. A bounce is
   part of the same catch, in Morag's paper or in yours while you hold it still. Tilting it isn't holding it still, so a tilt that sends the fish up for 0.3 seconds makes a flip. Handing the paper
   over ends a catch.
+- **A cradle finishes only with the fish on the mitts.** A hop of under 0.3 seconds counts toward its
+  time if the fish comes back onto them. If the time is up in mid-hop, it finishes when the fish is
+  back, and not at all if it never is.
 - **A drop takes 0.3 seconds in the air,** so slithering off the mitts may not be one. Once the fish
   has been in your paper for 0.4 seconds, that has broken its fall, even if it isn't caught yet. So
   lowering it gently onto the ice is no drop, and nor is its slithering out.
@@ -189,8 +193,8 @@ and each stunt to the rules, and shows and saves their answers, is only tested.
 - **Changing the sheet makes no catch, pass, trick or tip, and ends no rally, run, cradle or
   dangle.** That's proved for the moment of the change. What follows, such as the fish's next
   landing, is only tested.
-- **No cradle or dangle counts while the fish touches the ice or the paper.** That's proved for the
-  tricks, and not for a customer's tip.
+- **No cradle or dangle earns a trick or a tip unless the fish touches a mitt as it finishes,** and
+  neither the ice nor the paper. That a cradle does finish once a hop is over is only tested.
 - **The scales have less traction head first** on mitts, paper and ice, and every dab on the fish or
   on a mitt lowers the traction.
 - **Paper that has made more catches has more traction.**

@@ -2,8 +2,10 @@
 import random
 import ./physics/space { tick }
 import ./player { Player }
-import ./show { show_of }
+import ./show { Sight, show_of }
 import ./stunts { tips }
+import ./stall
+import ./umpire
 
 // The fish has just been lifted, for a customer who wants a wet cradle.
 fn cradling() -> Player {
@@ -32,7 +34,7 @@ test "one that's dropped just before that earns no tip and no trick" {
 }
 
 // The stall with the fish on the mitts, and then with it just off them.
-fn on_and_off() -> (Stall, Stall) {
+fn on_and_off() -> (stall.Stall, stall.Stall) {
   var player = cradling()
   on = copy player.stall
   player.wish.has_paper = true
@@ -45,7 +47,7 @@ fn on_and_off() -> (Stall, Stall) {
 // just the ticks for which `is_off`. Two customers are waiting from the start.
 fn finishes(ticks: Int, is_off: fn(Int) -> Bool) -> (List<Int>, List<Int>) {
   (on, off) = on_and_off()
-  var umpire = Umpire(), show = show_of([:wet_cradle, :wet_cradle]), tricks = List<Int>()
+  var umpire = umpire.Umpire(), show = show_of([:wet_cradle, :wet_cradle]), tricks = List<Int>()
   for _ in 0..5 * 480 { show.tick(Sight {}) }
   for now in 1..=ticks {
     calls = if is_off(now) { umpire.watch(off) } else { umpire.watch(on) }

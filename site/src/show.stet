@@ -3,25 +3,28 @@
 import ./physics/space { tick }
 import ./requests { Request, met_by }
 import ./tricks { Trick }
-import ./umpire { Call, Umpire, cradle_time, dangle_time }
+import ./umpire { Call, Umpire, cradle_ticks, dangle_ticks }
 
 pub const second = (1.0 / tick).round().to_int_clamped()
 pub const patience = 45 * second
 const closing_time = 180 * second
 const arrival_gap = 5 * second
-const cradle_ticks = (cradle_time / tick).round().to_int_clamped()
-const dangle_ticks = (dangle_time / tick).round().to_int_clamped()
 
 const most_waiting = 3
 const most_extra = 3
 
 // What the player did in one tick: the request that a catch met, and the one that the fish is being
-// cradled or dangled for.
-pub data Sight { caught: Request? = none, held: Request? = none, is_dropped: Bool = false }
+// cradled or dangled for. A hold is timed through a hop off the mitts, but can't finish in one.
+pub data Sight {
+  caught: Request? = none,
+  held: Request? = none,
+  is_off_mitts: Bool = false,
+  is_dropped: Bool = false,
+}
 
 // `calls` are those that `judge` has made in this tick, and `dabs` is what's on the fish now.
 pub fn Sight.new(judge: Umpire, calls: [Call], dabs: Int) -> Sight {
-  claim result.is_dropped == calls.has(:dropped)
+  claim result.is_dropped == calls.has(:dropped) and result.is_off_mitts == judge.is_off_mitts
   spec landing = calls.first_where(call => call is :caught(_, _))
   claim every request: Request {
     is_done = landing is some(call) and is_catch_for(request.trick, call)
@@ -37,6 +40,7 @@ pub fn Sight.new(judge: Umpire, calls: [Call], dabs: Int) -> Sight {
   Sight {
     caught: request_for(calls.first_where(call => call is :caught(_, _)), judge.dabs_at_take_off),
     held: request_for(judge.timing(), dabs),
+    is_off_mitts: judge.is_off_mitts,
     is_dropped: calls.has(:dropped),
   }
 }
@@ -156,7 +160,8 @@ pub fn Show.served(self) -> List<Customer> {
 // Whether the next tick finishes this customer's stunt.
 spec fn Show.finishes(self, customer: Customer, sight: Sight) -> Bool {
   time = if customer.request == :dry_dangle { 2 * 480 } else { 3 * 480 }
-  is_still_held = sight.held == customer.request and @held == customer.request
+  is_still_held =
+    sight.held == customer.request and @held == customer.request and not sight.is_off_mitts
   is_long_enough = @time_held + 1 >= time and @now + 1 - customer.came >= time
   customer.fate == :waiting
     and (sight.caught == customer.request or is_still_held and is_long_enough)
@@ -191,6 +196,14 @@ pub fn Show.tick(edit self, sight: Sight) {
       } else {
         fate == if @now - was.came == 45 * 480 { Fate.walked_off } else { Fate.waiting }
       }
+  }
+
+  // Nobody tips for anything but a catch unless the mitts have the fish.
+  claim every number, was in before.customers {
+    is_paid = was.is_waiting() and @customers[number].fate is :served(_)
+    if is_paid and sight.caught != was.request {
+      sight.held == was.request and not sight.is_off_mitts
+    }
   }
 
   // One more comes just when there's room, and five seconds have passed.
@@ -268,7 +281,7 @@ pub fn Show.close(edit self) {
 fn Customer.is_served_by(self, sight: Sight, time_held: Int, now: Int) -> Bool {
   needed = if @request.trick == :dangle { dangle_ticks } else { cradle_ticks }
   is_held = sight.held == @request and min(time_held, now - @came) >= needed
-  @is_waiting() and (sight.caught == @request or is_held)
+  @is_waiting() and (sight.caught == @request or is_held and not sight.is_off_mitts)
 }
 
 fn Customer.leave(edit self, fate: Fate, now: Int) { (@fate, @left) = (fate, now) }

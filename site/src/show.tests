@@ -166,6 +166,7 @@ fn Model.play(edit self, now: Int, sight: Sight) {
   for index, (request, came) in copy @queue {
     seconds = if request == :dry_dangle { 2 } else { 3 }
     is_held = came + seconds <= now
+      and not sight.is_off_mitts
       and @unspent_holds.size >= seconds
       and @unspent_holds[@unspent_holds.size - seconds..].all(held => held == request)
     if not is_held and sight.caught != request { continue }
@@ -199,6 +200,7 @@ test "a show agrees with a plain model of the ticket" (seed: u32) {
   // With only six requests, customers often want the same one.
   dealt = List.filled_by(36, _ => (holds + flights)[rng.below(6)])
   var show = Show(dealt), model = Model { dealt }, held: Request? = none
+  var was_off_mitts = false
   model.play(0, Sight {})
   keenness = rng.float() * 0.4
   for now in 1..=180 {
@@ -208,8 +210,11 @@ test "a show agrees with a plain model of the ticket" (seed: u32) {
 
     // A fish that has been held for a whole second can't be caught at the end of it.
     caught = if held is none and rng.chance(keenness) { rng.choice(flights) } else { none }
-    sight = Sight { caught, held, is_dropped: rng.chance(0.03) }
-    show.watch_for(479, sight: Sight { held })
+    sight = Sight { caught, held, is_off_mitts: rng.chance(0.2), is_dropped: rng.chance(0.03) }
+
+    // The model only looks once a second, so until then the fish mustn't come back from a hop.
+    show.watch_for(479, sight: Sight { held, is_off_mitts: was_off_mitts })
+    was_off_mitts = sight.is_off_mitts
     show.tick(sight)
     model.play(now, sight)
     expect show.waiting().map(it => (it.request, it.came / 480)) == model.queue

@@ -60,6 +60,23 @@ test "a cradle earns a tip, and still counts as a trick" {
   expect done(tab) == ["Cradle it"] and tab.is_focused(stall)
 }
 
+test "one that's dropped in its last 0.3 seconds earns neither" {
+  set_time_limit(120s)
+  tab = open_stall()
+  start_with(tab, "Wet: Cradle it")
+  point(tab, 540.0, 620.0)
+  wait(1500ms)
+  sweep(tab, (540.0, 620.0), (0.0, -320.0 / 30.0), 30)
+  wait(1700ms)
+  tab.press("p")
+  point(tab, 110.0, 130.0)
+  wait(1s)
+  expect figures(tab)[1] == "£0"
+  tab.click("End the show")
+  tab.click("Dismiss the receipt")
+  expect tab.is_visible("Cradle it") and not done(tab).has("Cradle it")
+}
+
 test "a run goes on through three flips, and putting the fish down soon after the last" {
   set_time_limit(120s)
   tab = open_stall()

@@ -7,8 +7,8 @@ import ./stall { Stall }
 // The mitts have caught the fish once they've kept it for this long.
 const catch_time = 0.4
 
-pub const cradle_time = 3.0
-pub const dangle_time = 2.0
+pub const cradle_ticks = 3 * 480
+pub const dangle_ticks = 2 * 480
 
 // A mitt on this place or behind it has the fish by the tail.
 const start_of_tail = 12
@@ -37,12 +37,13 @@ pub type Umpire {
   dabs_held: Int = 0,
   pub readonly dabs_at_take_off: Int = 0,
   // The ticks in the air since `last_holder` had it, and since anything broke its fall.
-  flight: Size = 0,
-  fall: Size = 0,
+  flight: Int = 0,
+  fall: Int = 0,
   // The time in the mitts since it came down.
   time_in_mitts: F64 = 0.0,
-  time_cradled: F64 = 0.0,
-  time_dangled: F64 = 0.0,
+  ticks_cradled: Int = 0,
+  ticks_dangled: Int = 0,
+  pub readonly is_off_mitts: Bool = true,
   was_gripped: Bool = false,
   was_sending: Bool = false,
   has_squirted: Bool = false,
@@ -54,20 +55,21 @@ pub fn Umpire.new() -> Umpire { Umpire {} }
 
 // The call that the fish is on its way to, if it stays as it's held.
 pub fn Umpire.timing(self) -> Call? {
-  if @time_cradled > 0.0 { :cradled } else if @time_dangled > 0.0 { :dangled } else { none }
+  if @ticks_cradled > 0 { :cradled } else if @ticks_dangled > 0 { :dangled } else { none }
 }
 
 pub fn Umpire.watch(edit self, stall: Stall) -> List<Call> {
   // A cradle and a dangle are the mitts' own work, so they start over if anything else bears the
   // fish.
   claim if stall.is_on_ice or stall.paper.is_touching {
-    @time_cradled == 0.0
-      and @time_dangled == 0.0
+    @ticks_cradled == 0
+      and @ticks_dangled == 0
       and not result.has(:cradled)
       and not result.has(:dangled)
   }
 
-  // Neither finishes while the fish is in the air.
+  // Neither finishes while the fish is in the air, and a show is told when it is.
+  claim @is_off_mitts == not stall.hands.is_touching()
   claim if result.has(:cradled) or result.has(:dangled) { stall.hands.is_touching() }
 
   // The slime is read when someone has the fish, and not again until its flight is over.
@@ -77,9 +79,9 @@ pub fn Umpire.watch(edit self, stall: Stall) -> List<Call> {
   var calls = List<Call>()
   if @watch_grip(stall) is some(call) { calls.push(call) }
   if @watch_flight(stall) is some(call) { calls.push(call) }
-  is_cradled = @is_cradled(stall)
-  if has_just_lasted(edit @time_cradled, is_cradled, cradle_time) { calls.push(:cradled) }
-  if has_just_lasted(edit @time_dangled, is_dangling(stall), dangle_time) { calls.push(:dangled) }
+  @is_off_mitts = not stall.hands.is_touching()
+  if @watch_cradle(stall) { calls.push(:cradled) }
+  if has_just_lasted(edit @ticks_dangled, is_dangling(stall), dangle_ticks) { calls.push(:dangled) }
   if stall.slime.net_rinsed != @net_rinsed { calls.push(:rinsed) }
   if stall.mate.task == :sending and not @was_sending {
     calls.push(:sent_back)
@@ -183,10 +185,13 @@ fn holder_in(stall: Stall) -> Holder? {
   }
 }
 
-// A fish that jiggles off the palms for a moment is still being cradled.
-fn Umpire.is_cradled(self, stall: Stall) -> Bool {
+// Returns whether a cradle has just finished. A hop off the palms counts toward its time, but its
+// last tick waits until the fish is back.
+fn Umpire.watch_cradle(edit self, stall: Stall) -> Bool {
   is_on_palms = @last_holder == :mitts and @flight < shortest_flight and stall.verdict is none
-  is_on_palms and not is_resting_elsewhere(stall)
+  is_cradled = is_on_palms and not is_resting_elsewhere(stall)
+  if is_cradled and @is_off_mitts and @ticks_cradled + 1 == cradle_ticks { return false }
+  has_just_lasted(edit @ticks_cradled, is_cradled, cradle_ticks)
 }
 
 fn is_dangling(stall: Stall) -> Bool {
@@ -199,8 +204,7 @@ fn is_dangling(stall: Stall) -> Bool {
 fn is_resting_elsewhere(stall: Stall) -> Bool { stall.is_on_ice or stall.paper.is_touching }
 
 // Times how long something has been true, and is true in the one tick when that reaches `goal`.
-fn has_just_lasted(edit time: F64, is_true: Bool, goal: F64) -> Bool {
-  before = time
-  time = if is_true { time + tick } else { 0.0 }
-  before < goal <= time
+fn has_just_lasted(edit ticks: Int, is_true: Bool, goal: Int) -> Bool {
+  ticks = if is_true { ticks + 1 } else { 0 }
+  ticks == goal
 }
