@@ -1,6 +1,7 @@
 import test_tabs { BoundingBox, BrowserTab, css, wait }
-import ./app { stall }
+import ./app { stall, wipe }
 import ./taps { open_on_touch_screen }
+import ./tricks { Trick }
 
 with test_tabs
 
@@ -15,9 +16,13 @@ const in_play: List<Text> = [
 
 const in_a_show: List<Text> = in_play + [css(".figures > div"), css(".queue li"), "End the show"]
 
+fn boxes_of(tab: BrowserTab, parts: [Text]) -> List<BoundingBox> {
+  parts.flat_map(part => tab.bounding_boxes(part))
+}
+
 // Expects `count` things in all, which are wholly in the window and clear of each other.
 fn expect_to_fit(tab: BrowserTab, parts: [Text], count: Int, width: Int, height: Int) {
-  boxes = parts.flat_map(part => tab.bounding_boxes(part))
+  boxes = boxes_of(tab, parts)
   expect boxes.size == count and tab.bounding_box(stall).width >= 340.0
   for index, box in boxes {
     expect 0.0 <= box.x and box.x + box.width <= F64(width)
@@ -26,7 +31,9 @@ fn expect_to_fit(tab: BrowserTab, parts: [Text], count: Int, width: Int, height:
   }
 
   expect not tab.overflows_horizontally(
-    css("html, .advice, .toolbar button, .toolbar span, .board, .figures, .request, .request > *")
+    css(
+      "html, .advice, .toolbar button, .toolbar span, .board, .figures, .queue li, .request, .request > *"
+    )
   )
 }
 
@@ -38,4 +45,52 @@ test "on a phone that's on its side, the controls and a show fit without scrolli
   tab.tap("Start a show")
   wait(11s)
   expect_to_fit(tab, in_a_show, 16, width, height)
+}
+
+// The style sheet has a break at 928 pixels.
+const widths = [667, 740, 844, 928, 929, 956]
+
+test "they fit any such window, and a show leaves the stall and the controls where they are" {
+  set_time_limit(120s)
+  tab = open_on_touch_screen(667, 375)
+  windows = widths.flat_map(width => [(width, 375), (width, 440)])
+  var places = List<List<BoundingBox>>()
+  for (width, height) in windows {
+    tab.resize(width, height)
+    expect_to_fit(tab, in_play + ["Start a show", css("header button")], 11, width, height)
+    places.push(boxes_of(tab, in_play))
+  }
+
+  tab.tap("Start a show")
+  wait(11s)
+  for index, (width, height) in windows {
+    tab.resize(width, height)
+    expect_to_fit(tab, in_a_show, 16, width, height)
+    expect boxes_of(tab, in_play) == places[index]
+  }
+}
+
+test "every hint and every request fits the narrowest" {
+  set_time_limit(120s)
+  tab = open_on_touch_screen(667, 440)
+
+  // A half-wiped fish suits nobody, which takes the most words to say.
+  wipe(tab, 2)
+  tab.tap("Take the paper")
+  for row in 1..=Trick.all.size {
+    tab.resize(667, 440)
+    tab.tap(css(".tricks li:nth-child({row}) button"))
+    tab.resize(667, 375)
+    expect_to_fit(tab, in_play, 8, 667, 375)
+  }
+
+  var requests = Set<Text>()
+  while requests.size < 11 {
+    tab.tap("Start a show")
+    if requests.add(tab.texts(css(".stunt, .wetness")).join(" ")) {
+      expect_to_fit(tab, in_a_show, 14, 667, 375)
+    }
+
+    tab.tap("End the show")
+  }
 }
