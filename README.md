@@ -19,6 +19,11 @@ Every button answers a tap once, whatever other fingers are down, and they go on
 squeezing unless the tap opens the help. A finger that scrolls, pinches or strays by more than 15
 pixels presses nothing.
 
+On a phone that's on its side, from 667 by 375 to 956 by 440, the stall is at least 340 pixels wide,
+with the controls on its left and the boards on its right. The hint, the controls, and a show's
+figures, customers and "End the show" need no scrolling, and a show moves none of the rest. As in any
+window, "Hold to squeeze" is only there on a touch screen.
+
 The nine letter keys follow one rule on every keyboard.
 
 - A key that types one of those letters, small or capital, does that letter's job wherever it is.

@@ -204,7 +204,7 @@ aside { display: flex; flex-direction: column; gap: 0.75rem }
 }
 
 /* In a small, wide window there's no room under the stall, so a show stays beside it. */
-@media (max-width: 58rem) and (orientation: landscape) {
+@media (max-width: 58rem) and (orientation: landscape) and ((width < 41rem) or (height > 30rem)) {
   main.has-show { grid-template: auto auto 1fr / minmax(0, 1fr) 16rem; column-gap: 0.5rem }
   .has-show > header, .has-show .play { grid-column: 1; grid-template-rows: auto 1fr }
   .has-show .toolbar label { min-width: 8rem }
@@ -213,12 +213,60 @@ aside { display: flex; flex-direction: column; gap: 0.75rem }
 }
 
 /* On a phone that's on its side, the controls go beside the stall, under the other thumb. */
-@media (max-width: 58rem) and (max-height: 30rem) {
+@media (max-width: 60rem) and (max-height: 30rem) {
+  .toolbar { grid-area: 1 / 1 / 3; flex-flow: column; align-items: stretch; margin: 0 }
+  .paper-buttons, .toolbar label { flex: none }
+  .toolbar .squeeze { order: 1; flex: 1; min-width: 0 }
+  .advice { min-height: 2.75rem; padding: 0.2rem 0.6rem; font-size: 0.85rem }
+}
+
+/* The smallest have no room for the boards as well. */
+@media (width < 41rem) and (max-height: 30rem) {
   main > header { order: 1 }
   aside { order: 2 }
   .play { display: grid; grid-template-columns: 11rem minmax(0, calc((100dvh - 4.25rem) * 1400 / 740)); column-gap: 0.75rem; justify-content: center }
-  .toolbar { grid-area: 1 / 1 / 3; flex-flow: column; align-items: stretch; margin: 0 }
-  .paper-buttons, .toolbar label { flex: none }
-  .toolbar .squeeze { order: 1; flex: 1 }
-  .advice { min-height: 2.75rem; padding: 0.2rem 0.6rem; font-size: 0.85rem }
+}
+
+/* The rest have them on the stall's other side, show or no show, so that it never moves under a finger. */
+@media (41rem <= width <= 60rem) and (max-height: 30rem) {
+  main {
+    grid-template-columns: clamp(6.25rem, 15vw, 9rem) minmax(0, calc((100dvh - 7.25rem) * 1400 / 740)) clamp(11.25rem, 24vw, 16rem);
+    grid-template-rows: auto auto 1fr;
+    gap: 0 0.375rem;
+    align-content: start;
+    padding: 0.5rem;
+  }
+
+  .play { display: contents }
+  .toolbar { grid-row: 1 / 4; gap: 0.375rem; height: calc(100dvh - 1rem); min-height: 18rem; font-size: 0.8rem }
+  .toolbar label, .toolbar button { font-size: inherit }
+  .toolbar .squeeze { flex-direction: column; padding-inline: 0.3rem; white-space: normal }
+  .paper-buttons { flex-direction: column }
+  .paper-buttons button, .paper-buttons .swap { flex: none }
+
+  .stage { grid-area: 1 / 2 }
+  .advice { grid-area: 2 / 2; min-height: 3.5rem; font-size: 0.8rem; line-height: 1.25 }
+  main > header { grid-area: 3 / 2; gap: 0; height: 2.75rem }
+  h1 { font-size: 1rem }
+  hgroup p, header .wide-only { display: none }
+  .toasts { --toasts-inset: auto calc(50vw - 6.5rem) 0.25rem auto }
+
+  aside { display: flex; grid-area: 1 / 3 / 4; align-items: stretch; gap: 0.375rem }
+  .tricks, .show, .receipt { flex: none }
+  .board, .board.show { gap: 0.3rem; padding: 0.4rem 0.6rem; font-size: 0.8rem }
+  .board dt { font-size: 0.7rem }
+  .board dl > div { flex-wrap: wrap; column-gap: 0.3rem }
+  .board .dabs { grid-auto-columns: auto }
+  .board.start { flex-direction: column; align-items: stretch }
+  .start dl > div, .show footer dl > div { display: flex }
+  .tricks button { gap: 0.4rem; font-size: inherit }
+  .board.show { padding: 0.3rem }
+  .figures dd, .dabs dd { font-size: 1rem }
+  .queue { grid-auto-rows: 3.9rem; gap: 0.25rem; height: 12.2rem }
+  .queue .portrait { flex: 0 1 18%; min-width: 0 }
+  .request { padding-inline: 0.3rem; font-size: 0.75rem }
+  .show footer { flex-direction: column-reverse; align-items: stretch; gap: 0.2rem; padding: 0 }
+  .show footer dl { padding-inline: 0.3rem }
+  .leaving { order: 1; height: 2.5rem }
+  .leaving p { font-size: 0.7rem }
 }
