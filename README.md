@@ -21,8 +21,8 @@ pixels presses nothing.
 
 On a phone that's on its side, from 667 by 375 to 956 by 440, the stall is at least 340 pixels wide,
 with the controls on its left and the boards on its right. The hint, the controls, and a show's
-figures, customers and "End the show" need no scrolling, and a show moves none of the rest. As in any
-window, "Hold to squeeze" is only there on a touch screen.
+figures, customers and "End the show" need no scrolling, and a show moves none of the rest. As in
+any window, "Hold to squeeze" is only there on a touch screen.
 
 The nine letter keys follow one rule on every keyboard.
 
@@ -134,10 +134,13 @@ Where the ticket was silent:
   wall to blame. Tests keep those rates under one in six and one in sixty.
 - **A catch in paper** is 0.4 seconds of lying in it, clear of the ice, or 0.6 seconds at rest there,
   or any touch once it has stayed for 0.7, in any shape, still or rocking. A hop of under 0.3 seconds
-  doesn't end a stay, so the catch always comes within a second. Each landing wipes one dab from each
-  place that it touches, and before the catch so does a touch after more than 0.25 seconds away. Slime that the paper has soaked up doesn't make it slippery. A bounce is
-  part of the same catch, in Morag's paper or in yours while you hold it still. Tilting it isn't holding it still, so a tilt that sends the fish up for 0.3 seconds makes a flip. Handing the paper
-  over ends a catch.
+  doesn't end a stay, so the catch always comes within a second. Handing the paper over ends a catch.
+- **Each landing wipes one dab from each place that it touches.** Until the fish is caught, it's wiped
+  afresh whenever it has been away for over 0.25 seconds. Slime that the paper has soaked up doesn't
+  make it slippery.
+- **A bounce is part of the same catch,** in Morag's paper or in yours while you hold it still, even
+  if it comes down in a fresh sheet. Tilting the paper isn't holding it still, so a tilt that sends
+  the fish up for 0.3 seconds or more makes a flip like any other.
 - **A cradle finishes only with the fish on the mitts.** A hop of under 0.3 seconds counts toward its
   time if the fish comes back onto them. If the time is up in mid-hop, it finishes when the fish is
   back, and not at all if it never is.
@@ -154,7 +157,8 @@ Where the ticket was silent:
 - **Passes take turns.** One is a catch by Morag from you, and the next is your catch of her throw.
   Lifting the fish out of her paper isn't a pass, and nor is putting it back.
 - **A flip from your paper to Morag is a pass,** if you give her the paper in time. It doesn't earn
-  "Throw it to Morag", which takes a throw from the mitts.
+  "Throw it to Morag", which takes a throw from the mitts. Letting the fish slide from the mitts into
+  her paper counts as one.
 - **The ice takes no slime.** The drops that fly about are water.
 
 ## The rules, and how they're checked
@@ -190,6 +194,10 @@ and each stunt to the rules, and shows and saves their answers, is only tested.
   you grip. That she does return it, and in time, is only tested.
 - **A sheet never counts a catch while the fish is on the ice,** and never loses one. Whoever is
   handed the paper has to make a catch of their own.
+- **No fish stays in a sheet for a second without being caught,** however little of it touches. A stay
+  begins with any touch, and ends only on the ice, after 0.3 seconds away, or when the paper is handed
+  over. That the catch is then called, that a landing is just one, and that a brush is none, are only
+  tested.
 - **A fresh sheet has caught, wiped and soaked up nothing,** and hangs just as the old one did. The
   fish, the mitts, their slime and Morag are left as they were. That it then plays just as the first
   sheet did, and is drawn clean, is only tested.
@@ -229,14 +237,19 @@ one landing ends, and what counts as a catch, a drop, a pass or a trick. It also
 fish really does shoot, drape, slide and come back within reach. Sliding is tested on the ice, a palm
 and the paper with the fish facing either way.
 
-Whole games are played on drawn landings, squeezes and moves. They check that a fish at rest in the
-paper is one catch, that Morag's return and the escape from a full squeeze come in time, that passes
-take turns, and how seldom the fish springs. The games of drawn moves also check at every tick that
-it's in the stall, and that each place is within a quarter of its length. Page tests play it by
-mouse, keys and touch, and read back the figures, the slime on the fish, the arrows and the gauge.
-A page test's keyboard is always QWERTY, so test/layouts.py sends Chromium the keys of eight layouts.
-Other games change the sheet during a flip, a bounce, a rally, a cradle and a dangle, and at drawn
-moments.
+Whole games are played on drawn landings, squeezes and moves. They check that a fish that stays in
+the paper is one catch, that Morag's return and the escape from a full squeeze come in time, that
+passes take turns, and how seldom the fish springs. The games of drawn moves also check at every
+tick that it's in the stall, and that each place is within a quarter of its length. Page tests play
+it by mouse, keys and touch, and read back the figures, the slime on the fish, the arrows and the
+gauge. A page test's keyboard is always QWERTY, so test/layouts.py sends Chromium the keys of eight
+layouts. Other games change the sheet during a flip, a bounce, a rally, a cradle and a dangle, and
+at drawn moments.
+
+Drawn games also lower the paper soon after a landing, send the fish up by tilts, jerks and snaps,
+and make a cradle hop. Page tests tap each kind of button with another finger down, and put four
+fingers down and up in drawn orders. They measure 15 sideways windows, and every hint and request at
+667 by 375.
 
 Whole shows are compared with a plain model of the rules, and each stunt is played for a customer
 with the real fish. A show is never given the stall, only told about it. Page tests check that the

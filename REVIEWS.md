@@ -131,3 +131,9 @@ Places are in the stall's units. Each bug was seen on the built page, at 1280 by
   with the hands still. It slides off the mitts into her paper, and earns a pass, "Throw it to
   Morag" and a wet throw's £6, the top price. README.md says that the trick "takes a throw from the
   mitts". It doesn't work from every grip.
+
+## Since those reviews
+
+The first review's bugs 1 and 2 and the second's 1 and 2 have been fixed, and a sideways phone now
+fits. README.md has the owner's answers to the other questions. The first review's bug 3 and the
+second's 3, 4 and 5 weren't in that ticket, and are still open.
