@@ -21,8 +21,8 @@ pixels presses nothing.
 
 On a phone that's on its side, from 667 by 375 to 956 by 440, the stall is at least 340 pixels wide,
 with the controls on its left and the boards on its right. The hint, the controls, and a show's
-figures, customers and "End the show" need no scrolling, and a show moves none of the rest. As in
-any window, "Hold to squeeze" is only there on a touch screen.
+figures, customers and "End the show" need no scrolling, and starting a show doesn't move the stall.
+As in any window, "Hold to squeeze" is only there on a touch screen.
 
 The nine letter keys follow one rule on every keyboard.
 

@@ -41,6 +41,18 @@ test "a second finger takes the paper, gives it back and starts a show, and the 
   expect tab.is_visible("End the show")
 }
 
+test "the steering finger may move during a tap, whichever came down first" {
+  is_tap_first = each(false, true)
+  tab = open_on_touch_screen(844, 390)
+  if not is_tap_first { steer(tab) }
+  tab.finger_down("Take the paper", 12.0, 12.0, finger: 2)
+  if is_tap_first { steer(tab) }
+  tab.finger_move(stall, 470.0 * scale(tab), 280.0 * scale(tab))
+  tab.finger_up(finger: 2)
+  wait(1s)
+  expect tab.is_visible("Give the paper back") and is_painted(tab, 470.0, 280.0)
+}
+
 test "a lone tap, a click or Enter swaps the paper just once" {
   tab = open_on_touch_screen(390, 844)
   tab.tap("Take the paper")
