@@ -259,6 +259,14 @@ out on the built page, with Space and the mouse button held at closing.
 
 The rest of the picture was checked by eye. None of these rules relies on a check at run time.
 
+## Known limits
+
+- After a tap on "Hold to squeeze", Space doesn't squeeze until the stall is tapped.
+- The scenery isn't drawn again after the browser restarts its GPU process.
+- A key that's held while going Back is still held after Forward.
+- The left mouse button's press or release is missed while another button is down.
+- On a sideways phone that's smaller than the supported ones, a show can leave the stall tiny.
+
 ## The code
 
 The page is all in site/src.
