@@ -1,11 +1,12 @@
 // Whole games, in which the paper has to count its catches and Morag has to return the fish.
-import random { Rng }
-import ./physics/fish { Fish, posed }
+import random
+import ./helpers/player { Player }
+import ./helpers/setups { after_wiping, between, holding_out, landing, out_of_the_way }
+import ./physics/fish { Fish }
 import ./physics/hands { Wish }
 import ./physics/mate { her_side }
 import ./physics/space { at, tick }
-import ./player { Player, after_wiping, between }
-import ./stall { put_in, stall_with }
+import ./stall { stall_with }
 
 // Picks the fish up at `x`, and carries it up and forward until it squirts. After `seconds`, stands
 // clear until it's back, or has been away for ten seconds.
@@ -24,7 +25,7 @@ test "a fish that arches in Morag's paper is a catch and a pass, and comes back"
   var player = after_wiping(0)
   throw(edit player, 470, 25, 30, seconds: 2.5)
   expect player.stall.paper.catches == 2 and player.most_passes == 1
-  expect player.calls.filter(call => call is :caught(_, _)) == [:caught(:mitts, :morag)]
+  expect player.catches() == [:caught(:mitts, :morag)]
   expect player.calls.has(:sent_back) and player.longest_away < 10.0
 }
 
@@ -58,22 +59,6 @@ test "no throw of a wiped fish stays on her side, or counts twice" {
   }
 }
 
-// The hands settle at `wish`. Then a fish of any shape and dryness comes flying from above `x`, at
-// a paper that has made any number of catches.
-pub fn landing(edit rng: Rng, wish: Wish, x: F64) -> Player {
-  (dabs, catches) = (rng.below(7), [0, 1, 2, 3, 5, 10, 50, 1000][rng.below(8)])
-  var player = Player { wish, stall: stall_with(Fish(at(400.0, -3000.0)), dabs, catches: catches) }
-  player.wait(1.0)
-  center = at(x + between(edit rng, -200.0, 200.0), between(edit rng, 0.0, 300.0))
-  var fish = posed(center, between(edit rng, 0.0, 6.3), between(edit rng, -0.2, 0.2))
-  velocity = at(between(edit rng, -200.0, 1000.0), between(edit rng, -800.0, 800.0))
-  fish.launch(velocity * rng.float())
-  put_in(edit player.stall, fish)
-  player
-}
-
-pub const out_of_the_way = Wish { target: at(300.0, 130.0) }
-
 fn expect_one_catch_unless_dropped(seed: u32) {
   var rng = random.new(seed)
   own_paper = Wish { target: at(500.0, 450.0), has_paper: true }
@@ -87,7 +72,7 @@ fn expect_one_catch_unless_dropped(seed: u32) {
 
     if not player.stall.is_on_ice {
       expect player.stall.paper.catches == before + 1
-      expect player.calls.count(call => call is :caught(_, _)) == 1
+      expect player.catches().size == 1
 
       // Nobody threw it, so it's no pass.
       expect player.most_passes == 0
@@ -158,14 +143,6 @@ fn expect_it_stays_on_her_side(edit player: Player) {
     player.wait(1.0)
     expect player.stall.fish.center().x > her_side and not player.calls.has(:sent_back)
   }
-}
-
-// The hands settle at `wish`, and then a fish that faces Morag is let down onto them.
-pub fn holding_out(wish: Wish, x: F64, dabs: Int = 0) -> Player {
-  var player = Player { wish, stall: stall_with(Fish(at(400.0, -3000.0)), dabs, catches: 10) }
-  player.wait(1.0)
-  put_in(edit player.stall, posed(at(x, wish.target.y - 20.0), 0.0, 0.0))
-  player
 }
 
 test "she leaves a fish that's held out over her side in the mitts, on the palms or in the paper" {

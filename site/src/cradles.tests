@@ -1,9 +1,9 @@
 // Whole games, in which a cradle may only finish with the fish on the mitts.
 import random
+import ./helpers/player { Player }
+import ./helpers/setups { between, show_of }
 import ./physics/space { tick }
-import ./player { Player }
-import ./show { Sight, show_of }
-import ./stunts { tips }
+import ./show { Sight }
 import ./stall
 import ./umpire
 
@@ -20,9 +20,9 @@ fn cradling() -> Player {
 test "a cradle that's left alone is paid just under two seconds after the lift" {
   var player = cradling()
   player.wait(1.8)
-  expect tips(player) == [] and player.calls == []
+  expect player.tips() == [] and player.calls == []
   player.wait(0.2)
-  expect tips(player) == [(:wet_cradle, 4)] and player.calls == [:cradled]
+  expect player.tips() == [(:wet_cradle, 4)] and player.calls == [:cradled]
 }
 
 test "one that's dropped just before that earns no tip and no trick" {
@@ -30,7 +30,7 @@ test "one that's dropped just before that earns no tip and no trick" {
   player.wait(each(1.6, 1.7, 1.8))
   player.wish.has_paper = true
   player.point(110.0, 130.0, 3.0)
-  expect tips(player) == [] and player.calls == [:dropped]
+  expect player.tips() == [] and player.calls == [:dropped]
 }
 
 // The stall with the fish on the mitts, and then with it just off them.

@@ -1,43 +1,23 @@
 // Whole games, in which the paper has to tell a catch from a brush or a bounce, and do so in time.
 import random
-import ./catches { holding_out, landing, out_of_the_way }
+import ./helpers/player { Player }
+import ./helpers/setups { between, holding_in_paper, holding_out, landing, out_of_the_way, show_of }
 import ./physics/fish { posed }
 import ./physics/hands { Wish }
 import ./physics/space { at, tick }
-import ./player { Player, between }
-import ./show { show_of }
 import ./stall { put_in }
-import ./stunts { tips, wait_until }
 import ./umpire { Call }
-
-// Scoops the fish up in the paper at `x`, and holds it still at `y`.
-fn holding_at(x: F64, y: F64) -> Player {
-  var player = Player {}
-  player.wait(1.0)
-  player.wish.has_paper = true
-  player.point(x, 400.0, 1.0)
-  player.point(x, 620.0, 1.0)
-  player.sweep(0.0, (y - 620.0) / 20.0, 20)
-  player.wait(3.0)
-  player
-}
-
-fn snap(edit player: Player) {
-  player.squeeze()
-  player.wait(0.4)
-  player.wish.squeezing = []
-}
 
 // The third flip of a show is in the air.
 fn third_flip() -> Player {
-  var player = holding_at(480.0, 360.0)
+  var player = holding_in_paper(480.0, 360.0)
   player.show = show_of([:wet_flip])
   for _ in 0..2 {
-    snap(edit player)
+    player.snap(0.4)
     player.wait(5.6)
   }
 
-  snap(edit player)
+  player.snap(0.4)
   expect player.stall.paper.catches == 3 and player.show?.run == 1
   player
 }
@@ -53,7 +33,7 @@ test "a third flip in a row is caught, and putting it down doesn't end the run" 
 
 test "with the hands left still, it's caught within a second, and just once" {
   var player = third_flip()
-  wait_until(edit player, it => it.stall.paper.is_touching)
+  player.wait_until(it => it.stall.paper.is_touching)
   player.wait(1.0)
   expect player.stall.paper.catches == 4
   player.wait(10.0)
@@ -67,7 +47,7 @@ test "a fish that lands curled up is caught as it rocks, and may be put down soo
   put_in(edit player.stall, posed(at(400.0, -3000.0), 0.0, 0.0))
   player.wait(1.0)
   put_in(edit player.stall, posed(at(440.0, 300.0), 0.0, 0.25))
-  wait_until(edit player, it => it.stall.paper.is_touching)
+  player.wait_until(it => it.stall.paper.is_touching)
   player.wait(0.4)
   if is_lowered { player.move(500.0, 620.0, 0.6) } else { player.wait(0.6) }
   expect player.stall.is_on_ice == is_lowered and not player.calls.has(:dropped)
@@ -119,9 +99,9 @@ test "however it lands in either paper, a stay is a catch in a second, and a bru
 }
 
 test "every plain flip that stays is a catch within a second" {
-  var player = holding_at(each(480.0, 520.0, 560.0), each(360.0, 440.0)), stay = Stay {}
+  var player = holding_in_paper(each(480.0, 520.0, 560.0), each(360.0, 440.0)), stay = Stay {}
   for _ in 0..4 {
-    snap(edit player)
+    player.snap(0.4)
     stay = Stay {}
     for _ in 0..4 * 480 { stay.watch(edit player) }
   }
@@ -159,32 +139,32 @@ fn tilt_through(edit player: Player, tilts: [Int], seconds: F64) {
 }
 
 test "a flip that's made by tilting counts, whether or not the pointer has moved" {
-  var player = holding_at(540.0, 440.0)
+  var player = holding_in_paper(540.0, 440.0)
   player.show = show_of([:wet_flip])
   player.point(each(540.0, 542.0), 440.0, 0.5)
   expect (player.stall.paper.catches, player.stall.slime.on_fish()) == (1, 64)
   tilt_through(edit player, [30, -30, 0], 0.4)
   player.wait(4.0)
-  expect player.calls == [:caught(:own_paper, :own_paper)] and tips(player) == [(:wet_flip, 4)]
+  expect player.calls == [:caught(:own_paper, :own_paper)] and player.tips() == [(:wet_flip, 4)]
   expect player.stall.paper.catches == 2 and player.stall.slime.on_fish() <= 56
 }
 
 test "so does one that follows a catch in still paper, though a hop of under 0.3 seconds doesn't" {
   (tilt, flips) = each((40, 1), (30, 0))
-  var player = holding_at(520.0, 440.0)
-  snap(edit player)
+  var player = holding_in_paper(520.0, 440.0)
+  player.snap(0.4)
   player.wait(5.0)
   (player.calls, player.show) = ([], show_of([:wet_flip]))
   before = player.stall.slime.on_fish()
   tilt_through(edit player, [tilt, -tilt, 0], 0.4)
   player.wait(4.0)
   expect player.calls == List.filled(flips, Call.caught(:own_paper, :own_paper))
-  expect tips(player).size == flips and player.stall.paper.catches == 2 + flips
+  expect player.tips().size == flips and player.stall.paper.catches == 2 + flips
   expect (player.stall.slime.on_fish() <= before - 8) == (flips == 1)
 }
 
 test "tilting so slowly that the fish stays in the paper makes no catch" {
-  var player = holding_at(540.0, 440.0)
+  var player = holding_in_paper(540.0, 440.0)
   tilt_through(edit player, List.filled_by(21, step => 10 - (step - 10).abs()), 0.1)
   player.wait(3.0)
   expect player.calls == [] and player.stall.paper.catches == 1

@@ -1,17 +1,15 @@
 // Whole games, in which the sheet is changed.
 import random
-import ./catches { landing, out_of_the_way }
+import ./helpers/player { Player }
+import ./helpers/setups { after_wiping, between, landing, out_of_the_way, show_of }
 import ./physics/hands { Wish }
 import ./physics/space { at, tick }
-import ./player { Player, after_wiping }
-import ./show { show_of }
 import ./stall { Stall, coat, stall_with }
-import ./stunts { tips, wait_until }
 
 fn is_fresh(stall: Stall) -> Bool { stall.paper.catches == 0 and stall.slime.paper == 0 }
 
 fn change_when_allowed(edit player: Player) {
-  wait_until(edit player, it => it.stall.can_change_sheet())
+  player.wait_until(it => it.stall.can_change_sheet())
   player.stall.change_sheet()
   expect is_fresh(player.stall)
 }
@@ -92,7 +90,7 @@ test "a flip that comes down in a fresh sheet is its first catch, and earns a ti
   change_when_allowed(edit player)
   expect player.stall.lie() == :in_air
   player.wait(2.0)
-  expect player.calls == [:caught(:own_paper, :own_paper)] and tips(player) == [(:wet_flip, 4)]
+  expect player.calls == [:caught(:own_paper, :own_paper)] and player.tips() == [(:wet_flip, 4)]
   expect player.stall.paper.catches == 1 and player.stall.slime.paper == 16
 }
 
@@ -100,17 +98,17 @@ test "a rally goes on through a new sheet for each of Morag's catches" {
   var player = Player {}
   player.grab(500.0)
   player.move(650.0, 270.0, 0.5)
-  wait_until(edit player, it => it.umpire.passes == 1)
+  player.wait_until(it => it.umpire.passes == 1)
   player.wish.strength = 45
   for passes in [2, 4] {
     player.squeeze()
     player.move(500.0, 450.0, 0.3)
-    wait_until(edit player, it => it.calls.last() == :sent_back)
+    player.wait_until(it => it.calls.last() == :sent_back)
     change_when_allowed(edit player)
-    wait_until(edit player, it => it.umpire.passes == passes)
+    player.wait_until(it => it.umpire.passes == passes)
     player.wait(0.5)
     player.swing()
-    wait_until(edit player, it => it.umpire.passes == passes + 1)
+    player.wait_until(it => it.umpire.passes == passes + 1)
     expect player.stall.paper.catches == 1
   }
 
@@ -121,12 +119,12 @@ test "a rally goes on through a new sheet for each of Morag's catches" {
 test "a bounce that comes down in a fresh sheet is wiped, but isn't another catch or a drop" {
   var rng = random.new(each(128, 726, 958))
   var player = landing(edit rng, out_of_the_way, 1020.0)
-  wait_until(edit player, it => it.stall.paper.has_caught())
+  player.wait_until(it => it.stall.paper.has_caught())
   coat(edit player.stall, 96)
   change_when_allowed(edit player)
   expect player.stall.mate.task == :holding and player.stall.lie() == :in_air
   player.calls = []
-  wait_until(edit player, it => not it.calls.is_empty())
+  player.wait_until(it => not it.calls.is_empty())
   expect player.calls == [:sent_back] and player.stall.paper.catches == 0
   expect player.stall.slime.paper > 0
 }
@@ -134,13 +132,13 @@ test "a bounce that comes down in a fresh sheet is wiped, but isn't another catc
 test "a cradle that's been watched for two seconds is served a second after a change" {
   var player = Player { show: show_of([:wet_cradle, :wet_cradle]) }
   player.scoop()
-  wait_until(edit player, it => it.show?.now == 7 * 480)
+  player.wait_until(it => it.show?.now == 7 * 480)
   expect player.show?.run == 1 and is_fresh(player.stall)
   change_when_allowed(edit player)
   for _ in 1..480 { player.wait(tick) }
-  expect tips(player) == [(:wet_cradle, 4)]
+  expect player.tips() == [(:wet_cradle, 4)]
   player.wait(tick)
-  expect tips(player) == [(:wet_cradle, 4), (:wet_cradle, 5)]
+  expect player.tips() == [(:wet_cradle, 4), (:wet_cradle, 5)]
 }
 
 test "a dangle goes on through any number of changes" {
@@ -154,11 +152,11 @@ test "a dangle goes on through any number of changes" {
   player.wish.squeezing = [:right]
   player.wait(0.5)
   player.move(300.0, 200.0, 2.0)
-  expect player.umpire.timing() == :dangled and tips(player) == []
+  expect player.umpire.timing() == :dangled and player.tips() == []
   var unchanged = copy player
   keep_changing(edit player, 2.0)
   unchanged.wait(2.0)
-  expect player.show == unchanged.show and tips(player) == [(:dry_dangle, 5)]
+  expect player.show == unchanged.show and player.tips() == [(:dry_dangle, 5)]
   expect is_fresh(player.stall) and player.stall.fish == unchanged.stall.fish
 }
 

@@ -1,8 +1,6 @@
 import random
+import ./helpers/setups { show_of }
 import ./requests { deal, met_by }
-
-// A show whose first customers ask for these, and the rest for a dry dangle.
-pub fn show_of(first: List<Request>) -> Show { Show(first + List.filled(36, Request.dry_dangle)) }
 
 fn Show.watch_for(edit self, ticks: Int, sight: Sight = Sight {}) {
   for _ in 0..ticks { @tick(sight) }

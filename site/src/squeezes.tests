@@ -1,10 +1,11 @@
 // Whole games, in which a squeeze at full strength has to lose the fish.
 import random
+import ./helpers/player { Player }
+import ./helpers/setups { after_wiping, between }
 import ./physics/fish { Fish, posed, radius_at }
 import ./physics/hands { Wish }
 import ./physics/pinch
 import ./physics/space { at, tick }
-import ./player { Player, after_wiping, between }
 import ./rules/slime { Side }
 import ./stall { Stall, stall_with }
 

@@ -1,6 +1,7 @@
 import random
+import ./helpers/player { Player }
+import ./helpers/setups { between, holding_in_paper }
 import ./physics/space { ice_level, tick }
-import ./player { between }
 
 fn play(edit stall: Stall, wish: Wish, seconds: F64) {
   for _ in 0..(seconds / tick).to_int_clamped() { stall.tick(wish) }
@@ -32,16 +33,12 @@ pub fn put_in(edit stall: Stall, fish: Fish) { stall.fish = fish }
 
 fn hands_at(x: F64, y: F64) -> Wish { Wish { target: at(x, y) } }
 
-// Scoops the fish up by its middle, and holds it in the air.
+// The fish has been scooped up by its middle, and is held in the air.
 fn cradled() -> Stall {
-  var stall = Stall()
-  play(edit stall, hands_at(540.0, 620.0), 1.0)
-  for step in 0..=20 {
-    play(edit stall, hands_at(540.0, 620.0 - F64(step) * 10.0), 0.04)
-  }
-
-  play(edit stall, hands_at(540.0, 420.0), 1.5)
-  stall
+  var player = Player {}
+  player.scoop_by_pointer(540.0, 420.0)
+  player.wait(1.5)
+  player.stall
 }
 
 test "hands that come down from above pass the fish without moving it" {
@@ -220,21 +217,8 @@ test "a wiped fish gets its slime back just where the water falls, and only whil
 
 fn paper_at(x: F64, y: F64) -> Wish { Wish { target: at(x, y), has_paper: true } }
 
-// Takes the paper from Morag, and scoops the fish up in it.
-fn in_own_paper() -> Stall {
-  var stall = Stall()
-  play(edit stall, paper_at(530.0, 400.0), 1.0)
-  play(edit stall, paper_at(530.0, 620.0), 1.0)
-  for step in 0..=20 {
-    play(edit stall, paper_at(530.0, 620.0 - F64(step) * 10.0), 0.04)
-  }
-
-  play(edit stall, paper_at(530.0, 420.0), 1.0)
-  stall
-}
-
 test "the player can scoop the fish up in the paper, flip it and catch it again" {
-  var stall = in_own_paper()
+  var stall = holding_in_paper(530.0, 420.0, seconds: 1.0).stall
 
   // The paper has wiped all 16 places twice: on its way down past the fish, and coming up.
   expect (stall.paper.catches, stall.slime.paper, stall.mate.task) == (1, 32, :watching)

@@ -1,28 +1,10 @@
 // Whole games, in which a show has to pay for what's really done with the fish.
-import ./catches { holding_out }
+import ./helpers/player { Player }
+import ./helpers/setups { holding_out, show_of }
 import ./physics/hands { Wish }
 import ./physics/space { at, tick }
-import ./player { Player }
 import ./requests { Request }
-import ./show { Show, show_of }
 import ./stall { Stall, coat, stall_with }
-import ./umpire { Call }
-
-fn show_in(player: Player) -> Show { player.show else panic("there's no show") }
-
-// What each customer who has been served asked for and tipped.
-pub fn tips(player: Player) -> List<(Request, Size)> {
-  show_in(player).served().map(customer => (customer.request, customer.tip()))
-}
-
-pub fn wait_until(edit player: Player, condition: fn(Player) -> Bool) {
-  for _ in 0..10 * 480 {
-    if condition(player) { return }
-    player.wait(tick)
-  }
-
-  panic("that never happened")
-}
 
 // Keeps the fish at this many dabs until it leaves the player, so that it takes off with them.
 fn send_off(edit player: Player, dabs: Int) {
@@ -36,8 +18,6 @@ fn send_off(edit player: Player, dabs: Int) {
 
   panic("it never took off")
 }
-
-fn catches(player: Player) -> List<Call> { player.calls.filter(call => call is :caught(_, _)) }
 
 test "a flip goes by the slime that it took off with, though the landing wipes it" {
   (dabs, served) = each<(Int, List<(Request, Size)>)>(
@@ -53,9 +33,9 @@ test "a flip goes by the slime that it took off with, though the landing wipes i
   send_off(edit player, dabs)
   player.wish.squeezing = []
   player.wait(2.0)
-  expect catches(player) == [:caught(:own_paper, :own_paper)]
+  expect player.catches() == [:caught(:own_paper, :own_paper)]
   expect player.umpire.dabs_at_take_off == dabs and player.stall.slime.on_fish() <= dabs - 7
-  expect tips(player) == served
+  expect player.tips() == served
 }
 
 test "a flip that bounces on taut paper, and is wiped by that, goes by its first take-off" {
@@ -65,13 +45,13 @@ test "a flip that bounces on taut paper, and is wiped by that, goes by its first
   player.squeeze()
   send_off(edit player, 48)
   player.wish.squeezing = []
-  wait_until(edit player, it => it.stall.slime.on_fish() < 42)
+  player.wait_until(it => it.stall.slime.on_fish() < 42)
   player.squeeze()
   player.wait(0.5)
-  expect player.stall.lie() == :in_air and catches(player) == []
+  expect player.stall.lie() == :in_air and player.catches() == []
   player.wish.squeezing = []
   player.wait(3.0)
-  expect catches(player) == [:caught(:own_paper, :own_paper)] and tips(player) == [(:wet_flip, 4)]
+  expect player.catches() == [:caught(:own_paper, :own_paper)] and player.tips() == [(:wet_flip, 4)]
 }
 
 test "a toss counts if it's caught in the show, even if it took off before" {
@@ -84,7 +64,7 @@ test "a toss counts if it's caught in the show, even if it took off before" {
   player.show = show_of([:wet_toss])
   player.move(540.0, 430.0, 0.2)
   player.wait(1.2)
-  expect tips(player) == [(:wet_toss, 5)]
+  expect player.tips() == [(:wet_toss, 5)]
 }
 
 test "a throw goes by the slime that left the mitts, and her return by what left her paper" {
@@ -97,7 +77,7 @@ test "a throw goes by the slime that left the mitts, and her return by what left
   player.grab(500.0)
   player.move(650.0, 270.0, 0.5)
   send_off(edit player, thrown)
-  wait_until(edit player, it => it.umpire.passes == 1)
+  player.wait_until(it => it.umpire.passes == 1)
   expect player.umpire.dabs_at_take_off == thrown and player.stall.slime.on_fish() <= thrown - 8
   player.wish.strength = 50
   player.move(550.0, 400.0, 0.3)
@@ -108,8 +88,8 @@ test "a throw goes by the slime that left the mitts, and her return by what left
     player.wait(tick)
   }
 
-  wait_until(edit player, it => it.umpire.passes == 2)
-  expect player.umpire.dabs_at_take_off == returned and tips(player) == served
+  player.wait_until(it => it.umpire.passes == 2)
+  expect player.umpire.dabs_at_take_off == returned and player.tips() == served
 }
 
 test "a flip from the player's paper to Morag serves no throw, and no flip" {
@@ -124,7 +104,7 @@ test "a flip from the player's paper to Morag serves no throw, and no flip" {
   player.wish = Wish { target: at(500.0, 300.0) }
   player.wait(3.0)
   expect player.calls.has(:caught(:own_paper, :morag)) and player.umpire.dabs_at_take_off >= 48
-  expect tips(player) == []
+  expect player.tips() == []
 }
 
 test "a drop ends the run, but lowering the fish onto the ice doesn't" {
@@ -132,7 +112,7 @@ test "a drop ends the run, but lowering the fish onto the ice doesn't" {
   var player = Player { show: show_of([:wet_cradle]) }
   player.scoop()
   player.wait(4.0)
-  expect show_in(player).run == 1
+  expect player.the_show().run == 1
   if is_dropped {
     player.move(540.0, 350.0, 0.12)
     player.wait(0.2)
@@ -143,7 +123,8 @@ test "a drop ends the run, but lowering the fish onto the ice doesn't" {
 
   player.wait(1.2)
   expect player.stall.is_on_ice and player.calls.has(:dropped) == is_dropped
-  expect show_in(player).run == (if is_dropped { 0 } else { 1 }) and show_in(player).takings() == 4
+  expect player.the_show().run == (if is_dropped { 0 } else { 1 })
+    and player.the_show().takings() == 4
 }
 
 test "a fish that has long been cradled serves a new customer three seconds after they come" {
@@ -152,7 +133,7 @@ test "a fish that has long been cradled serves a new customer three seconds afte
   player.wait(5.0)
   player.show = show_of([:dry_toss, :wet_cradle])
   player.wait(9.0)
-  [customer] = show_in(player).served() else panic("just one should be served")
+  [customer] = player.the_show().served() else panic("just one should be served")
   expect (customer.came, customer.left, customer.tip()) == (5 * 480, 8 * 480, 4)
 }
 
@@ -161,14 +142,14 @@ test "a dry fish that's cradled under the sprayer serves three seconds after it 
   player.scoop()
   player.move(220.0, 440.0, 2.0)
   var time_wet = 0
-  while tips(player) == [] {
+  while player.tips() == [] {
     expect player.umpire.timing() == :cradled and player.stall.seconds() < 20.0
     player.wish.target.x = max(player.wish.target.x - 0.05, 165.0)
     player.wait(tick)
     time_wet = if player.stall.slime.on_fish() >= 48 { time_wet + 1 } else { 0 }
   }
 
-  expect time_wet == 3 * 480 and tips(player) == [(:wet_cradle, 4)]
+  expect time_wet == 3 * 480 and player.tips() == [(:wet_cradle, 4)]
 }
 
 test "a dangle serves one customer, and then the next after two more seconds" {
@@ -182,11 +163,11 @@ test "a dangle serves one customer, and then the next after two more seconds" {
   player.wish.squeezing = [:right]
   player.wait(0.5)
   player.move(300.0, 200.0, 2.0)
-  wait_until(edit player, it => it.calls.has(:dangled))
+  player.wait_until(it => it.calls.has(:dangled))
   player.wait(0.01)
-  expect tips(player) == [(:dry_dangle, 5)]
+  expect player.tips() == [(:dry_dangle, 5)]
   player.wait(1.95)
-  expect tips(player).size == 1
+  expect player.tips().size == 1
   player.wait(0.1)
-  expect tips(player) == [(:dry_dangle, 5), (:dry_dangle, 6)]
+  expect player.tips() == [(:dry_dangle, 5), (:dry_dangle, 6)]
 }

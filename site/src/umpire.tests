@@ -1,9 +1,9 @@
 import random
-import ./catches { holding_out }
+import ./helpers/player { Player }
+import ./helpers/setups { between, holding_out }
 import ./physics/fish { Fish }
 import ./physics/hands { Wish }
 import ./physics/space { at }
-import ./player { Player, between }
 import ./rules/slime { Side }
 import ./stall { stall_with }
 import ./tricks { completed_by }
@@ -49,11 +49,11 @@ test "passes add up until the fish touches the ice" {
   var player = Player {}
   player.grab(500.0)
   player.move(650.0, 270.0, 0.5)
-  player.wait_for_passes(1)
+  player.wait_until(it => it.umpire.passes == 1, within: 6.0)
   expect player.calls.has(:caught(:mitts, :morag)) and player.umpire.passes == 1
   player.wish.strength = 50
   player.move(550.0, 400.0, 0.3)
-  player.wait_for_passes(2)
+  player.wait_until(it => it.umpire.passes == 2, within: 6.0)
   expect player.calls.has(:caught(:her_throw, :mitts)) and player.umpire.passes == 2
   player.move(550.0, 616.0, 0.6)
   expect player.umpire.passes == 0
@@ -149,28 +149,19 @@ test "a rinse is called for water on a wiped fish, but not for water that change
   expect player.stall.is_tap_running and player.calls.has(:rinsed) == (dabs == 5)
 }
 
-fn Player.wait_for_passes(edit self, passes: Int) {
-  for _ in 0..60 {
-    if @umpire.passes == passes { return }
-    @wait(0.1)
-  }
-
-  expect @umpire.passes == passes
-}
-
 test "a gentle catch and a smooth swing can keep up five passes" {
   var player = Player {}
   player.grab(500.0)
   player.move(650.0, 270.0, 0.5)
-  player.wait_for_passes(1)
+  player.wait_until(it => it.umpire.passes == 1, within: 6.0)
   player.wish.strength = 45
   for passes in [2, 4] {
     player.squeeze()
     player.move(500.0, 450.0, 0.3)
-    player.wait_for_passes(passes)
+    player.wait_until(it => it.umpire.passes == passes, within: 6.0)
     player.wait(0.5)
     player.swing()
-    player.wait_for_passes(passes + 1)
+    player.wait_until(it => it.umpire.passes == passes + 1, within: 6.0)
   }
 
   expect player.umpire.passes == 5 and not player.calls.has(:dropped)

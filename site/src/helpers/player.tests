@@ -1,10 +1,11 @@
-import random { Rng }
-import ./physics/hands { Wish }
-import ./physics/mate { her_side }
-import ./physics/space { at, mix, tick }
-import ./show { Show, Sight }
-import ./stall { Stall }
-import ./umpire { Call, Umpire }
+// Plays the game without a page.
+import ../physics/hands { Wish }
+import ../physics/mate { her_side }
+import ../physics/space { at, tick }
+import ../requests { Request }
+import ../show { Show, Sight }
+import ../stall { Stall }
+import ../umpire { Call, Umpire }
 
 // A player who moves smoothly, and the calls that the umpire has made about them.
 pub data Player {
@@ -42,6 +43,16 @@ pub fn Player.has_the_fish(self) -> Bool {
 }
 
 pub fn Player.wait(edit self, seconds: F64) { @move(@wish.target.x, @wish.target.y, seconds) }
+
+pub fn Player.wait_until(edit self, condition: fn(Player) -> Bool, within: F64 = 10.0) {
+  for _ in 0..(within / tick).to_int_clamped() {
+    if condition(self) { return }
+    @wait(tick)
+  }
+
+  panic("that never happened")
+}
+
 pub fn Player.squeeze(edit self) { @wish.squeezing = [:left, :right] }
 
 pub fn Player.grab(edit self, x: F64) {
@@ -51,16 +62,39 @@ pub fn Player.grab(edit self, x: F64) {
   @wait(0.1)
 }
 
+// The pointer jumps to a point and stays there, as it does in a page test.
+pub fn Player.point(edit self, x: F64, y: F64, seconds: F64) {
+  @wish.target = at(x, y)
+  @wait(seconds)
+}
+
+pub fn Player.sweep(edit self, across: F64, down: F64, steps: Int) {
+  for _ in 0..steps { @point(@wish.target.x + across, @wish.target.y + down, 0.05) }
+}
+
+// Dips the hands under the fish where it starts, and lifts it evenly.
 pub fn Player.scoop(edit self) {
   @move(540.0, 620.0, 1.0)
   @wait(0.5)
   @move(540.0, 440.0, 0.8)
 }
 
-pub fn Player.flip(edit self) {
+// Does so as a page test does, with a pointer that jumps 20 times a second. That leaves the fish
+// lying differently, and some old bugs only show after just these jumps.
+pub fn Player.scoop_by_pointer(edit self, x: F64, y: F64) {
+  @point(x, 620.0, 1.0)
+  @sweep(0.0, (y - 620.0) / 20.0, 20)
+}
+
+// Holds the paper taut for this long, and lets go.
+pub fn Player.snap(edit self, seconds: F64) {
   @squeeze()
-  @wait(0.2)
+  @wait(seconds)
   @wish.squeezing = []
+}
+
+pub fn Player.flip(edit self) {
+  @snap(0.2)
   @wait(2.0)
 }
 
@@ -75,39 +109,11 @@ pub fn Player.swing(edit self) {
   }
 }
 
-// The pointer jumps to a point and stays there, as it does in a page test.
-pub fn Player.point(edit self, x: F64, y: F64, seconds: F64) {
-  @wish.target = at(x, y)
-  @wait(seconds)
+pub fn Player.catches(self) -> List<Call> { @calls.filter(call => call is :caught(_, _)) }
+
+pub fn Player.the_show(self) -> Show { @show else panic("there's no show") }
+
+// What each customer who has been served asked for and tipped.
+pub fn Player.tips(self) -> List<(Request, Size)> {
+  @the_show().served().map(customer => (customer.request, customer.tip()))
 }
-
-pub fn Player.sweep(edit self, across: F64, down: F64, steps: Int) {
-  for _ in 0..steps { @point(@wish.target.x + across, @wish.target.y + down, 0.05) }
-}
-
-// Scoops the fish up in the paper, flips it, puts it down and gives the paper back.
-pub fn after_wiping(flips: Int) -> Player {
-  var player = Player {}
-  player.wait(1.0)
-  player.wish.has_paper = true
-  player.point(530.0, 400.0, 1.0)
-  player.point(530.0, 620.0, 1.0)
-  player.sweep(0.0, -10.0, 20)
-  player.wait(1.0)
-  for _ in 0..flips {
-    player.squeeze()
-    player.wait(0.4)
-    player.wish.squeezing = []
-    player.wait(2.0)
-  }
-
-  player.sweep(0.0, 10.0, 20)
-  player.wait(1.0)
-  player.wish.has_paper = false
-  player.wait(2.0)
-  expect player.stall.paper.catches == flips + 1
-  player.calls = []
-  player
-}
-
-pub fn between(edit rng: Rng, low: F64, high: F64) -> F64 { mix(low, high, rng.float()) }
