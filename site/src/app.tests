@@ -1,53 +1,12 @@
 import json
-import test_tabs { BrowserTab, TestColor, becomes_true, css, open_blank_tab, open_tab, wait }
+import test_tabs { BrowserTab, TestColor, becomes_true, css, wait }
+import ./helpers/page {
+  color_at, dabs, done, grab, hold, is_left_fist, is_painted, is_right_fist, open_stall,
+  open_window, paper_grip, point, scale, scoop, stall, sweep, take_paper, wipe,
+}
 import ./tricks { Progress, Trick }
 
 with test_tabs
-
-pub const stall = css("#stall")
-
-// The fish starts with its nose at 680, its thickest part at 580 and the end of its spine at 360.
-pub fn open_stall() -> BrowserTab {
-  tab = open_tab("/")
-  tab.resize(1280, 720)
-  tab.set_frame_rate(20)
-  wait(1s)
-  tab
-}
-
-pub fn scale(tab: BrowserTab) -> F64 { tab.bounding_box(stall).width / 1400.0 }
-
-pub fn point(tab: BrowserTab, x: F64, y: F64) {
-  tab.point_at(stall, x * scale(tab), y * scale(tab))
-}
-
-pub fn color_at(tab: BrowserTab, x: F64, y: F64) -> TestColor {
-  tab.color_at(stall, x * scale(tab), y * scale(tab))
-}
-
-pub fn is_painted(tab: BrowserTab, x: F64, y: F64) -> Bool { color_at(tab, x, y).a == 255 }
-
-pub fn grab(tab: BrowserTab, x: F64) {
-  point(tab, x, 590.0)
-  wait(1s)
-  tab.pointer_down()
-  wait(100ms)
-}
-
-pub fn sweep(tab: BrowserTab, from: (F64, F64), by: (F64, F64), steps: Int) {
-  for step in 1..=steps {
-    point(tab, from.0 + by.0 * F64(step), from.1 + by.1 * F64(step))
-    wait(50ms)
-  }
-}
-
-pub fn done(tab: BrowserTab) -> List<Text> {
-  tab.texts(css(".done")).map(text => text.replace("(done)", "").trim())
-}
-
-pub fn dabs(tab: BrowserTab) -> List<Int> {
-  tab.texts(css(".dabs dd")).map(text => text.to_int() else panic("a count isn't a number"))
-}
 
 test "at first a fresh salmon lies on the ice, and the page says what to try" {
   tab = open_stall()
@@ -80,14 +39,14 @@ test "a squeeze on the nose shoots it back" {
 test "a throw to Morag is a pass, and makes the paper grip better" {
   set_time_limit(120s)
   tab = open_stall()
-  expect tab.texts(css("#paper-grip")) == ["+0% (0 catches)"]
+  expect paper_grip(tab) == "+0% (0 catches)"
   grab(tab, 500.0)
   sweep(tab, (500.0, 590.0), (15.0, -32.0), 10)
   expect becomes_true(4s, () => done(tab).has("Throw it to Morag"))
   expect tab.texts(css("#passes")) == ["1 (best 1)"] and dabs(tab)[2] >= 8
 
   // One catch takes the traction from 28 to 34.
-  expect tab.texts(css("#paper-grip")) == ["+21% (1 catch)"]
+  expect paper_grip(tab) == "+21% (1 catch)"
   tab.pointer_up()
   point(tab, 770.0, 610.0)
   expect becomes_true(6s, () => tab.texts(css("#passes")) == ["0 (best 1)"])
@@ -111,22 +70,10 @@ test "choosing a trick shows its hint until it's done" {
   tab = open_stall()
   tab.click("Cradle it")
   expect tab.has_text(css(".advice"), "Cradle it. Don't squeeze.")
-  point(tab, 540.0, 620.0)
-  wait(1s)
-  sweep(tab, (540.0, 620.0), (0.0, -10.0), 18)
+  scoop(tab, 540.0, 440.0, steps: 18)
   wait(3s)
   expect done(tab) == ["Cradle it"] and tab.has_text(css(".advice"), "Squirt it forward.")
 }
-
-pub fn hold(tab: BrowserTab, key: Str, time: Duration) {
-  tab.key_down(key)
-  wait(time)
-  tab.key_up(key)
-}
-
-// Empty hands at (470, 400) are drawn here only while the left one is a fist.
-pub fn is_left_fist(tab: BrowserTab) -> Bool { is_painted(tab, 410.0, 395.0) }
-fn is_right_fist(tab: BrowserTab) -> Bool { is_painted(tab, 530.0, 395.0) }
 
 test "it can be played with the keyboard alone" {
   tab = open_stall()
@@ -257,38 +204,15 @@ test "the paper can be taken, flipped and given back" {
   tab = open_stall()
   tab.click("Take the paper")
   expect tab.is_disabled("Strength") and tab.is_focused(stall)
-  point(tab, 540.0, 620.0)
-  wait(1500ms)
-  sweep(tab, (540.0, 620.0), (0.0, -10.0), 18)
+  scoop(tab, 540.0, 440.0, steps: 18, pause: 1500ms)
   wait(1s)
   hold(tab, "space", 200ms)
   wait(2s)
-  expect done(tab) == ["Flip it in paper"] and tab.texts(css("#paper-grip")) == ["+42% (2 catches)"]
+  expect done(tab) == ["Flip it in paper"] and paper_grip(tab) == "+42% (2 catches)"
   tab.key_down("p")
   tab.key_repeat("p")
   tab.key_up("p")
   expect tab.is_visible("Take the paper") and tab.is_enabled("Strength")
-}
-
-// Scoops the fish up in the paper, flips it, puts it down and gives the paper back.
-pub fn wipe(tab: BrowserTab, flips: Int) {
-  tab.press("p")
-  for y in [400.0, 620.0] {
-    point(tab, 530.0, y)
-    wait(1s)
-  }
-
-  sweep(tab, (530.0, 620.0), (0.0, -10.0), 20)
-  wait(1s)
-  for _ in 0..flips {
-    hold(tab, "space", 400ms)
-    wait(2s)
-  }
-
-  sweep(tab, (530.0, 420.0), (0.0, 10.0), 20)
-  wait(1s)
-  tab.press("p")
-  wait(2s)
 }
 
 test "a fish that arches in Morag's paper is counted, and she sends it back" {
@@ -303,7 +227,7 @@ test "a fish that arches in Morag's paper is counted, and she sends it back" {
 
   // The rally ends when her throw lands on the ice.
   expect becomes_true(5s, () => tab.texts(css("#passes")) == ["0 (best 1)"])
-  expect tab.texts(css("#paper-grip")) == ["+42% (2 catches)"]
+  expect paper_grip(tab) == "+42% (2 catches)"
   expect done(tab).has("Throw it to Morag")
 }
 
@@ -319,19 +243,9 @@ test "a half-wiped fish shoots out of a squeeze that has one mitt just off its n
   expect done(tab).has("Squirt it forward") and tab.is_visible("96 dabs")
 }
 
-fn open_on_phone() -> BrowserTab {
-  tab = open_blank_tab()
-  tab.add_touch_screen()
-  tab.resize(390, 800)
-  tab.set_frame_rate(20)
-  tab.visit("/")
-  wait(1s)
-  tab
-}
-
 test "on a phone, one finger moves the hands, and a second finger or the button squeezes" {
   set_time_limit(120s)
-  tab = open_on_phone()
+  tab = open_window(390, 800, has_touch: true)
   expect not tab.overflows_horizontally(css("html"))
   tab.finger_down(stall, 490.0 * scale(tab), 670.0 * scale(tab))
   wait(2s)
@@ -342,7 +256,7 @@ test "on a phone, one finger moves the hands, and a second finger or the button 
 }
 
 test "an interrupted touch opens the mitts" {
-  tab = open_on_phone()
+  tab = open_window(390, 800, has_touch: true)
   tab.finger_down("Hold to squeeze", 20.0, 20.0)
   wait(200ms)
   expect is_left_fist(tab)
@@ -400,18 +314,13 @@ test "the gauge is green up to the squeeze that will shoot the fish" {
 // Lowers the paper past the fish and lifts it a little this many times, which leaves the fish where
 // it was. Each landing takes a dab from the tail, and so does the first pass.
 fn blot(tab: BrowserTab, lifts: Int) {
-  tab.press("p")
-  for y in [400.0, 620.0] {
-    point(tab, 530.0, y)
-    wait(1s)
-  }
-
-  for _ in 0..lifts {
-    sweep(tab, (530.0, 620.0), (0.0, -10.0), 9)
+  take_paper(tab, 530.0)
+  for lift in 0..lifts {
+    scoop(tab, 530.0, 530.0, steps: 9, pause: if lift == 0 { 1s } else { 500ms })
     sweep(tab, (530.0, 530.0), (0.0, 10.0), 9)
-    wait(500ms)
   }
 
+  wait(500ms)
   tab.press("p")
   wait(1s)
 }
@@ -492,11 +401,7 @@ test "a fish that's wiped dry is drawn with no slime" {
   tab.press("p")
 
   // Each scoop takes one of the six dabs from every place.
-  for _ in 0..6 {
-    point(tab, 530.0, 620.0)
-    wait(1s)
-    sweep(tab, (530.0, 620.0), (0.0, -12.0), 12)
-  }
+  for _ in 0..6 { scoop(tab, 530.0, 476.0, steps: 12) }
 
   point(tab, 530.0, 620.0)
   wait(1s)

@@ -1,6 +1,9 @@
 import json
-import test_tabs { BrowserTab, becomes_true, css, open_blank_tab, role, wait }
-import ./app { color_at, dabs, done, grab, hold, open_stall, point, stall, sweep, wipe }
+import test_tabs { BrowserTab, becomes_true, css, role, wait }
+import ./helpers/page {
+  color_at, dabs, done, grab, hint, hold, open_stall, open_window, paper_grip, point, requests,
+  scoop, stall, start_with, sweep, take_paper, wipe,
+}
 import ./tricks { Progress, Trick }
 
 with test_tabs
@@ -16,35 +19,13 @@ fn leaving(tab: BrowserTab) -> (Text, Text) {
   (tab.name_of(css(".leaving .portrait")), tab.texts(css(".leaving p")).join(", "))
 }
 
-fn requests(tab: BrowserTab) -> List<Text> {
-  (stunts, wetness) = (tab.texts(css(".stunt")), tab.texts(css(".wetness")))
-  List.filled_by(stunts.size, index => "{wetness[index]}: {stunts[index]}")
-}
-
-// Starts one show after another, until the first customer asks for this.
-fn start_with(tab: BrowserTab, request: Str) {
-  for _ in 0..200 {
-    tab.click("Start a show")
-    if requests(tab) == [request] { return }
-    tab.click("End the show")
-  }
-
-  panic("nobody asked for that")
-}
-
-fn scoop(tab: BrowserTab) {
-  point(tab, 540.0, 620.0)
-  wait(1s)
-  sweep(tab, (540.0, 620.0), (0.0, -10.0), 18)
-}
-
 test "a cradle earns a tip, and still counts as a trick" {
   set_time_limit(120s)
   tab = open_stall()
   start_with(tab, "Wet: Cradle it")
   expect figures(tab) == ["3:00", "£0", "0", "96"] and tab.is_focused(stall)
   expect tab.texts(css(".request .tip, .need, .patience")) == ["£4", "Fish suits", "45 s"]
-  scoop(tab)
+  scoop(tab, 540.0, 440.0, steps: 18)
   wait(3500ms)
   expect figures(tab) == ["2:55", "£4", "1", "{dabs(tab)[0]}"] and dabs(tab)[0] < 96
 
@@ -64,9 +45,7 @@ test "one that's dropped in its last 0.3 seconds earns neither" {
   set_time_limit(120s)
   tab = open_stall()
   start_with(tab, "Wet: Cradle it")
-  point(tab, 540.0, 620.0)
-  wait(1500ms)
-  sweep(tab, (540.0, 620.0), (0.0, -320.0 / 30.0), 30)
+  scoop(tab, 540.0, 300.0, steps: 30, pause: 1500ms)
   wait(1700ms)
   tab.press("p")
   point(tab, 110.0, 130.0)
@@ -80,13 +59,8 @@ test "one that's dropped in its last 0.3 seconds earns neither" {
 test "a run goes on through three flips, and putting the fish down soon after the last" {
   set_time_limit(120s)
   tab = open_stall()
-  tab.press("p")
-  for y in [400.0, 620.0] {
-    point(tab, 480.0, y)
-    wait(1s)
-  }
-
-  sweep(tab, (480.0, 620.0), (0.0, -13.0), 20)
+  take_paper(tab, 480.0)
+  scoop(tab, 480.0, 360.0)
   wait(3s)
   start_with(tab, "Wet: Flip it in paper")
   for pause in [5600ms, 5600ms, 1200ms] {
@@ -96,7 +70,7 @@ test "a run goes on through three flips, and putting the fish down soon after th
 
   sweep(tab, (480.0, 360.0), (0.0, 13.0), 20)
   wait(1s)
-  expect figures(tab)[1..3] == ["£4", "1"] and tab.texts(css("#paper-grip")) == ["+85% (4 catches)"]
+  expect figures(tab)[1..3] == ["£4", "1"] and paper_grip(tab) == "+85% (4 catches)"
 }
 
 const prices = Map.of(
@@ -120,16 +94,14 @@ test "a half-wiped fish suits nobody, and starting or ending a show leaves it as
   tab = open_stall()
   wipe(tab, 2)
   for (request, need) in [("Wet: Cradle it", "Needs a rinse"), ("Dry: Cradle it", "Needs a wipe")] {
-    expect dabs(tab) == [32, 0, 64] and tab.texts(css("#paper-grip")) == ["+64% (3 catches)"]
+    expect dabs(tab) == [32, 0, 64] and paper_grip(tab) == "+64% (3 catches)"
     start_with(tab, request)
     wait(500ms)
     expect tab.texts(css(".need")) == [need] and figures(tab)[3] == "32"
-    expect dabs(tab) == [32, 0, 64] and tab.texts(css("#paper-grip")) == ["+64% (3 catches)"]
+    expect dabs(tab) == [32, 0, 64] and paper_grip(tab) == "+64% (3 catches)"
     tab.click("End the show")
   }
 }
-
-fn hint(tab: BrowserTab) -> Text { tab.texts(css(".advice")).join("") }
 
 fn hint_for(title: Str) -> Text {
   trick = Trick.all.first_where(it => it.title == title) else panic("there's no such trick")
@@ -146,7 +118,7 @@ test "the hint is for whoever has waited longest, until the show ends" {
   wait(5500ms)
   [_, later] = tab.texts(css(".stunt")) else panic("a second customer should have come")
   expect later != "Cradle it" and hint(tab) == hint_for("Cradle it")
-  scoop(tab)
+  scoop(tab, 540.0, 440.0, steps: 18)
   expect becomes_true(4s, () => figures(tab)[1] == "£2")
   expect hint(tab) == hint_for(later)
   tab.click("End the show")
@@ -168,7 +140,7 @@ test "a customer's stunt takes the place of any other hint, but only while someo
   expect usual.starts_with(if is_fishmonger { "You're a fishmonger!" } else { "Have a rinse." })
   start_with(tab, "Wet: Cradle it")
   expect hint(tab) == hint_for("Cradle it")
-  scoop(tab)
+  scoop(tab, 540.0, 440.0, steps: 18)
   expect becomes_true(4s, () => tab.is_visible("Someone's on the way."))
   expect hint(tab) == usual
   wait(1s)
@@ -229,7 +201,7 @@ fn best(tab: BrowserTab) -> List<Text> { tab.texts(css("#best")) }
 
 fn earn_four_pounds(tab: BrowserTab) {
   start_with(tab, "Wet: Cradle it")
-  scoop(tab)
+  scoop(tab, 540.0, 440.0, steps: 18)
   expect becomes_true(4s, () => figures(tab)[1] == "£4")
   expect tab.texts(css(".queue li")) == ["Someone's on the way."]
 }
@@ -303,11 +275,7 @@ test "a customer who walks off looks cross, and someone different comes at once"
 test "a show fits without scrolling, and covers none of the stall" {
   set_time_limit(120s)
   (width, height) = each((1280, 720), (390, 844))
-  tab = open_blank_tab()
-  if width == 390 { tab.add_touch_screen() }
-  tab.resize(width, height)
-  tab.set_frame_rate(20)
-  tab.visit("/")
+  tab = open_window(width, height, has_touch: width == 390)
 
   // This hint is one of the longest.
   tab.click("Dangle it by the tail")
@@ -325,11 +293,7 @@ test "a show fits without scrolling, and covers none of the stall" {
 test "the paper's buttons and a show stay in view and in place, whichever stunt is hinted at" {
   set_time_limit(120s)
   (width, height, has_touch) = each((1280, 720, false), (1280, 720, true), (390, 844, true))
-  tab = open_blank_tab()
-  if has_touch { tab.add_touch_screen() }
-  tab.resize(width, height)
-  tab.set_frame_rate(20)
-  tab.visit("/")
+  tab = open_window(width, height, has_touch: has_touch)
   tab.click("Take the paper")
   expect_in_view(tab, ".toolbar", F64(height))
   var places = List<F64>(), hints = Set<Text>()

@@ -1,6 +1,5 @@
 import test_tabs { BoundingBox, BrowserTab, css, wait }
-import ./app { stall, wipe }
-import ./taps { open_on_touch_screen }
+import ./helpers/page { open_window, stall, wipe }
 import ./tricks { Trick }
 
 with test_tabs
@@ -40,7 +39,7 @@ fn expect_to_fit(tab: BrowserTab, parts: [Text], count: Int, width: Int, height:
 test "on a phone that's on its side, the controls and a show fit without scrolling" {
   set_time_limit(120s)
   (width, height) = each((667, 375), (844, 390), (915, 412), (932, 430), (956, 440))
-  tab = open_on_touch_screen(width, height)
+  tab = open_window(width, height, has_touch: true)
   expect_to_fit(tab, in_play, 8, width, height)
   tab.tap("Start a show")
   wait(11s)
@@ -52,7 +51,7 @@ const widths = [667, 740, 844, 928, 929, 956]
 
 test "they fit any such window, and a show leaves the stall and the controls where they are" {
   set_time_limit(120s)
-  tab = open_on_touch_screen(667, 375)
+  tab = open_window(667, 375, has_touch: true)
   windows = widths.flat_map(width => [(width, 375), (width, 440)])
   var places = List<List<BoundingBox>>()
   for (width, height) in windows {
@@ -72,7 +71,7 @@ test "they fit any such window, and a show leaves the stall and the controls whe
 
 test "every hint and every request fits the narrowest" {
   set_time_limit(120s)
-  tab = open_on_touch_screen(667, 440)
+  tab = open_window(667, 440, has_touch: true)
 
   // A half-wiped fish suits nobody, which takes the most words to say.
   wipe(tab, 2)

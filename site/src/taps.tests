@@ -1,19 +1,10 @@
 import random
-import test_tabs { BrowserTab, css, open_blank_tab, wait }
-import ./app { grab, is_left_fist, is_painted, point, scale, stall, wipe }
-import ./toolbar { scoop }
+import test_tabs { BrowserTab, css, wait }
+import ./helpers/page {
+  grab, is_left_fist, is_painted, open_window, paper_grip, point, scale, scoop, stall, wipe,
+}
 
 with test_tabs
-
-pub fn open_on_touch_screen(width: Int, height: Int) -> BrowserTab {
-  tab = open_blank_tab()
-  tab.add_touch_screen()
-  tab.resize(width, height)
-  tab.set_frame_rate(20)
-  tab.visit("/")
-  wait(1s)
-  tab
-}
 
 // The first finger holds the hands where they start, 80 units above itself.
 fn steer(tab: BrowserTab) {
@@ -28,7 +19,7 @@ fn tap_with(tab: BrowserTab, finger: Int, button: Str) {
 test "a second finger takes the paper, gives it back and starts a show, and the first still steers" {
   set_time_limit(120s)
   (width, height) = each((390, 844), (844, 390))
-  tab = open_on_touch_screen(width, height)
+  tab = open_window(width, height, has_touch: true)
   steer(tab)
   tap_with(tab, 2, "Take the paper")
   expect tab.is_visible("Give the paper back") and not is_painted(tab, 470.0, 280.0)
@@ -43,7 +34,7 @@ test "a second finger takes the paper, gives it back and starts a show, and the 
 
 test "the steering finger may move during a tap, whichever came down first" {
   is_tap_first = each(false, true)
-  tab = open_on_touch_screen(844, 390)
+  tab = open_window(844, 390, has_touch: true)
   if not is_tap_first { steer(tab) }
   tab.finger_down("Take the paper", 12.0, 12.0, finger: 2)
   if is_tap_first { steer(tab) }
@@ -54,7 +45,7 @@ test "the steering finger may move during a tap, whichever came down first" {
 }
 
 test "a lone tap, a click or Enter swaps the paper just once" {
-  tab = open_on_touch_screen(390, 844)
+  tab = open_window(390, 844, has_touch: true)
   tab.tap("Take the paper")
   wait(500ms)
   tab.click("Give the paper back")
@@ -64,7 +55,7 @@ test "a lone tap, a click or Enter swaps the paper just once" {
 
 test "a second finger gets a fresh sheet, and the mitts stay shut until the first lifts" {
   set_time_limit(120s)
-  tab = open_on_touch_screen(390, 844)
+  tab = open_window(390, 844, has_touch: true)
   wipe(tab, 0)
 
   // The mitts slide out from under the fish, and go back to where they started.
@@ -74,10 +65,10 @@ test "a second finger gets a fresh sheet, and the mitts stay shut until the firs
   }
 
   tab.finger_down("Hold to squeeze", 20.0, 20.0)
-  expect tab.texts(css("#paper-grip")) == ["+21% (1 catch)"]
+  expect paper_grip(tab) == "+21% (1 catch)"
   tap_with(tab, 2, "Fresh sheet")
   wait(1s)
-  expect tab.texts(css("#paper-grip")) == ["+0% (0 catches)"] and is_left_fist(tab)
+  expect paper_grip(tab) == "+0% (0 catches)" and is_left_fist(tab)
   tab.finger_up()
   wait(200ms)
   expect not is_left_fist(tab)
@@ -85,13 +76,14 @@ test "a second finger gets a fresh sheet, and the mitts stay shut until the firs
 
 test "it gets none while the fish touches the sheet" {
   set_time_limit(120s)
-  tab = open_on_touch_screen(390, 844)
+  tab = open_window(390, 844, has_touch: true)
   tab.tap("Take the paper")
   wait(1s)
-  scoop(tab)
+  scoop(tab, 530.0, 420.0)
+  wait(1s)
   steer(tab)
   tap_with(tab, 2, "Fresh sheet")
-  expect tab.texts(css("#paper-grip")) == ["+21% (1 catch)"]
+  expect paper_grip(tab) == "+21% (1 catch)"
 }
 
 // Places for a finger that's doing something else. The page scrolls from the last.
@@ -100,7 +92,7 @@ const perches: List<Text> = [stall, "Hold to squeeze", css("h1")]
 test "every button answers a tap once, wherever another finger is" {
   set_time_limit(120s)
   perch = perches[each(0..3)]
-  tab = open_on_touch_screen(390, 844)
+  tab = open_window(390, 844, has_touch: true)
   grab(tab, 690.0)
   wait(1500ms)
   tab.pointer_up()
@@ -137,7 +129,7 @@ fn is_toggled(tab: BrowserTab) -> List<Bool> {
 test "however four fingers come and go, each tap counts once, and nothing else does" {
   set_time_limit(120s)
   var rng = random.new(each(1..=3))
-  tab = open_on_touch_screen(390, 844)
+  tab = open_window(390, 844, has_touch: true)
   targets: List<Text> = [css(".swap"), css("header .icon")] + perches
 
   // Which of those each finger is on.
@@ -160,7 +152,7 @@ test "however four fingers come and go, each tap counts once, and nothing else d
 test "a finger that scrolls or swipes from a button presses nothing, even if it comes back" {
   set_time_limit(120s)
   (is_steering, comes_back) = (each(false, true), each(false, true))
-  tab = open_on_touch_screen(390, 844)
+  tab = open_window(390, 844, has_touch: true)
   top = tab.bounding_box(stall).y
   if is_steering { steer(tab) }
   tab.finger_down("Take the paper", 12.0, 40.0, finger: 2)
@@ -178,7 +170,7 @@ test "a finger that scrolls or swipes from a button presses nothing, even if it 
 }
 
 test "a tap counts beside a finger that has scrolled the page, and is still down" {
-  tab = open_on_touch_screen(390, 844)
+  tab = open_window(390, 844, has_touch: true)
   tab.finger_down(css(".advice"), 12.0, 40.0)
   tab.finger_move(css(".advice"), 12.0, 4.0)
   tap_with(tab, 2, "Take the paper")
@@ -187,7 +179,7 @@ test "a tap counts beside a finger that has scrolled the page, and is still down
 
 test "a finger that's pinching, interrupted or covered by the help presses nothing" {
   set_time_limit(120s)
-  tab = open_on_touch_screen(390, 844)
+  tab = open_window(390, 844, has_touch: true)
   tab.finger_down("Take the paper", 12.0, 12.0)
   tab.finger_down("How to play", 12.0, 12.0, finger: 2)
   way = each("pinch", "interruption", "help")
@@ -204,7 +196,7 @@ test "a finger that's pinching, interrupted or covered by the help presses nothi
 }
 
 test "a tap that opens the help ends the other finger's squeeze" {
-  tab = open_on_touch_screen(390, 844)
+  tab = open_window(390, 844, has_touch: true)
   tab.finger_down("Hold to squeeze", 20.0, 20.0)
   wait(200ms)
   expect is_left_fist(tab)

@@ -1,9 +1,9 @@
 import test_tabs { BrowserTab, TestColor, becomes_true, css, wait }
-import ./app { color_at, dabs, done, grab, open_stall, point, stall, sweep, wipe }
+import ./helpers/page {
+  color_at, dabs, done, grab, open_stall, paper_grip, point, scoop, stall, sweep, take_paper, wipe,
+}
 
 with test_tabs
-
-fn paper_grip(tab: BrowserTab) -> Text { tab.texts(css("#paper-grip")).join("") }
 
 fn press(tab: BrowserTab) {
   // `click` refuses a button that looks unavailable, but a person may well try it.
@@ -21,13 +21,6 @@ fn look_at_paper(tab: BrowserTab) -> List<TestColor> {
   point(tab, 530.0, 200.0)
   wait(2s)
   colors_along(tab, 480.0, 2.5, 290.0)
-}
-
-pub fn scoop(tab: BrowserTab) {
-  point(tab, 530.0, 620.0)
-  wait(1s)
-  sweep(tab, (530.0, 620.0), (0.0, -10.0), 20)
-  wait(1s)
 }
 
 // Takes the paper, once the mitts have slid out from under the fish.
@@ -73,7 +66,8 @@ test "the player's fresh sheet is uncreased, and gains from its own catches" {
   tab.click("Fresh sheet")
   expect tab.is_visible("Give the paper back") and paper_grip(tab) == "+0% (0 catches)"
   expect look_at_paper(tab) == uncreased
-  scoop(tab)
+  scoop(tab, 530.0, 420.0)
+  wait(1s)
   expect paper_grip(tab) == "+21% (1 catch)"
 }
 
@@ -119,7 +113,8 @@ test "with the fish in either paper, a press does nothing, then or later" {
   } else {
     tab.press("p")
     wait(1s)
-    scoop(tab)
+    scoop(tab, 530.0, 420.0)
+    wait(1s)
   }
 
   before = dabs(tab)
@@ -155,13 +150,8 @@ test "the help lists F, which does nothing until it's closed" {
 test "the Tilt slider can flip the fish, with the pointer still" {
   set_time_limit(120s)
   tab = open_stall()
-  tab.press("p")
-  for y in [400.0, 620.0] {
-    point(tab, 540.0, y)
-    wait(1s)
-  }
-
-  sweep(tab, (540.0, 620.0), (0.0, -9.0), 20)
+  take_paper(tab, 540.0)
+  scoop(tab, 540.0, 440.0)
   wait(3500ms)
   expect paper_grip(tab) == "+21% (1 catch)" and dabs(tab)[0] == 64
   for tilt in ["30", "-30", "0"] {
