@@ -1,4 +1,4 @@
-test "the prices are the ticket's, and nobody asks for a wet dangle" {
+test "the prices run from £2 to £6, and nobody asks for a wet dangle" {
   stunts: List<Trick> = [:cradle, :flip, :toss, :throw, :catch_throw, :dangle]
   expect stunts.filter_map(trick => met_by(trick, 0)?.price) == [2, 2, 3, 4, 4, 5]
   expect stunts.filter_map(trick => met_by(trick, 96)?.price) == [4, 4, 5, 6, 6]

@@ -147,7 +147,7 @@ test "the busiest show serves 36" {
   expect show.served().size == 36 and show.run == 36
 }
 
-// The ticket's rules again, a whole second at a time, with a record of how the fish was held.
+// The show's rules again, a whole second at a time, with a record of how the fish was held.
 data Model {
   dealt: List<Request>,
   // What each customer wants and when they came, for those who are waiting.
@@ -191,7 +191,7 @@ fn Model.play(edit self, now: Int, sight: Sight) {
 const holds: List<Request> = [:dry_cradle, :wet_cradle, :dry_dangle]
 const flights: List<Request> = [:dry_flip, :wet_flip, :wet_catch]
 
-test "a show agrees with a plain model of the ticket" (seed: u32) {
+test "a show agrees with a plain model of its rules" (seed: u32) {
   set_time_limit(120s)
   var rng = random.new(seed)
 

@@ -1,8 +1,8 @@
 import json
 import test_tabs { BrowserTab, becomes_true, css, role, wait }
 import ./helpers/page {
-  color_at, dabs, done, grab, hint, hold, open_stall, open_window, paper_grip, point, requests,
-  scoop, stall, start_with, sweep, take_paper, wipe,
+  color_at, dabs, done, grab, hint, hold, open_stall, paper_grip, point, requests, scoop, stall,
+  start_with, sweep, take_paper, wipe,
 }
 import ./tricks { Progress, Trick }
 
@@ -270,50 +270,4 @@ test "a customer who walks off looks cross, and someone different comes at once"
   expect tab.count(css(".leaving p")) == 0
   tab.click("End the show")
   expect totals(tab) == ["1", "£0", "£0"]
-}
-
-test "a show fits without scrolling, and covers none of the stall" {
-  set_time_limit(120s)
-  (width, height) = each((1280, 720), (390, 844))
-  tab = open_window(width, height, has_touch: width == 390)
-
-  // This hint is one of the longest.
-  tab.click("Dangle it by the tail")
-  picture = tab.bounding_box(stall)
-  start_with(tab, "Dry: Dangle it by the tail")
-  wait(10500ms)
-  expect tab.count(css(".request")) == 3 and tab.bounding_box(stall) == picture
-  expect not tab.overflows_horizontally(css("html, .figures, .queue li, .request"))
-  expect_in_view(tab, "main > header, .toolbar, .show", F64(height))
-  tab.click("End the show")
-  expect tab.bounding_box(stall) == picture
-  expect_in_view(tab, "main > header, .toolbar, .start, .receipt", F64(height))
-}
-
-test "the paper's buttons and a show stay in view and in place, whichever stunt is hinted at" {
-  set_time_limit(120s)
-  (width, height, has_touch) = each((1280, 720, false), (1280, 720, true), (390, 844, true))
-  tab = open_window(width, height, has_touch: has_touch)
-  tab.click("Take the paper")
-  expect_in_view(tab, ".toolbar", F64(height))
-  var places = List<F64>(), hints = Set<Text>()
-  while hints.size < 6 {
-    tab.click("Start a show")
-    hints.add(hint(tab))
-    (swap, fresh) = (tab.bounding_box("Give the paper back"), tab.bounding_box("Fresh sheet"))
-    expect fresh.y == swap.y and 0.0 < fresh.x - (swap.x + swap.width) < 10.0
-    expect not tab.overflows_horizontally(css("html, .toolbar button"))
-    expect_in_view(tab, ".toolbar, .show", F64(height))
-    places.push(fresh.y)
-    tab.click("End the show")
-  }
-
-  expect places.min() == places.max()
-}
-
-fn expect_in_view(tab: BrowserTab, parts: Str, height: F64) {
-  for box in tab.bounding_boxes(css(parts)) {
-    expect 0.0 <= box.y and box.y + box.height <= height
-    expect not box.overlaps(tab.bounding_box(stall))
-  }
 }

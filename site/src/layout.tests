@@ -1,8 +1,55 @@
+// Where things go in windows of different sizes, which style.css decides.
 import test_tabs { BoundingBox, BrowserTab, css, wait }
-import ./helpers/page { open_window, stall, wipe }
+import ./helpers/page { hint, open_window, stall, start_with, wipe }
 import ./tricks { Trick }
 
 with test_tabs
+
+fn expect_in_view(tab: BrowserTab, parts: Str, height: F64) {
+  for box in tab.bounding_boxes(css(parts)) {
+    expect 0.0 <= box.y and box.y + box.height <= height
+    expect not box.overlaps(tab.bounding_box(stall))
+  }
+}
+
+test "a show fits without scrolling, and covers none of the stall" {
+  set_time_limit(120s)
+  (width, height) = each((1280, 720), (390, 844))
+  tab = open_window(width, height, has_touch: width == 390)
+
+  // This hint is one of the longest.
+  tab.click("Dangle it by the tail")
+  picture = tab.bounding_box(stall)
+  start_with(tab, "Dry: Dangle it by the tail")
+  wait(10500ms)
+  expect tab.count(css(".request")) == 3 and tab.bounding_box(stall) == picture
+  expect not tab.overflows_horizontally(css("html, .figures, .queue li, .request"))
+  expect_in_view(tab, "main > header, .toolbar, .show", F64(height))
+  tab.click("End the show")
+  expect tab.bounding_box(stall) == picture
+  expect_in_view(tab, "main > header, .toolbar, .start, .receipt", F64(height))
+}
+
+test "the paper's buttons and a show stay in view and in place, whichever stunt is hinted at" {
+  set_time_limit(120s)
+  (width, height, has_touch) = each((1280, 720, false), (1280, 720, true), (390, 844, true))
+  tab = open_window(width, height, has_touch: has_touch)
+  tab.click("Take the paper")
+  expect_in_view(tab, ".toolbar", F64(height))
+  var places = List<F64>(), hints = Set<Text>()
+  while hints.size < 6 {
+    tab.click("Start a show")
+    hints.add(hint(tab))
+    (swap, fresh) = (tab.bounding_box("Give the paper back"), tab.bounding_box("Fresh sheet"))
+    expect fresh.y == swap.y and 0.0 < fresh.x - (swap.x + swap.width) < 10.0
+    expect not tab.overflows_horizontally(css("html, .toolbar button"))
+    expect_in_view(tab, ".toolbar, .show", F64(height))
+    places.push(fresh.y)
+    tab.click("End the show")
+  }
+
+  expect places.min() == places.max()
+}
 
 const in_play: List<Text> = [
   stall,
@@ -49,7 +96,7 @@ test "on a phone that's on its side, the controls and a show fit without scrolli
 // The style sheet has a break at 928 pixels.
 const widths = [667, 740, 844, 928, 929, 956]
 
-test "they fit any such window, and a show leaves the stall and the controls where they are" {
+test "they fit any sideways phone, and a show leaves the stall and the controls where they are" {
   set_time_limit(120s)
   tab = open_window(667, 375, has_touch: true)
   windows = widths.flat_map(width => [(width, 375), (width, 440)])
