@@ -67,6 +67,10 @@ class Page:
         reply = self.call("Runtime.evaluate", expression=code, awaitPromise=True, returnByValue=True)
         return sys.exit(reply) if "exceptionDetails" in reply else reply["result"].get("value")
 
+    def resize(self, width, height):
+        self.call("Emulation.setDeviceMetricsOverride", width=width, height=height,
+                  deviceScaleFactor=1, mobile=False)
+
     def key(self, kind, typed, place, modifiers=0, is_repeat=False):
         code = f"Key{place}" if len(place) == 1 else place
         self.call("Input.dispatchKeyEvent", type=kind, key=typed, code=code, modifiers=modifiers,

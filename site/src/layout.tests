@@ -140,3 +140,29 @@ test "every hint and every request fits the narrowest" {
     tab.tap("End the show")
   }
 }
+
+// Where one box is, as seen from another.
+fn side(of: BoundingBox, from: BoundingBox) -> Str {
+  if of.y >= from.y + from.height { return "under" }
+  if of.x >= from.x + from.width { return "right" }
+  if of.x + of.width <= from.x { "left" } else { "elsewhere" }
+}
+
+// The stall's width, and which side of it the controls and the boards are on.
+fn arrangement(tab: BrowserTab) -> Text {
+  (picture, controls, boards) =
+    (tab.bounding_box(stall), tab.bounding_box(css(".toolbar")), tab.bounding_box(css("aside")))
+  "{picture.width.to_fixed(0)} wide, controls {side(controls, picture)}, boards {side(boards, picture)}"
+}
+
+test "a small, wide window has the boards under the stall, and a show on its right" {
+  (width, height, usual, in_show) = each(
+    (900, 600, "884 wide, controls under, boards under", "620 wide, controls under, boards right"),
+    (640, 360, "436 wide, controls left, boards under", "172 wide, controls left, boards right"),
+  )
+  tab = open_window(width, height, has_touch: true)
+  expect arrangement(tab) == usual
+  expect side(tab.bounding_box(css("aside")), tab.bounding_box(css(".toolbar"))) == "under"
+  tab.tap("Start a show")
+  expect arrangement(tab) == in_show
+}

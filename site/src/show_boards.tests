@@ -1,8 +1,8 @@
 import json
 import test_tabs { BrowserTab, becomes_true, css, role, wait }
 import ./helpers/page {
-  color_at, dabs, done, grab, hint, hold, open_stall, paper_grip, point, requests, scoop, stall,
-  start_with, sweep, take_paper, wipe,
+  color_at, dabs, done, grab, hint, hold, is_painted, open_stall, paper_grip, point, requests,
+  scoop, stall, start_with, sweep, take_paper, wipe,
 }
 import ./tricks { Progress, Trick }
 
@@ -71,6 +71,22 @@ test "a run goes on through three flips, and putting the fish down soon after th
   sweep(tab, (480.0, 360.0), (0.0, 13.0), 20)
   wait(1s)
   expect figures(tab)[1..3] == ["£4", "1"] and paper_grip(tab) == "+85% (4 catches)"
+}
+
+test "a run goes on when the fish slithers off tilted mitts onto the ice" {
+  set_time_limit(120s)
+  tab = open_stall()
+  start_with(tab, "Wet: Cradle it")
+  scoop(tab, 540.0, 200.0, steps: 40, pause: 1500ms)
+  wait(2500ms)
+  expect figures(tab)[1..3] == ["£4", "1"] and not is_fish_on_ice(tab)
+  tab.type("Tilt", "30")
+  wait(4s)
+  expect figures(tab)[1..3] == ["£4", "1"] and is_fish_on_ice(tab)
+}
+
+fn is_fish_on_ice(tab: BrowserTab) -> Bool {
+  List.filled_by(14, step => 50.0 + F64(step) * 100.0).any(x => is_painted(tab, x, 605.0))
 }
 
 const prices = Map.of(
@@ -164,6 +180,21 @@ test "the help explains the show, and stops the show's clock and every customer'
   expect figures(tab)[0] == "2:30" and tab.texts(css(".patience")) == ["15 s", "20 s", "25 s"]
   wait(1s)
   expect figures(tab)[0] == "2:29" and tab.texts(css(".patience")) == ["14 s", "19 s", "24 s"]
+}
+
+test "a minute with no frames takes no second off the show's clock or any customer's" {
+  set_time_limit(120s)
+  tab = open_stall()
+  tab.click("Start a show")
+  wait(10200ms)
+  expect tab.texts(css("#clock, .patience")) == ["2:50", "35 s", "40 s", "45 s"]
+  tab.hide()
+  wait(1m)
+  tab.show()
+  wait(50ms)
+  expect tab.texts(css("#clock, .patience")) == ["2:50", "35 s", "40 s", "45 s"]
+  wait(1s)
+  expect tab.texts(css("#clock, .patience")) == ["2:49", "34 s", "39 s", "44 s"]
 }
 
 // Throws the fish to Morag, and notes the slime, the passes and a row of the picture on the way.

@@ -59,6 +59,24 @@ test "passes add up until the fish touches the ice" {
   expect player.umpire.passes == 0
 }
 
+test "a fish that slides from the mitts into Morag's paper is a pass, and counts as a throw" {
+  var player = Player { wish: Wish { strength: 45 } }
+  player.wait(1.0)
+  player.move(430.0, 590.0, 0.3)
+  player.wait(1.0)
+  player.squeeze()
+  player.wait(0.5)
+  player.move(430.0, 360.0, 2.0)
+  player.move(770.0, 360.0, 3.0)
+  player.wait(1.0)
+  expect player.catches() == []
+  player.wish.squeezing = []
+  player.wait(2.0)
+  expect player.catches() == [:caught(:mitts, :morag)]
+  expect player.stall.paper.catches == 1 and player.umpire.passes == 1
+  expect completed_by(player.catches()[0], 1) == [:throw]
+}
+
 test "a flip in the player's own paper is a catch" {
   var player = Player { wish: Wish { has_paper: true } }
   player.scoop()

@@ -64,6 +64,14 @@ test "a fish that stays in the paper is one catch and one wipe, even if it bounc
   expect touch_for(edit paper, [4, 5, 6, 7], 480) == 4 and paper.catches == 2
 }
 
+test "a hop of over 0.25 seconds wipes the fish afresh, unless it has been caught" {
+  (lain, hop, wipes) = each((48, 120, 0), (48, 132, 4), (480, 132, 0))
+  var paper = new_paper()
+  expect touch_for(edit paper, [4, 5, 6, 7], lain) == 4
+  _ = touch_for(edit paper, [], hop)
+  expect touch_for(edit paper, [4, 5, 6, 7], 960) == wipes and paper.catches == 1
+}
+
 test "a fish at rest is one catch, however little of it touches" {
   var paper = new_paper()
   _ = touch_for(edit paper, each<List<Place>>([0], [0, 15], [0, 1, 15]), 2400)
