@@ -12,7 +12,7 @@ import ./tricks { Progress, Trick }
 import ./umpire { Call, Umpire }
 
 pub var stall = Stall()
-var judge = Umpire()
+var umpire = Umpire()
 pub var flourishes = Flourishes()
 pub var is_paused = false
 
@@ -28,7 +28,7 @@ var chosen: Trick? = none
 live saved = storage.slot("progress", Progress {})
 
 pub live progress = @saved.value
-pub live passes = @judge.passes
+pub live passes = @umpire.passes
 pub live current_trick = if @chosen is none { @progress.next() } else { @chosen }
 
 live next_stunt = @current_show?.next_stunt()
@@ -71,7 +71,7 @@ pub fn advance(seconds: F64) {
   while @spare_time >= tick {
     @spare_time -= tick
     @stall.tick(controls.wish)
-    calls = @judge.watch(@stall)
+    calls = @umpire.watch(@stall)
     for call in calls {
       @flourishes.react(call, @stall, @passes)
       sound.play(call)
@@ -85,7 +85,7 @@ pub fn advance(seconds: F64) {
 fn play_show(calls: [Call]) {
   if edit @current_show is some(playing) and playing.is_open {
     run = playing.run
-    playing.tick(Sight(@judge, calls, @stall.slime.on_fish()))
+    playing.tick(Sight(@umpire, calls, @stall.slime.on_fish()))
     if playing.run > run { sound.chime() }
     if not playing.is_open { end_show() }
   }

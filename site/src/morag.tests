@@ -5,7 +5,7 @@ import ./helpers/player { Player }
 import ./helpers/setups { after_wiping, between, holding_out, landing, out_of_the_way }
 import ./physics/fish { Fish }
 import ./physics/hands { Wish }
-import ./physics/mate { her_side }
+import ./physics/morag { her_side }
 import ./physics/space { at, tick }
 import ./stall { stall_with }
 
@@ -104,9 +104,9 @@ test "it's back within ten seconds wherever the hands are, and whatever they're 
 // Waits, and expects that Morag sends nothing back out of the player's mitts or paper.
 fn expect_no_snatch(edit player: Player, seconds: F64) {
   for _ in 0..(seconds / tick).to_int_clamped() {
-    (was_held, task) = (player.has_the_fish(), player.stall.mate.task)
+    (was_held, task) = (player.has_the_fish(), player.stall.morag.task)
     player.wait(tick)
-    if task != :sending and player.stall.mate.task == :sending { expect not was_held }
+    if task != :sending and player.stall.morag.task == :sending { expect not was_held }
   }
 }
 
@@ -126,7 +126,7 @@ test "she leaves a fish that's held out over her side in the mitts, on the palms
   )
   var player = holding_out(wish, 870.0)
   expect_it_stays_on_her_side(edit player)
-  expect player.has_the_fish() and player.stall.mate.task == :watching
+  expect player.has_the_fish() and player.stall.morag.task == :watching
 
   player.wish = Wish { ..out_of_the_way, has_paper: wish.has_paper }
   expect_it_back(edit player)
@@ -166,7 +166,7 @@ test "a fish that's scooped up as she goes for it, and then flipped, is left to 
   player.wait(0.3)
   player.move(770.0, 450.0, 0.7)
   player.wait(1.5)
-  expect player.has_the_fish() and player.stall.mate.task == :fetching
+  expect player.has_the_fish() and player.stall.morag.task == :fetching
 
   // From here, a flip carries it past the end of the paper.
   player.flip()

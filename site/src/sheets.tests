@@ -122,7 +122,7 @@ test "a bounce that comes down in a fresh sheet is wiped, but isn't another catc
   player.wait_until(it => it.stall.paper.has_caught())
   coat(edit player.stall, 96)
   change_when_allowed(edit player)
-  expect player.stall.mate.task == :holding and player.stall.lie() == :in_air
+  expect player.stall.morag.task == :holding and player.stall.lie() == :in_air
   player.calls = []
   player.wait_until(it => not it.calls.is_empty())
   expect player.calls == [:sent_back] and player.stall.paper.catches == 0

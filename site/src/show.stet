@@ -22,25 +22,25 @@ pub data Sight {
   is_dropped: Bool = false,
 }
 
-// `calls` are those that `judge` has made in this tick, and `dabs` is what's on the fish now.
-pub fn Sight.new(judge: Umpire, calls: [Call], dabs: Int) -> Sight {
-  claim result.is_dropped == calls.has(:dropped) and result.is_off_mitts == judge.is_off_mitts
+// `calls` are those that `umpire` has made in this tick, and `dabs` is what's on the fish now.
+pub fn Sight.new(umpire: Umpire, calls: [Call], dabs: Int) -> Sight {
+  claim result.is_dropped == calls.has(:dropped) and result.is_off_mitts == umpire.is_off_mitts
   spec landing = calls.first_where(call => call is :caught(_, _))
   claim every request: Request {
     is_done = landing is some(call) and is_catch_for(request.trick, call)
-    (result.caught == request) == (is_done and request.is_suited_by(judge.dabs_at_take_off))
+    (result.caught == request) == (is_done and request.is_suited_by(umpire.dabs_at_take_off))
   }
 
   claim every request: Request {
     call: Call = if request.trick == :dangle { :dangled } else { :cradled }
-    is_timed = request.trick is :cradle | :dangle and judge.timing() == call
+    is_timed = request.trick is :cradle | :dangle and umpire.timing() == call
     (result.held == request) == (is_timed and request.is_suited_by(dabs))
   }
 
   Sight {
-    caught: request_for(calls.first_where(call => call is :caught(_, _)), judge.dabs_at_take_off),
-    held: request_for(judge.timing(), dabs),
-    is_off_mitts: judge.is_off_mitts,
+    caught: request_for(calls.first_where(call => call is :caught(_, _)), umpire.dabs_at_take_off),
+    held: request_for(umpire.timing(), dabs),
+    is_off_mitts: umpire.is_off_mitts,
     is_dropped: calls.has(:dropped),
   }
 }

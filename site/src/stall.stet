@@ -2,11 +2,11 @@
 import ./physics/contact { Contact }
 import ./physics/fish { Fish, place_at }
 import ./physics/hands { Hands, Wish }
-import ./physics/mate { Holding, Lie, Mate }
+import ./physics/morag { Holding, Lie, Morag }
 import ./physics/paper { Paper }
 import ./physics/pinch
 import ./physics/space { at }
-import ./physics/tap
+import ./physics/sprayer
 import ./rules/body { Place }
 import ./rules/clench { Clench }
 import ./rules/grip { Touch, Verdict, Way }
@@ -25,11 +25,11 @@ const rebound = at(700.0, -200.0)
 pub type Stall {
   pub readonly fish: Fish = Fish(at(680.0, 560.0)),
   pub readonly hands: Hands = Hands(Wish {}),
-  pub readonly mate: Mate = Mate(),
-  pub readonly paper: Paper = Paper(Mate().sheet()),
+  pub readonly morag: Morag = Morag(),
+  pub readonly paper: Paper = Paper(Morag().sheet()),
   pub readonly slime: Slime = Slime(),
   pub readonly is_on_ice: Bool = false,
-  pub readonly is_tap_running: Bool = false,
+  pub readonly is_sprayer_running: Bool = false,
   // What the mitts that are squeezing the fish are doing to it, if any are.
   pub readonly verdict: Verdict? = none,
   pub readonly clench: Clench = Clench(),
@@ -78,7 +78,7 @@ pub fn Stall.change_sheet(edit self) {
 }
 
 pub fn Stall.tick(edit self, wish: Wish) {
-  claim @is_tap_running or @slime.all_dabs() == old @slime.all_dabs()
+  claim @is_sprayer_running or @slime.all_dabs() == old @slime.all_dabs()
 
   // Wherever nothing rubs, the slime changes just if the water falls there, six times a second.
   claim every spot: Spot {
@@ -132,7 +132,7 @@ pub fn Stall.tick(edit self, wish: Wish) {
   // A catch is never handed over with the paper, so whoever gets it has to make their own.
   spec is_handed_over = wish.has_paper != old @hands.has_paper
   claim if is_handed_over { not @paper.has_caught() }
-  claim before Mate.work(_, _, holding, lie, _) {
+  claim before Morag.work(_, _, holding, lie, _) {
     if is_handed_over { holding != :fish_in_paper and lie != :in_her_paper }
   }
 
@@ -150,14 +150,14 @@ pub fn Stall.tick(edit self, wish: Wish) {
   spec is_on_palms = old @hands.is_touching() and not is_in_paper
   spec is_borne = if wish.has_paper { is_in_paper } else { is_on_palms }
   spec is_players = old @verdict is not none or is_borne and not old @is_on_ice
-  claim before Mate.work(_, _, _, lie, _) { (lie == :with_player) == is_players }
+  claim before Morag.work(_, _, _, lie, _) { (lie == :with_player) == is_players }
 
   // So nothing throws a fish that the player has, until a full squeeze has lasted three seconds.
   claim if is_players and old @clench.ticks < 3 * 480 { Fish.launch never called }
 
   // Nor one that they may yet catch. It has to have come down on the ice or in Morag's paper.
   spec has_come_down = old @is_on_ice or is_in_paper and not wish.has_paper
-  claim before Mate.work(_, _, _, lie, _) {
+  claim before Morag.work(_, _, _, lie, _) {
     (lie is :on_ice | :in_her_paper) == (has_come_down and not is_players)
   }
 
@@ -167,24 +167,26 @@ pub fn Stall.tick(edit self, wish: Wish) {
   if wish.has_paper != @hands.has_paper { @paper.hand_over() }
   @hands.follow(wish)
   @squeeze(wish)
-  @mate.work(edit @fish, @what_mate_holds(), @lie(), @hands.center)
+  @morag.work(edit @fish, @what_morag_holds(), @lie(), @hands.center)
   is_paper_out = @carry_paper(wish)
   on_paper = @move_fish(is_paper_out)
 
   // A bounce isn't another catch. It takes the player to toss the fish for that.
-  is_kept = @mate.task == :holding or @paper.is_holding_still()
+  is_kept = @morag.task == :holding or @paper.is_holding_still()
   if is_kept and not @is_on_ice and not @hands.is_touching() { @paper.prolong_landing() }
   @slime.wipe_all(@paper.note_touches(on_paper, @fish.velocity(), @is_on_ice))
   @sheet_wait = if @paper.is_touching { ticks_before_change } else { max(@sheet_wait - 1, 0) }
 
-  @is_tap_running = tap.is_running(@hands)
+  @is_sprayer_running = sprayer.is_running(@hands)
   if @ticks % ticks_per_dab != 0 { return }
   @trade_slime()
-  if @is_tap_running { @slime.rinse_all(tap.soaked(@hands, @fish, @paper.sheet)) }
+  if @is_sprayer_running {
+    @slime.rinse_all(sprayer.soaked(@hands, @fish, @paper.sheet))
+  }
 }
 
 spec fn Stall.is_wet(self, spot: Spot) -> Bool {
-  @is_tap_running and tap.falls_on(spot, @hands, @fish, @paper.sheet)
+  @is_sprayer_running and sprayer.falls_on(spot, @hands, @fish, @paper.sheet)
 }
 
 // Whether a spot is touching something that it can trade slime with.
@@ -226,7 +228,7 @@ fn Stall.squeeze(edit self, wish: Wish) {
   if is_in_mitts and @clench.is_jammed() { @fish.launch(rebound) }
 }
 
-fn Stall.what_mate_holds(self) -> Holding {
+fn Stall.what_morag_holds(self) -> Holding {
   if @hands.has_paper { return :nothing }
   if @paper.has_caught() { :fish_in_paper } else { :empty_paper }
 }
@@ -245,7 +247,7 @@ pub fn Stall.lie(self) -> Lie {
 // Returns whether the paper is held out for the fish, which it isn't while it's being handed over.
 fn Stall.carry_paper(edit self, wish: Wish) -> Bool {
   if @hands.has_paper { return @paper.follow(@hands.sheet(wish)) }
-  @paper.follow(@mate.sheet()) and @mate.is_catching()
+  @paper.follow(@morag.sheet()) and @morag.is_catching()
 }
 
 // Returns the places that touch the paper.
@@ -257,7 +259,7 @@ fn Stall.move_fish(edit self, is_paper_out: Bool) -> List<Place> {
   }
 
   @fish.begin_tick()
-  @hands.cradle(edit @fish, @slime)
+  @hands.support(edit @fish, @slime)
   @verdict = pinch.resolve(edit @hands, edit @fish, @slime, @clench)
   on_paper = if is_paper_out { @paper.support(edit @fish, @slime) } else { List<Place>() }
   @is_on_ice = contact.lie_on_ice(edit @fish, @slime)

@@ -51,7 +51,7 @@ test "hands that come down from above pass the fish without moving it" {
 
 test "a cradled fish drapes over the hands" {
   stall = cradled()
-  expect not stall.is_on_ice and stall.hands.mitts.all(mitt => mitt.cradled is not none)
+  expect not stall.is_on_ice and stall.hands.mitts.all(mitt => mitt.on_palm is not none)
   middle = stall.fish.point_at(7.0).y
   expect stall.fish.point_at(16.0).y > middle + 40.0 and stall.fish.point_at(0.0).y > middle + 5.0
 }
@@ -180,13 +180,13 @@ fn thrown_to_morag() -> Stall {
 
 test "Morag catches a good throw, and the paper wipes one dab from each place that it touches" {
   stall = thrown_to_morag()
-  expect stall.mate.task == :holding and stall.paper.catches == 1
+  expect stall.morag.task == :holding and stall.paper.catches == 1
   expect 8 <= stall.slime.paper <= 16 and stall.slime.total() == 96
 }
 
 test "she lobs it back to the player's hands" {
   var stall = thrown_to_morag()
-  while stall.mate.task == :holding { stall.tick(hands_at(500.0, 450.0)) }
+  while stall.morag.task == :holding { stall.tick(hands_at(500.0, 450.0)) }
   play(edit stall, hands_at(500.0, 450.0), 2.0)
   expect stall.hands.is_touching() and stall.paper.catches == 1
 }
@@ -200,9 +200,9 @@ test "wherever it stops on her side of the ice, she slides it back within reach"
 test "rinsing the mitts takes their dabs out of the total, and leaves the fish as it was" {
   var stall = squeezed_at(490.0, 1.5)
   on_fish = stall.slime.on_fish()
-  expect on_fish < 96 and not stall.is_tap_running
+  expect on_fish < 96 and not stall.is_sprayer_running
   play(edit stall, hands_at(165.0, 350.0), 2.0)
-  expect stall.is_tap_running and stall.slime.left_mitt + stall.slime.right_mitt == 0
+  expect stall.is_sprayer_running and stall.slime.left_mitt + stall.slime.right_mitt == 0
   expect stall.slime.on_fish() == on_fish and stall.slime.total() == on_fish + stall.slime.paper
 }
 
@@ -221,7 +221,7 @@ test "the player can scoop the fish up in the paper, flip it and catch it again"
   var stall = holding_in_paper(530.0, 420.0, seconds: 1.0).stall
 
   // The paper has wiped all 16 places twice: on its way down past the fish, and coming up.
-  expect (stall.paper.catches, stall.slime.paper, stall.mate.task) == (1, 32, :watching)
+  expect (stall.paper.catches, stall.slime.paper, stall.morag.task) == (1, 32, :watching)
   play(edit stall, Wish { ..paper_at(530.0, 420.0), squeezing: [:left, :right] }, 0.4)
   expect not stall.paper.is_touching and stall.verdict is none
   play(edit stall, paper_at(530.0, 420.0), 2.0)
@@ -231,11 +231,11 @@ test "the player can scoop the fish up in the paper, flip it and catch it again"
 test "water washes the dabs off paper that's held under it, and off no other paper" {
   var stall = stall_with(Stall().fish, 4)
   play(edit stall, hands_at(165.0, 300.0), 1.0)
-  expect stall.is_tap_running and stall.slime.paper == 32
+  expect stall.is_sprayer_running and stall.slime.paper == 32
 
   // The paper's left end is just short of the water, and then its middle is under the spout.
   play(edit stall, paper_at(410.0, 300.0), 2.0)
-  expect stall.is_tap_running and stall.slime.paper == 32
+  expect stall.is_sprayer_running and stall.slime.paper == 32
   play(edit stall, paper_at(220.0, 300.0), 4.0)
   expect (stall.slime.paper, stall.slime.on_fish(), stall.slime.total()) == (0, 64, 64)
 }
@@ -249,7 +249,7 @@ test "water cleans only the mitt that's under it, and doesn't run for hands abov
 
   play(edit stall, hands_at(470.0, 180.0), 0.5)
   play(edit stall, hands_at(165.0, 180.0), 2.0)
-  expect not stall.is_tap_running and stall.slime.total() == 96
+  expect not stall.is_sprayer_running and stall.slime.total() == 96
   play(edit stall, hands_at(280.0, 180.0), 0.5)
   play(edit stall, hands_at(280.0, 300.0), 2.0)
   expect (stall.slime.left_mitt, stall.slime.right_mitt, stall.slime.total()) == (0, 3, 93)
@@ -318,7 +318,7 @@ test "however the hands move, the fish stays whole and in the stall, and can be 
   }
 
   var waited = 0.0
-  while stall.fish.center().x > mate.her_side {
+  while stall.fish.center().x > morag.her_side {
     play_whole(edit stall, hands_at(400.0, 130.0), 0.5)
     waited += 0.5
     expect waited < 10.0
@@ -376,7 +376,7 @@ test "however the fish lands on Morag's side, it comes back" {
   var stall = Stall { fish: Fish(at(x, y)) }
   stall.fish.launch(at(across, down))
   play(edit stall, hands_at(400.0, 130.0), 1.0)
-  while stall.fish.center().x > mate.her_side and stall.seconds() < 10.0 {
+  while stall.fish.center().x > morag.her_side and stall.seconds() < 10.0 {
     stall.tick(hands_at(400.0, 130.0))
   }
 

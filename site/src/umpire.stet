@@ -83,12 +83,12 @@ pub fn Umpire.watch(edit self, stall: Stall) -> List<Call> {
   if @watch_cradle(stall) { calls.push(:cradled) }
   if has_just_lasted(edit @ticks_dangled, is_dangling(stall), dangle_ticks) { calls.push(:dangled) }
   if stall.slime.net_rinsed != @net_rinsed { calls.push(:rinsed) }
-  if stall.mate.task == :sending and not @was_sending {
+  if stall.morag.task == :sending and not @was_sending {
     calls.push(:sent_back)
     @give_to(:her_throw, stall)
   }
 
-  (@net_rinsed, @was_sending) = (stall.slime.net_rinsed, stall.mate.task == :sending)
+  (@net_rinsed, @was_sending) = (stall.slime.net_rinsed, stall.morag.task == :sending)
   calls
 }
 
@@ -197,7 +197,7 @@ fn Umpire.watch_cradle(edit self, stall: Stall) -> Bool {
 fn is_dangling(stall: Stall) -> Bool {
   [touch] = stall.touches() else return false
   is_propped =
-    is_resting_elsewhere(stall) or stall.hands.mitts.any(mitt => mitt.cradled is not none)
+    is_resting_elsewhere(stall) or stall.hands.mitts.any(mitt => mitt.on_palm is not none)
   touch.place >= start_of_tail and not is_propped
 }
 

@@ -164,7 +164,7 @@ test "a rinse is called for water on a wiped fish, but not for water that change
   dabs = each(5, 6)
   var player = Player { stall: stall_with(Fish(at(375.0, 590.0)), dabs) }
   player.point(165.0, 300.0, 2.0)
-  expect player.stall.is_tap_running and player.calls.has(:rinsed) == (dabs == 5)
+  expect player.stall.is_sprayer_running and player.calls.has(:rinsed) == (dabs == 5)
 }
 
 test "a gentle catch and a smooth swing can keep up five passes" {

@@ -1,6 +1,6 @@
 // Plays the game without a page.
 import ../physics/hands { Wish }
-import ../physics/mate { her_side }
+import ../physics/morag { her_side }
 import ../physics/space { at, tick }
 import ../requests { Request }
 import ../show { Show, Sight }

@@ -40,7 +40,7 @@ pub data Mitt {
   // How far it moved in the latest tick.
   shift: Vector = Vector {},
   // The point of the fish that's lying on its palm.
-  cradled: F64? = none,
+  on_palm: F64? = none,
   // The point of the fish that it has closed on.
   pinched: F64? = none,
   squeeze: F64 = 0.0,
@@ -49,7 +49,7 @@ pub data Mitt {
 pub fn Mitt.is_closed(self) -> Bool { @squeeze >= first_squeeze / 2.0 }
 
 pub fn Mitt.touched(self) -> F64? {
-  if @pinched is none { @cradled } else { @pinched }
+  if @pinched is none { @on_palm } else { @pinched }
 }
 
 fn Mitt.wanted_squeeze(self, wish: Wish) -> F64 {
@@ -130,19 +130,20 @@ fn Hands.place_mitts(edit self) {
   }
 }
 
-pub fn Hands.cradle(edit self, edit fish: Fish, slime: Slime) {
-  claim before Mitt.cradle(_, _, counted, _) { counted == slime }
+// Holds up whatever lies on the palms.
+pub fn Hands.support(edit self, edit fish: Fish, slime: Slime) {
+  claim before Mitt.support(_, _, counted, _) { counted == slime }
 
   axis = @axis()
   for edit mitt in @mitts {
-    mitt.cradled = none
-    if not @has_paper and mitt.pinched is none { mitt.cradle(edit fish, slime, axis) }
+    mitt.on_palm = none
+    if not @has_paper and mitt.pinched is none { mitt.support(edit fish, slime, axis) }
   }
 }
 
 // A palm is two round pads side by side. They only push upward, so the hands can be lowered past
 // the fish and then scoop it up.
-fn Mitt.cradle(edit self, edit fish: Fish, slime: Slime, axis: Vector) {
+fn Mitt.support(edit self, edit fish: Fish, slime: Slime, axis: Vector) {
   // Each mitt has its own slime.
   spec own = if old @side == :left { slime.left_mitt } else { slime.right_mitt }
   claim before Contact.resolve(contact, _, counted) {
@@ -158,6 +159,6 @@ fn Mitt.cradle(edit self, edit fish: Fish, slime: Slime, axis: Vector) {
     surface = Surface.mitt(slime.on_mitt(@side))
     contact = Contact { along, normal: gap.direction(), depth, surface, shift: @shift }
     contact.resolve(edit fish, slime)
-    @cradled = along
+    @on_palm = along
   }
 }

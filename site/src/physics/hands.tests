@@ -14,8 +14,8 @@ fn drag(under: Side, slimy: [Side]) -> F64 {
   fish.launch(at(2000.0, 0.0))
   fish.begin_tick()
   start = fish.center().x
-  hands.cradle(edit fish, slime)
-  expect hands.mitts.all(mitt => (mitt.cradled is not none) == (mitt.side == under))
+  hands.support(edit fish, slime)
+  expect hands.mitts.all(mitt => (mitt.on_palm is not none) == (mitt.side == under))
   start - fish.center().x
 }
 
@@ -32,7 +32,7 @@ fn drag_on_palms(angle: F64, speed: F64) -> F64 {
   lying.launch(at(speed, 0.0))
   lying.begin_tick()
   start = lying.center().x
-  hands.cradle(edit lying, Slime())
+  hands.support(edit lying, Slime())
   (start - lying.center().x) * speed.sign()
 }
 

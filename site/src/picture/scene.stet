@@ -5,25 +5,26 @@ import ./bursts
 import ./guides
 import ./mitts
 import ./morag
+import ./paper
 import ./pen { Pen }
 import ./salmon
 import ./water
 
 pub fn draw(pen: Pen, stall: Stall, flourishes: Flourishes) {
-  morag.draw_body(pen, stall.mate, stall.fish.center())
+  morag.draw_body(pen, stall.morag, stall.fish.center())
   if flourishes.remark is some(remark) {
-    bursts.draw_remark(pen, remark, morag.above_head(stall.mate))
+    bursts.draw_remark(pen, remark, morag.above_head(stall.morag))
   }
 
   salmon.draw_shadow(pen, stall.fish)
   mitts.draw_backs(pen, stall.hands, stall.fish)
-  morag.draw_back_of_paper(pen, stall.paper)
+  paper.draw_back(pen, stall.paper)
   salmon.draw(pen, stall.fish, stall.slime, alarm(stall))
-  morag.draw_front_of_paper(pen, stall.paper, stall.slime.paper)
-  morag.draw_gloves(pen, stall.mate)
+  paper.draw_front(pen, stall.paper, stall.slime.paper)
+  morag.draw_gloves(pen, stall.morag)
   mitts.draw_pads(pen, stall.hands, stall.fish, stall.slime)
   guides.draw(pen, stall)
-  if stall.is_tap_running { water.draw_water(pen, stall.seconds()) }
+  if stall.is_sprayer_running { water.draw_water(pen, stall.seconds()) }
   for burst in flourishes.bursts { bursts.draw(pen, burst) }
 }
 

@@ -1,5 +1,5 @@
 // The parts of the stall that never move.
-import ../physics/mate { her_side }
+import ../physics/morag { her_side }
 import ../physics/space { Vector, at, height, width }
 import ./pen { Pen, ink, scatter }
 import ./water

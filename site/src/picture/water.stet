@@ -1,6 +1,6 @@
 // The sprayer, and the water that falls from it.
 import ../physics/space { at, ice_level }
-import ../physics/tap { spout, spray }
+import ../physics/sprayer { spout, spray }
 import ./pen { Pen, ink, scatter }
 
 pub fn draw_sprayer(pen: Pen) {

@@ -17,7 +17,7 @@ const patience = 6.0
 
 pub type Task = watching | holding | fetching | sending
 
-pub type Mate {
+pub type Morag {
   pub readonly task: Task = :watching,
   // The point between her hands, and how far apart they are.
   pub readonly center: Vector = home,
@@ -27,15 +27,15 @@ pub type Mate {
   time_waited: F64 = 0.0,
 }
 
-pub fn Mate.new() -> Mate { Mate {} }
+pub fn Morag.new() -> Morag { Morag {} }
 
 // She holds the far end higher, to stop a fish that's coming fast.
-pub fn Mate.sheet(self) -> Sheet {
+pub fn Morag.sheet(self) -> Sheet {
   half = at(0.5, if @task == :watching { -0.1 } else { 0.0 }) * @spread
   Sheet { left: @center - half, right: @center + half }
 }
 
-pub fn Mate.is_catching(self) -> Bool { @task is :watching | :holding }
+pub fn Morag.is_catching(self) -> Bool { @task is :watching | :holding }
 
 pub type Holding = nothing | empty_paper | fish_in_paper
 
@@ -43,7 +43,7 @@ pub type Holding = nothing | empty_paper | fish_in_paper
 pub type Lie = with_player | in_air | on_ice | in_her_paper
 
 // `player` is where the player's hands are.
-pub fn Mate.work(edit self, edit fish: Fish, holding: Holding, lie: Lie, player: Vector) {
+pub fn Morag.work(edit self, edit fish: Fish, holding: Holding, lie: Lie, player: Vector) {
   // She leaves alone a fish that the player has, or may yet catch. The player's time doesn't count.
   claim lie is :on_ice | :in_her_paper or identical(fish, old fish)
   claim lie != :with_player or @time_waited == 0.0 or identical(@time_waited, old @time_waited)
@@ -87,18 +87,18 @@ pub fn Mate.work(edit self, edit fish: Fish, holding: Holding, lie: Lie, player:
   }
 }
 
-fn Mate.start(edit self, next: Task) { (@task, @time_on_task) = (next, 0.0) }
+fn Morag.start(edit self, next: Task) { (@task, @time_on_task) = (next, 0.0) }
 
-fn Mate.is_out_of_patience(self) -> Bool { @time_waited > patience }
+fn Morag.is_out_of_patience(self) -> Bool { @time_waited > patience }
 
-fn Mate.send(edit self, edit fish: Fish, aimed: Vector) {
+fn Morag.send(edit self, edit fish: Fish, aimed: Vector) {
   velocity = if @is_out_of_patience() { heave(fish) } else { aimed }
   fish.launch(velocity)
   @velocity = velocity
   @start(:sending)
 }
 
-fn Mate.move_to(edit self, goal: Vector, spread: F64) {
+fn Morag.move_to(edit self, goal: Vector, spread: F64) {
   wanted = ((goal - @center) * 8.0).limited_to(600.0)
   @velocity += (wanted - @velocity).limited_to(4000.0 * tick)
   @center += @velocity * tick

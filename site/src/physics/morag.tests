@@ -1,10 +1,10 @@
 // The seconds until she throws a fish that's in her paper but never settles, and its velocity then.
 // It's `elsewhere` between the two times.
 fn first_throw(elsewhere: Lie, from: F64, until: F64) -> (F64, Vector) {
-  var mate = Mate(), fish = Fish(at(1100.0, 300.0)), time = 0.0
+  var morag = Morag(), fish = Fish(at(1100.0, 300.0)), time = 0.0
   while fish.velocity().length() == 0.0 and time < 60.0 {
     lie = if from <= time < until { elsewhere } else { Lie.in_her_paper }
-    mate.work(edit fish, :empty_paper, lie, at(700.0, 300.0))
+    morag.work(edit fish, :empty_paper, lie, at(700.0, 300.0))
     time += tick
   }
 
