@@ -56,7 +56,8 @@ pub spec fn Slime.dabs(self, spot: Spot) -> Int {
   }
 }
 
-// Whether `after` is `before` with just this many dabs moved from one spot to another.
+// Whether `after` is `before` with just this many dabs moved from one spot to another. It says
+// nothing of the bin, so the total needs a claim of its own.
 spec fn has_moved(before: Slime, after: Slime, dabs: Int, from: Spot, to: Spot) -> Bool {
   every spot: Spot {
     change = after.dabs(spot) - before.dabs(spot)
@@ -68,10 +69,6 @@ spec fn has_moved(before: Slime, after: Slime, dabs: Int, from: Spot, to: Spot) 
 // dab is left alone, or that dab would go back and forth for ever.
 pub fn Slime.smear(edit self, place: Place, side: Side) {
   claim @all_dabs() == old @all_dabs()
-  claim @fish[place] + @on_mitt(side) == old @fish[place] + old @on_mitt(side)
-  claim (@fish[place] - @on_mitt(side)).abs() <= (old @fish[place] - old @on_mitt(side)).abs()
-  claim every other: Place { other == place or @fish[other] == old @fish[other] }
-
   spec excess = old @dabs(:fish(place)) - old @dabs(:mitt(side))
   spec taken = if excess >= 2 { 1 } else if excess <= -2 { -1 } else { 0 }
   claim has_moved(old self, self, taken, :fish(place), :mitt(side))
@@ -89,8 +86,6 @@ pub fn Slime.smear(edit self, place: Place, side: Side) {
 // The paper soaks up a dab from a place on the fish, if there's one there.
 pub fn Slime.wipe_fish(edit self, place: Place) {
   claim @all_dabs() == old @all_dabs()
-  claim @fish[place] == max(old @fish[place] - 1, 0)
-  claim @paper - old @paper == old @fish[place] - @fish[place]
   claim has_moved(old self, self, min(old @dabs(:fish(place)), 1), :fish(place), :paper)
 
   if @fish[place] == 0 { return }
@@ -112,8 +107,6 @@ pub fn Slime.wipe_all(edit self, places: [Place]) {
 // The paper soaks up a dab from a mitt that's holding it.
 pub fn Slime.wipe_mitt(edit self, side: Side) {
   claim @all_dabs() == old @all_dabs()
-  claim @on_mitt(side) == max(old @on_mitt(side) - 1, 0)
-  claim @paper - old @paper == old @on_mitt(side) - @on_mitt(side)
   claim has_moved(old self, self, min(old @dabs(:mitt(side)), 1), :mitt(side), :paper)
 
   edit mitt = if side == :left { @left_mitt } else { @right_mitt }
@@ -169,6 +162,8 @@ pub fn Slime.rinse_all(edit self, spots: [Spot]) {
     @dabs(spot) == if spot is :fish(_) { min(had + times, 6) } else { max(had - times, 0) }
   }
 
+  // This follows from the claim above, but the prover doesn't find that out in time when it's
+  // proving where `Stall.tick` changes the slime.
   claim every place: Place {
     is_listed_once = spots.has(:fish(place)) and spots.count(spot => spot == :fish(place)) <= 1
     if is_listed_once { @dabs(:fish(place)) == min(old @dabs(:fish(place)) + 1, 6) }
