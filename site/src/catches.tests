@@ -4,7 +4,8 @@ import ./helpers/player { Player }
 import ./helpers/setups { between, holding_in_paper, holding_out, landing, out_of_the_way, show_of }
 import ./physics/fish { posed }
 import ./physics/hands { Wish }
-import ./physics/space { at, tick }
+import ./physics/space { at }
+import ./rules/timing { tick }
 import ./stall { put_in }
 import ./umpire { Call }
 

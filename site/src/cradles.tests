@@ -2,7 +2,7 @@
 import random
 import ./helpers/player { Player }
 import ./helpers/setups { between, show_of }
-import ./physics/space { tick }
+import ./rules/timing { tick }
 import ./show { Sight }
 import ./stall
 import ./umpire

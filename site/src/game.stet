@@ -3,8 +3,8 @@ import storage
 import widgets/toasts
 import ./controls
 import ./flourishes { Flourishes }
-import ./physics/space { tick }
 import ./requests
+import ./rules/timing { tick }
 import ./show { Show, Sight }
 import ./sound
 import ./stall { Stall }

@@ -6,7 +6,8 @@ import ./helpers/setups { after_wiping, between, holding_out, landing, out_of_th
 import ./physics/fish { Fish }
 import ./physics/hands { Wish }
 import ./physics/morag { her_side }
-import ./physics/space { at, tick }
+import ./physics/space { at }
+import ./rules/timing { tick }
 import ./stall { stall_with }
 
 // Picks the fish up at `x`, and carries it up and forward until it squirts. After `seconds`, stands

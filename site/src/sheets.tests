@@ -3,7 +3,8 @@ import random
 import ./helpers/player { Player }
 import ./helpers/setups { after_wiping, between, landing, out_of_the_way, show_of }
 import ./physics/hands { Wish }
-import ./physics/space { at, tick }
+import ./physics/space { at }
+import ./rules/timing { tick }
 import ./stall { Stall, coat, stall_with }
 
 fn is_fresh(stall: Stall) -> Bool { stall.paper.catches == 0 and stall.slime.paper == 0 }

@@ -1,11 +1,10 @@
 // A show: who comes, who's served, and what they tip. It only hears about the fish, so it can't
 // change it. Times are in ticks since the show began, and money is in pounds.
-import ./physics/space { tick }
 import ./requests { Request, met_by }
+import ./rules/timing { second }
 import ./tricks { Trick }
 import ./umpire { Call, Umpire, cradle_ticks, dangle_ticks }
 
-pub const second = (1.0 / tick).round().to_int_clamped()
 pub const patience = 45 * second
 const closing_time = 180 * second
 const arrival_gap = 5 * second
@@ -87,7 +86,7 @@ pub type Show {
   pub readonly run: Size = 0,
   // What the fish is being cradled or dangled for, and for how long.
   held: Request? = none,
-  time_held: Int = 0,
+  ticks_held: Int = 0,
 }
   claim @dealt.size >= 36 and 1 <= @customers.size <= 36
   claim 0 <= @now <= if @is_open { 180 * 480 - 1 } else { 180 * 480 }
@@ -114,15 +113,15 @@ pub type Show {
 // Customers ask for what was `dealt`, in order.
 pub fn Show.new(take dealt: List<Request>) -> Show {
   require dealt.size >= closing_time / arrival_gap
-  claim result.is_open and result.now == 0 and result.run == 0 and result.time_held == 0
+  claim result.is_open and result.now == 0 and result.run == 0 and result.ticks_held == 0
   claim result.dealt == dealt and result.customers.size == 1 and result.customers[0].is_waiting()
 
   first = Customer { number: 0, request: dealt[0], came: 0 }
   Show { dealt, customers: [first] }
 }
 
-pub fn Show.time_left(self) -> Int { closing_time - @now }
-pub fn Show.time_left_for(self, customer: Customer) -> Int { customer.came + patience - @now }
+pub fn Show.ticks_left(self) -> Int { closing_time - @now }
+pub fn Show.ticks_left_for(self, customer: Customer) -> Int { customer.came + patience - @now }
 
 pub fn tip_for(request: Request, run: Size) -> Size { request.price + min(run, most_extra) }
 
@@ -162,7 +161,7 @@ spec fn Show.finishes(self, customer: Customer, sight: Sight) -> Bool {
   time = if customer.request == :dry_dangle { 2 * 480 } else { 3 * 480 }
   is_still_held =
     sight.held == customer.request and @held == customer.request and not sight.is_off_mitts
-  is_long_enough = @time_held + 1 >= time and @now + 1 - customer.came >= time
+  is_long_enough = @ticks_held + 1 >= time and @now + 1 - customer.came >= time
   customer.fate == :waiting
     and (sight.caught == customer.request or is_still_held and is_long_enough)
 }
@@ -238,24 +237,24 @@ pub fn Show.tick(edit self, sight: Sight) {
     before.serves(number, sight) and sight.held == was.request
   }
 
-  spec time_so_far = if sight.held == before.held { before.time_held } else { 0 }
+  spec ticks_so_far = if sight.held == before.held { before.ticks_held } else { 0 }
   claim if before.is_open {
-    @held == sight.held and @time_held == if is_spent { 0 } else { time_so_far + 1 }
+    @held == sight.held and @ticks_held == if is_spent { 0 } else { ticks_so_far + 1 }
   }
 
   if not @is_open { return }
   @now += 1
-  @time_held = if sight.held == @held { @time_held + 1 } else { 1 }
+  @ticks_held = if sight.held == @held { @ticks_held + 1 } else { 1 }
   @held = sight.held
 
   // A stunt is paid before anyone's time runs out, and closing comes before a walk-off.
-  (now, time_held) = (@now, @time_held)
-  if @customers.find_where(customer => customer.is_served_by(sight, time_held, now))
+  (now, ticks_held) = (@now, @ticks_held)
+  if @customers.find_where(customer => customer.is_served_by(sight, ticks_held, now))
       is some(number) {
     request = @customers[number].request
     @customers[number].leave(:served(tip_for(request, @run)), now)
     @run += 1
-    if @held == request { @time_held = 0 }
+    if @held == request { @ticks_held = 0 }
   }
 
   if sight.is_dropped { @run = 0 }
@@ -278,9 +277,9 @@ pub fn Show.close(edit self) {
   send_home(edit @customers, @now)
 }
 
-fn Customer.is_served_by(self, sight: Sight, time_held: Int, now: Int) -> Bool {
+fn Customer.is_served_by(self, sight: Sight, ticks_held: Int, now: Int) -> Bool {
   needed = if @request.trick == :dangle { dangle_ticks } else { cradle_ticks }
-  is_held = sight.held == @request and min(time_held, now - @came) >= needed
+  is_held = sight.held == @request and min(ticks_held, now - @came) >= needed
   @is_waiting() and (sight.caught == @request or is_held and not sight.is_off_mitts)
 }
 

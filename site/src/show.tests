@@ -130,7 +130,7 @@ test "a stunt at closing is paid, and nothing counts after it" {
   var show = Show(List.filled(36, Request.dry_toss))
   show.watch_for(180 * 480 - 1)
   show.watch_for(2, sight: Sight { caught: :dry_toss })
-  expect show.fates()[9..] == [:served(3), :gone_home, :gone_home] and show.time_left() == 0
+  expect show.fates()[9..] == [:served(3), :gone_home, :gone_home] and show.ticks_left() == 0
 }
 
 test "ending early sends everyone home, and keeps the takings" {

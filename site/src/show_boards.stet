@@ -3,7 +3,8 @@ import icons { Icon }
 import ./boards { Passes }
 import ./game
 import ./picture/customers { Portrait }
-import ./show { Customer, Show, patience, second, tip_for }
+import ./rules/timing { second }
+import ./show { Customer, Show, patience, tip_for }
 
 // How long a customer is seen for, once they've been served or have walked off.
 const time_to_leave = 3 * second
@@ -29,7 +30,7 @@ pub view StartBoard() {
 }
 
 pub view ShowBoard(show: Show) {
-  live seconds = show.time_left().ceil_div(second)
+  live seconds = show.ticks_left().ceil_div(second)
   live dabs = game.stall.slime.on_fish()
 
   <section class="board show" aria-label="Show">
@@ -48,7 +49,7 @@ pub view ShowBoard(show: Show) {
         <Waiting
           customer={customer}
           tip={tip_for(customer.request, show.run)}
-          seconds={show.time_left_for(customer).ceil_div(second)}
+          seconds={show.ticks_left_for(customer).ceil_div(second)}
           is_suited={customer.request.is_suited_by(@dabs)}
         />
       }

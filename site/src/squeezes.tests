@@ -5,8 +5,9 @@ import ./helpers/setups { after_wiping, between }
 import ./physics/fish { Fish, posed, radius_at }
 import ./physics/hands { Wish }
 import ./physics/pinch
-import ./physics/space { at, tick }
+import ./physics/space { at }
 import ./rules/slime { Side }
+import ./rules/timing { tick }
 import ./stall { Stall, stall_with }
 
 // A fish that lies through a closed mitt isn't out of it, even if the mitt has no hold.

@@ -11,12 +11,13 @@ import ./rules/body { Place }
 import ./rules/clench { Clench }
 import ./rules/grip { Touch, Verdict, Way }
 import ./rules/slime { Slime, Spot }
+import ./rules/timing { second, tick }
 
 // Things that touch trade a dab of slime about six times a second.
-const ticks_per_dab = 80
+const ticks_per_dab = second / 6
 
 // The sheet can't be changed until the fish has been off it for half a second.
-const ticks_before_change = 240
+const ticks_before_change = second / 2
 
 // How a jammed fish springs out. That's always away from the near wall, which is what most often
 // stops it or sends it back into the mitts.
@@ -40,7 +41,7 @@ pub type Stall {
 
 pub fn Stall.new() -> Stall { Stall {} }
 
-pub fn Stall.seconds(self) -> F64 { F64(@ticks) * space.tick }
+pub fn Stall.seconds(self) -> F64 { F64(@ticks) * tick }
 
 pub fn Stall.touches(self) -> List<Touch> { pinch.touches(@hands, @slime) }
 

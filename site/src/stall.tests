@@ -1,7 +1,7 @@
 import random
 import ./helpers/player { Player }
 import ./helpers/setups { between, holding_in_paper }
-import ./physics/space { ice_level, tick }
+import ./physics/space { ice_level }
 
 fn play(edit stall: Stall, wish: Wish, seconds: F64) {
   for _ in 0..(seconds / tick).to_int_clamped() { stall.tick(wish) }

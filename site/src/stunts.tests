@@ -2,8 +2,9 @@
 import ./helpers/player { Player }
 import ./helpers/setups { holding_out, show_of }
 import ./physics/hands { Wish }
-import ./physics/space { at, tick }
+import ./physics/space { at }
 import ./requests { Request }
+import ./rules/timing { tick }
 import ./stall { Stall, coat, stall_with }
 
 // Keeps the fish at this many dabs until it leaves the player, so that it takes off with them.

@@ -1,14 +1,10 @@
 // Watches the stall tick by tick, and calls out what happens.
-import ./physics/paper { shortest_flight }
-import ./physics/space { tick }
 import ./rules/grip { Way }
+import ./rules/timing { quickest_catch, second, shortest_flight }
 import ./stall { Stall }
 
-// The mitts have caught the fish once they've kept it for this long.
-const catch_time = 0.4
-
-pub const cradle_ticks = 3 * 480
-pub const dangle_ticks = 2 * 480
+pub const cradle_ticks = 3 * second
+pub const dangle_ticks = 2 * second
 
 // A mitt on this place or behind it has the fish by the tail.
 const start_of_tail = 12
@@ -39,8 +35,8 @@ pub type Umpire {
   // The ticks in the air since `last_holder` had it, and since anything broke its fall.
   flight: Int = 0,
   fall: Int = 0,
-  // The time in the mitts since it came down.
-  time_in_mitts: F64 = 0.0,
+  // The ticks in the mitts since it came down.
+  ticks_in_mitts: Int = 0,
   ticks_cradled: Int = 0,
   ticks_dangled: Int = 0,
   pub readonly is_off_mitts: Bool = true,
@@ -127,7 +123,7 @@ fn Umpire.watch_grip(edit self, stall: Stall) -> Call? {
 fn Umpire.watch_flight(edit self, stall: Stall) -> Call? {
   holder = holder_in(stall) else {
     (@flight, @fall) = (@flight + 1, @fall + 1)
-    @time_in_mitts = max(@time_in_mitts - tick, 0.0)
+    @ticks_in_mitts = max(@ticks_in_mitts - 1, 0)
     return none
   }
 
@@ -158,7 +154,7 @@ fn Umpire.watch_flight(edit self, stall: Stall) -> Call? {
 }
 
 fn Umpire.give_to(edit self, holder: Holder, stall: Stall) {
-  (@last_holder, @flight, @fall, @time_in_mitts) = (holder, 0, 0, 0.0)
+  (@last_holder, @flight, @fall, @ticks_in_mitts) = (holder, 0, 0, 0)
   @dabs_held = stall.slime.on_fish()
   if holder is not :mitts | :own_paper { @is_her_turn = holder == :morag }
 }
@@ -168,8 +164,8 @@ fn Umpire.has_settled(edit self, holder: Holder, stall: Stall) -> Bool {
     :ice | :her_throw => true
     :own_paper | :morag => stall.paper.has_caught()
     :mitts => {
-      @time_in_mitts += tick
-      @time_in_mitts >= catch_time
+      @ticks_in_mitts += 1
+      @ticks_in_mitts > quickest_catch
     }
   }
 }

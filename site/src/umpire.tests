@@ -5,6 +5,7 @@ import ./physics/fish { Fish }
 import ./physics/hands { Wish }
 import ./physics/space { at }
 import ./rules/slime { Side }
+import ./rules/timing { tick }
 import ./stall { stall_with }
 import ./tricks { completed_by }
 
@@ -149,15 +150,12 @@ test "a fish that's gripped isn't cradled" {
   expect not gripped.is_on_ice and seconds_until(Umpire(), gripped, :cradled) is none
 }
 
-test "the mitts have to keep a tossed fish for 0.4 seconds" {
+test "the mitts have to keep a tossed fish for over 0.4 seconds" {
   var player = Player {}
   player.scoop()
   player.wait(1.0)
   after_flight = Umpire { last_holder: :mitts, flight: 480 }
-  expect (seconds_until(after_flight, player.stall, :caught(:mitts, :mitts)) else 0.0).is_near(
-    0.4,
-    0.01,
-  )
+  expect seconds_until(after_flight, player.stall, :caught(:mitts, :mitts)) == 193.0 * tick
 }
 
 test "a rinse is called for water on a wiped fish, but not for water that changes nothing" {

@@ -1,8 +1,9 @@
 // Plays the game without a page.
 import ../physics/hands { Wish }
 import ../physics/morag { her_side }
-import ../physics/space { at, tick }
+import ../physics/space { at }
 import ../requests { Request }
+import ../rules/timing { tick }
 import ../show { Show, Sight }
 import ../stall { Stall }
 import ../umpire { Call, Umpire }

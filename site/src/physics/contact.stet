@@ -2,8 +2,9 @@
 import ../rules/body { Place, place_count }
 import ../rules/grip { Surface, Way }
 import ../rules/slime { Slime }
+import ../rules/timing { tick }
 import ./fish { Fish, place_at, radius_at }
-import ./space { Vector, at, ice_level, tick, up }
+import ./space { Vector, at, ice_level, up }
 
 // Something that's slipped under the fish lifts it no faster than this, so that it's never flicked.
 const wedging_speed = 130.0

@@ -3,7 +3,8 @@
 // Each tick lets the beads coast, then moves them to where the spine and whatever they touch allow,
 // and takes their new velocities from how far they went.
 import ../rules/body { Joint, Place, place_count }
-import ./space { Vector, approach, at, gravity, ice_level, mix, tick }
+import ../rules/timing { tick }
+import ./space { Vector, approach, at, gravity, ice_level, mix }
 
 pub const place_length = 20.0
 

@@ -1,10 +1,11 @@
 // The player's two padded hands, which move together and follow what the player asks of them.
 import ../rules/grip { Surface, full_squeeze }
 import ../rules/slime { Side, Slime }
+import ../rules/timing { tick }
 import ./contact { Contact }
 import ./fish { Fish, radius_at }
 import ./paper { Sheet, paper_width, slack }
-import ./space { Vector, approach, at, ice_level, tick }
+import ./space { Vector, approach, at, ice_level }
 
 // The middle of the hands stays between these two corners.
 const reach_from = at(110.0, 130.0)

@@ -1,19 +1,25 @@
 // Morag, who works at the far end of the stall. She catches what she can, and sends it all back.
+import ../rules/timing { second, tick }
 import ./fish { Fish }
 import ./hands { reach_to }
 import ./paper { Sheet, paper_width }
-import ./space { Vector, approach, at, gravity, ice_level, tick }
+import ./space { Vector, approach, at, gravity, ice_level }
 
 const home = at(1140.0, 420.0)
 
 // A fish whose middle is past here is on her side of the stall.
 pub const her_side = reach_to.x + 70.0
 
-const lob_time = 1.1
+const lob_seconds = 1.1
 
 // Once the fish has been loose on her side for this long, she stops trying to catch it or to aim.
 // That's time for a high throw to rock to rest, and still leaves time to get it back within ten.
-const patience = 6.0
+const patience = 6 * second
+
+// How long she holds a catch before throwing it, takes to fetch the fish, and follows through.
+const holding_ticks = second * 12 / 10
+const fetching_ticks = second * 8 / 10
+const sending_ticks = second / 2
 
 pub type Task = watching | holding | fetching | sending
 
@@ -23,8 +29,11 @@ pub type Morag {
   pub readonly center: Vector = home,
   spread: F64 = paper_width,
   velocity: Vector = Vector {},
-  time_on_task: F64 = 0.0,
-  time_waited: F64 = 0.0,
+  // How far into her stoop she is, while she's holding a catch. It's added up like the rest of the
+  // motion, since working it out from `ticks_on_task` would round differently and alter her throws.
+  stoop: F64 = 0.0,
+  ticks_on_task: Int = 0,
+  ticks_waited: Int = 0,
 }
 
 pub fn Morag.new() -> Morag { Morag {} }
@@ -46,13 +55,13 @@ pub type Lie = with_player | in_air | on_ice | in_her_paper
 pub fn Morag.work(edit self, edit fish: Fish, holding: Holding, lie: Lie, player: Vector) {
   // She leaves alone a fish that the player has, or may yet catch. The player's time doesn't count.
   claim lie is :on_ice | :in_her_paper or identical(fish, old fish)
-  claim lie != :with_player or @time_waited == 0.0 or identical(@time_waited, old @time_waited)
+  claim lie != :with_player or @ticks_waited == 0 or @ticks_waited == old @ticks_waited
 
   is_loose = lie != :with_player
   has_come_down = lie is :on_ice | :in_her_paper
-  if is_loose or @task == :sending { @time_on_task += tick }
+  if is_loose or @task == :sending { @ticks_on_task += 1 }
   is_hers = fish.center().x > her_side
-  if not is_hers { @time_waited = 0.0 } else if is_loose { @time_waited += tick }
+  if not is_hers { @ticks_waited = 0 } else if is_loose { @ticks_waited += 1 }
   match @task {
     :watching => {
       if holding == :nothing {
@@ -67,9 +76,10 @@ pub fn Morag.work(edit self, edit fish: Fish, holding: Holding, lie: Lie, player
       if is_hers and is_stranded { @start(:fetching) }
     }
     :holding => {
-      @move_to(home + at(0.0, @time_on_task * 40.0), paper_width)
+      if is_loose { @stoop += tick }
+      @move_to(home + at(0.0, @stoop * 40.0), paper_width)
       if holding != :fish_in_paper or not is_hers { return @start(:watching) }
-      if has_come_down and @time_on_task > 1.2 { @send(edit fish, lob(fish, player)) }
+      if has_come_down and @ticks_on_task >= holding_ticks { @send(edit fish, lob(fish, player)) }
     }
     :fetching => {
       @move_to(at(min(fish.center().x + 60.0, 1300.0), ice_level - 70.0), 110.0)
@@ -77,19 +87,19 @@ pub fn Morag.work(edit self, edit fish: Fish, holding: Holding, lie: Lie, player
 
       // A player who has the paper gets a throw to catch in it.
       velocity = if holding == :nothing { lob(fish, player) } else { shove(fish) }
-      if has_come_down and @time_on_task > 0.8 { @send(edit fish, velocity) }
+      if has_come_down and @ticks_on_task > fetching_ticks { @send(edit fish, velocity) }
     }
     :sending => {
       @velocity = @velocity * (1.0 - 9.0 * tick)
       @center += @velocity * tick
-      if @time_on_task > 0.5 { @start(:watching) }
+      if @ticks_on_task > sending_ticks { @start(:watching) }
     }
   }
 }
 
-fn Morag.start(edit self, next: Task) { (@task, @time_on_task) = (next, 0.0) }
+fn Morag.start(edit self, next: Task) { (@task, @ticks_on_task, @stoop) = (next, 0, 0.0) }
 
-fn Morag.is_out_of_patience(self) -> Bool { @time_waited > patience }
+fn Morag.is_out_of_patience(self) -> Bool { @ticks_waited > patience }
 
 fn Morag.send(edit self, edit fish: Fish, aimed: Vector) {
   velocity = if @is_out_of_patience() { heave(fish) } else { aimed }
@@ -118,14 +128,14 @@ fn catching_point(fish: Fish) -> Vector {
 
 // The throw that comes down in the player's hands.
 fn lob(fish: Fish, player: Vector) -> Vector {
-  throw_to(fish, at(max(player.x, 400.0), max(player.y, 350.0)), lob_time)
+  throw_to(fish, at(max(player.x, 400.0), max(player.y, 350.0)), lob_seconds)
 }
 
 // The throw that goes high over the player's hands, to the middle of their side.
 fn heave(fish: Fish) -> Vector { throw_to(fish, at(400.0, 560.0), 2.0) }
 
-fn throw_to(fish: Fish, target: Vector, time: F64) -> Vector {
-  (target - fish.center()) / time - at(0.0, gravity * time / 2.0)
+fn throw_to(fish: Fish, target: Vector, seconds: F64) -> Vector {
+  (target - fish.center()) / seconds - at(0.0, gravity * seconds / 2.0)
 }
 
 // The push that slides the fish back to about the middle of the player's side.

@@ -24,3 +24,19 @@ test "time in the air counts, but she waits for the fish to come down" {
   (until, expected) = each((5.0, 6.8), (9.0, 9.0))
   expect first_throw(:in_air, 0.0, until).0.is_near(expected, 0.02)
 }
+
+test "each of her tasks lasts just so many ticks" {
+  (task, holding, lie, expected) = each<(Task, Holding, Lie, Int)>(
+    (:watching, :empty_paper, :in_her_paper, 2881),
+    (:holding, :fish_in_paper, :in_her_paper, 576),
+    (:fetching, :empty_paper, :on_ice, 385),
+    (:sending, :empty_paper, :in_air, 241),
+  )
+  var morag = Morag { task }, fish = Fish(at(1100.0, 300.0)), ticks = 0
+  while morag.task == task {
+    morag.work(edit fish, holding, lie, at(700.0, 300.0))
+    ticks += 1
+  }
+
+  expect ticks == expected
+}

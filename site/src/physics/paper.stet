@@ -1,9 +1,10 @@
 // A sheet of paper that hangs between two hands like a hammock.
 import ../rules/body { Place, place_count }
 import ../rules/slime { Slime }
+import ../rules/timing { quickest_catch, second, shortest_flight, tick }
 import ./contact { Contact }
 import ./fish { Fish, place_at, radius_at }
-import ./space { Vector, approach, at, ice_level, mix, tick }
+import ./space { Vector, approach, at, ice_level, mix }
 
 pub const paper_width = 330.0
 pub const slack = 80.0
@@ -16,16 +17,12 @@ const catch_time = 0.4
 const resting_speed = 60.0
 const rest_time = 0.6
 
-// Fewer ticks than this in the air, which is 0.3 seconds, are only a hop. After a flight, the
-// fish's next touch is a new landing.
-pub const shortest_flight = 144
-
 // However it lies or rocks, a touch this many ticks after it landed is a catch. That's within a
 // second, even if it has to come back from a hop first.
-const longest_wait = 480 - shortest_flight
+const longest_wait = second - shortest_flight
 
 // Until it's caught, a fish that's away for more ticks than this, or 0.25 seconds, is wiped afresh.
-const absence = 120
+const absence = second / 4
 
 // `sag` is how far the middle hangs below the line between the ends.
 pub data Sheet { left: Vector, right: Vector, sag: F64 = slack }
@@ -60,7 +57,7 @@ pub fn Paper.new(sheet: Sheet) -> Paper { Paper { sheet, previous: sheet } }
 pub fn Paper.has_caught(self) -> Bool { @time_held >= catch_time }
 
 // Whether the fish has been here for as long as the quickest catch takes, caught or not.
-pub fn Paper.has_broken_fall(self) -> Bool { F64(@ticks_stayed) * tick >= catch_time }
+pub fn Paper.has_broken_fall(self) -> Bool { @ticks_stayed >= quickest_catch }
 
 pub fn Paper.is_holding_still(self) -> Bool { @has_caught() and not @has_moved_since_catch }
 

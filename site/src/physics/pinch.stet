@@ -3,9 +3,10 @@
 import ../rules/clench { Clench }
 import ../rules/grip { Touch, Verdict, fish_weight, full_squeeze }
 import ../rules/slime { Slime }
+import ../rules/timing { tick }
 import ./fish { Fish, mass, mass_at, place_at, radius_at, tail_end }
 import ./hands { Hands, Mitt }
-import ./space { Vector, at, gravity, ice_level, tick }
+import ./space { Vector, at, gravity, ice_level }
 
 // A mitt can close on skin that's this far away, and keeps its hold until it's twice as far.
 const grasp = 26.0

@@ -1,5 +1,6 @@
 // The stall as it's seen from the front. Lengths are in the picture's units, with y pointing down,
-// and times are in seconds.
+// and speeds are in units a second.
+import ../rules/timing { tick }
 
 pub const width = 1400.0
 pub const height = 740.0
@@ -8,9 +9,6 @@ pub const units_per_meter = 400.0
 
 // This is less than the real thing, which leaves a person time to make a catch.
 pub const gravity = 1600.0
-
-// Everything moves in steps of this length, whatever the screen's frame rate.
-pub const tick = 1.0 / 480.0
 
 pub data Vector { x: F64 = 0.0, y: F64 = 0.0 }
 pub Vector is vector

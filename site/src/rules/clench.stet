@@ -1,13 +1,14 @@
 // How a squeeze at full strength ends. The grip makes the fish slip, but a fish that slips to and
 // fro between the mitts, or against a wall, gets nowhere.
+import ./timing { second }
 
-// These are in ticks, of which there are 480 in a second. After a second and a half the mitts have
-// had time to tighten fully, and after three a fish that's still in them must be jammed.
-const tightening_ticks = 720
-const jam_ticks = 1440
+// After a second and a half the mitts have had time to tighten fully, and after three a fish that's
+// still in them must be jammed.
+const tightening_ticks = second * 3 / 2
+const jam_ticks = 3 * second
 
 // The squeeze is over once the fish has been out of both mitts for a second.
-const getaway_ticks = 480
+const getaway_ticks = second
 
 pub type Clench {
   // The time since the squeeze began on the fish, and since the fish was last in a mitt.
