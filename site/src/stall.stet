@@ -3,7 +3,7 @@ import ./physics/contact { Contact }
 import ./physics/fish { Fish, place_at }
 import ./physics/hands { Hands, Wish }
 import ./physics/morag { Holding, Lie, Morag }
-import ./physics/paper { Paper }
+import ./physics/paper { Paper, Surroundings }
 import ./physics/pinch
 import ./physics/space { at }
 import ./physics/sprayer
@@ -97,17 +97,21 @@ pub fn Stall.tick(edit self, wish: Wish) {
   }
 
   // The paper wipes the places that it has just come to bear, and no others.
-  claim before Paper.note_touches(_, touched, _, _) {
+  claim before Paper.note_touches(_, touched, _) {
     touched.is_empty() or any Paper.support(_, _, _) returned borne { borne == touched }
   }
 
+  claim before Paper.wipe(_, touched) {
+    any Paper.note_touches(_, noted, _) returned _ { noted == touched }
+  }
+
   claim before Slime.wipe_all(_, wiped) {
-    any Paper.note_touches(_, _, _, _) returned fresh { fresh == wiped }
+    any Paper.wipe(_, _) returned fresh { fresh == wiped }
   }
 
   claim Slime.wipe_all.calls.size == 1
   claim before Slime.wipe_fish(_, place) {
-    any Paper.note_touches(_, _, _, _) returned fresh { fresh.has(place) }
+    any Paper.wipe(_, _) returned fresh { fresh.has(place) }
   }
 
   // Whatever rubs, the total only rises if the fish is wet, and only falls if a mitt or the paper
@@ -171,11 +175,8 @@ pub fn Stall.tick(edit self, wish: Wish) {
   @morag.work(edit @fish, @what_morag_holds(), @lie(), @hands.center)
   is_paper_out = @carry_paper(wish)
   on_paper = @move_fish(is_paper_out)
-
-  // A bounce isn't another catch. It takes the player to toss the fish for that.
-  is_kept = @morag.task == :holding or @paper.is_holding_still()
-  if is_kept and not @is_on_ice and not @hands.is_touching() { @paper.prolong_landing() }
-  @slime.wipe_all(@paper.note_touches(on_paper, @fish.velocity(), @is_on_ice))
+  @paper.note_touches(on_paper, @paper_surroundings())
+  @slime.wipe_all(@paper.wipe(on_paper))
   @sheet_wait = if @paper.is_touching { ticks_before_change } else { max(@sheet_wait - 1, 0) }
 
   @is_sprayer_running = sprayer.is_running(@hands)
@@ -249,6 +250,15 @@ pub fn Stall.lie(self) -> Lie {
 fn Stall.carry_paper(edit self, wish: Wish) -> Bool {
   if @hands.has_paper { return @paper.follow(@hands.sheet(wish)) }
   @paper.follow(@morag.sheet()) and @morag.is_catching()
+}
+
+fn Stall.paper_surroundings(self) -> Surroundings {
+  Surroundings {
+    fish_velocity: @fish.velocity(),
+    is_on_ice: @is_on_ice,
+    is_on_mitts: @hands.is_touching(),
+    is_morag_holding: @morag.task == :holding,
+  }
 }
 
 // Returns the places that touch the paper.

@@ -1,28 +1,14 @@
 // A sheet of paper that hangs between two hands like a hammock.
 import ../rules/body { Place, place_count }
 import ../rules/slime { Slime }
-import ../rules/timing { quickest_catch, second, shortest_flight, tick }
+import ../rules/timing { tick }
 import ./contact { Contact }
 import ./fish { Fish, place_at, radius_at }
+import ./landing { Feel, Landing }
 import ./space { Vector, approach, at, ice_level, mix }
 
 pub const paper_width = 330.0
 pub const slack = 80.0
-
-// The fish is caught once it has lain in the paper for this long, clear of the ice.
-const catch_time = 0.4
-
-// If only a little of it touches, it may be brushing past. So then it has to stay slower than this
-// against the paper, for this long.
-const resting_speed = 60.0
-const rest_time = 0.6
-
-// However it lies or rocks, a touch this many ticks after it landed is a catch. That's within a
-// second, even if it has to come back from a hop first.
-const longest_wait = second - shortest_flight
-
-// Until it's caught, a fish that's away for more ticks than this, or 0.25 seconds, is wiped afresh.
-const absence = second / 4
 
 // `sag` is how far the middle hangs below the line between the ends.
 pub data Sheet { left: Vector, right: Vector, sag: F64 = slack }
@@ -39,39 +25,23 @@ pub type Paper {
   pub readonly catches: Size = 0,
   pub readonly all_catches: Size = 0,
   pub readonly is_touching: Bool = false,
-  // The places that have been wiped in this landing, and how long the paper has borne the fish.
+  landing: Landing = Landing(),
+  // The places that have been wiped in this landing.
   wiped: List<Place> = [],
-  pub readonly time_held: F64 = 0.0,
-  time_at_rest: F64 = 0.0,
   has_moved_since_catch: Bool = false,
-  // The ticks since the fish landed or was last on the ice, and since it last touched the paper.
-  ticks_stayed: Size = 0,
-  ticks_away: Size = 0,
 }
-  // No fish stays for a second without being caught.
-  claim @ticks_stayed < 480 or @time_held >= 0.4
-  claim @ticks_stayed == 0 or @time_held >= 0.4 or @ticks_stayed - @ticks_away < longest_wait
 
 pub fn Paper.new(sheet: Sheet) -> Paper { Paper { sheet, previous: sheet } }
 
-pub fn Paper.has_caught(self) -> Bool { @time_held >= catch_time }
-
-// Whether the fish has been here for as long as the quickest catch takes, caught or not.
-pub fn Paper.has_broken_fall(self) -> Bool { @ticks_stayed >= quickest_catch }
-
-pub fn Paper.is_holding_still(self) -> Bool { @has_caught() and not @has_moved_since_catch }
-
-// Makes a caught fish's next touch part of the same landing, however long it has been in the air.
-pub fn Paper.prolong_landing(edit self) {
-  if @has_caught() { @ticks_away = 0 }
-}
+pub fn Paper.has_caught(self) -> Bool { @landing.is_caught() }
+pub fn Paper.has_broken_fall(self) -> Bool { @landing.has_broken_fall() }
 
 // Ends any landing. The paper keeps its grip, but whoever gets it starts with nothing in it.
 pub fn Paper.hand_over(edit self) {
   self = Paper { ..Paper(@sheet), catches: @catches, all_catches: @all_catches }
 }
 
-// Becomes a sheet that has caught and wiped nothing. The landing's clocks run on, so a fish that's
+// Becomes a sheet that has caught and wiped nothing. The landing goes on, so a fish that's
 // in the middle of a bounce is neither caught a second time nor given up by Morag.
 pub fn Paper.renew(edit self) { (@catches, @wiped) = (0, []) }
 
@@ -129,64 +99,64 @@ fn Paper.contact(self, fish: Fish, along: F64) -> Contact? {
   Contact { along, normal, depth, surface: :paper(@catches), shift: below - @previous.point(share) }
 }
 
-// Counts the catches, and returns the places that are touching for the first time in this landing.
-// `velocity` is the fish's.
-pub fn Paper.note_touches(
-  edit self,
-  touched: [Place],
-  velocity: Vector,
-  is_on_ice: Bool,
-) -> List<Place> {
+// What the paper can't tell for itself. Morag is holding from her catch until she throws it back.
+pub data Surroundings {
+  fish_velocity: Vector,
+  is_on_ice: Bool = false,
+  is_on_mitts: Bool = false,
+  is_morag_holding: Bool = false,
+}
+
+// Follows the landing for a tick, and counts it if it becomes a catch.
+pub fn Paper.note_touches(edit self, touched: [Place], around: Surroundings) {
+  claim @is_touching == not touched.is_empty()
   claim @catches == old @catches + (if @has_caught() and not old @has_caught() { 1 } else { 0 })
   claim @all_catches - old @all_catches == @catches - old @catches
-  claim if is_on_ice { @catches == old @catches }
-  claim if old @time_held == 0.0 and old @time_at_rest == 0.0 and old @ticks_stayed == 0 {
-    not @has_caught()
+  claim if around.is_on_ice { @catches == old @catches }
+  claim if old @landing == Landing() { not @has_caught() }
+
+  // The landing hears of every tick, and of what really touches in it.
+  claim Landing.tick.calls.size == 1
+  claim before Landing.tick(_, feel) {
+    feel.places == touched.size and feel.is_on_ice == around.is_on_ice
   }
 
-  // A stay begins with any touch, and lasts until the fish is on the ice or has been away for 0.3
-  // seconds.
-  claim @ticks_away == if touched.is_empty() { old @ticks_away + 1 } else { 0 }
-  spec is_staying = not touched.is_empty() or old @ticks_stayed > 0 and old @ticks_away + 1 < 144
-  claim @ticks_stayed == if is_staying and not is_on_ice { old @ticks_stayed + 1 } else { 0 }
+  // No place is wiped afresh until the fish has been away.
+  claim if @is_touching { @wiped == old @wiped }
 
-  // A place is wiped when it first touches, and not again until the fish has been away.
-  claim @is_touching == not touched.is_empty()
-  claim every place: Place {
-    result.count(other => other == place)
-      == if touched.has(place) and not old @wiped.has(place) { 1 } else { 0 }
-  }
-
-  claim every place in touched { @wiped.has(place) }
-  claim if @is_touching {
-    every place in old @wiped { @wiped.has(place) }
-  } else {
-    result.is_empty()
-  }
-
-  (had_caught, drift) = (@has_caught(), velocity - @velocity_at(0.5))
+  had_caught = @has_caught()
   @is_touching = not touched.is_empty()
-  @ticks_away = if @is_touching { 0 } else { @ticks_away + 1 }
-  has_left = @ticks_away >= shortest_flight
-  is_there = @is_touching or @ticks_stayed > 0 and not has_left
-  @ticks_stayed = if is_there and not is_on_ice { @ticks_stayed + 1 } else { 0 }
-  if has_left or @ticks_away > absence and not had_caught { @wiped = [] }
-  if has_left {
-    @time_held = 0.0
-  } else if touched.size >= 4 and not is_on_ice {
-    @time_held += tick
-  }
-
-  is_at_rest = @ticks_away <= absence and not is_on_ice and drift.length() < resting_speed
-  @time_at_rest = if is_at_rest { @time_at_rest + tick } else { 0.0 }
-  has_stayed = @is_touching and @ticks_stayed >= longest_wait
-  if @time_at_rest >= rest_time or has_stayed { @time_held = catch_time }
+  @landing.tick(@feel(touched, around))
   if @has_caught() and not had_caught {
     @catches += 1
     @all_catches += 1
   }
 
   @has_moved_since_catch = had_caught and (@has_moved_since_catch or @is_moving())
+  if @landing.is_due_a_fresh_wipe() { @wiped = [] }
+}
+
+// Morag never tosses a catch, and the player doesn't while they hold the paper still.
+fn Paper.feel(self, touched: [Place], around: Surroundings) -> Feel {
+  Feel {
+    places: touched.size,
+    drift: (around.fish_velocity - @velocity_at(0.5)).length(),
+    is_on_ice: around.is_on_ice,
+    is_on_mitts: around.is_on_mitts,
+    is_kept: around.is_morag_holding or not @has_moved_since_catch,
+  }
+}
+
+// Returns those of the places that haven't been wiped yet in this landing, and now have.
+pub fn Paper.wipe(edit self, touched: [Place]) -> List<Place> {
+  claim every place: Place {
+    result.count(other => other == place)
+      == if touched.has(place) and not old @wiped.has(place) { 1 } else { 0 }
+  }
+
+  claim if touched.is_empty() { result.is_empty() }
+  claim every place in touched { @wiped.has(place) }
+  claim every place in old @wiped { @wiped.has(place) }
 
   var fresh = List<Place>()
   spec already = @wiped

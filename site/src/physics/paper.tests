@@ -47,10 +47,17 @@ fn touch_for(
 ) -> Int {
   var wipes = 0
   for _ in 0..ticks {
-    wipes += paper.note_touches(places, at(speed, 0.0), is_on_ice).size
+    paper.note_touches(places, Surroundings { fish_velocity: at(speed, 0.0), is_on_ice })
+    wipes += paper.wipe(places).size
   }
 
   wipes
+}
+
+// The paper has moved, so a caught fish's time in the air isn't just a bounce.
+fn toss_for(edit paper: Paper, ticks: Int) {
+  paper.has_moved_since_catch = true
+  _ = touch_for(edit paper, [], ticks)
 }
 
 fn new_paper() -> Paper { Paper(Sheet { left: at(0.0, 0.0), right: at(330.0, 0.0) }) }
@@ -58,9 +65,9 @@ fn new_paper() -> Paper { Paper(Sheet { left: at(0.0, 0.0), right: at(330.0, 0.0
 test "a fish that stays in the paper is one catch and one wipe, even if it bounces" {
   var paper = new_paper()
   expect touch_for(edit paper, [4, 5, 6, 7], 480) == 4
-  _ = touch_for(edit paper, [], 48)
+  toss_for(edit paper, 48)
   expect touch_for(edit paper, [4, 5, 6, 7], 480) == 0 and paper.catches == 1
-  _ = touch_for(edit paper, [], 240)
+  toss_for(edit paper, 240)
   expect touch_for(edit paper, [4, 5, 6, 7], 480) == 4 and paper.catches == 2
 }
 
@@ -68,7 +75,7 @@ test "a hop of over 0.25 seconds wipes the fish afresh, unless it has been caugh
   (lain, hop, wipes) = each((48, 120, 0), (48, 132, 4), (480, 132, 0))
   var paper = new_paper()
   expect touch_for(edit paper, [4, 5, 6, 7], lain) == 4
-  _ = touch_for(edit paper, [], hop)
+  toss_for(edit paper, hop)
   expect touch_for(edit paper, [4, 5, 6, 7], 960) == wipes and paper.catches == 1
 }
 
@@ -89,12 +96,12 @@ test "so is one that's being carried along in the paper" {
   expect paper.catches == 1
 }
 
-test "a catch takes 0.4 seconds of lying in the paper, or 0.6 at rest on a corner of it" {
+test "a catch takes over 0.4 seconds of lying in the paper, or 0.6 at rest on a corner of it" {
   (places, ticks) = each<(List<Place>, Int)>(([4, 5, 6, 7], 192), ([0], 288))
   var paper = new_paper()
-  _ = touch_for(edit paper, places, ticks - 1)
+  _ = touch_for(edit paper, places, ticks)
   expect paper.catches == 0
-  _ = touch_for(edit paper, places, 2)
+  _ = touch_for(edit paper, places, 1)
   expect paper.catches == 1
 }
 
@@ -112,9 +119,22 @@ test "a landing after 0.3 seconds in the air is another catch, and one any soone
   (ticks, catches) = each((121, 1), (143, 1), (144, 2))
   var paper = new_paper()
   _ = touch_for(edit paper, [4, 5, 6, 7], 480)
-  _ = touch_for(edit paper, [], ticks)
+  toss_for(edit paper, ticks)
   _ = touch_for(edit paper, [4, 5, 6, 7], 480)
   expect paper.catches == catches
+}
+
+test "a long flight is only a bounce in still paper or Morag's, and clear of the ice and the mitts" {
+  (has_moved, is_morag_holding) = (each(false, true), each(false, true))
+  (is_on_ice, is_on_mitts) = each((false, false), (true, false), (false, true))
+  var paper = new_paper()
+  _ = touch_for(edit paper, [4, 5, 6, 7], 480)
+  paper.has_moved_since_catch = has_moved
+  around = Surroundings { fish_velocity: Vector {}, is_on_ice, is_on_mitts, is_morag_holding }
+  for _ in 0..480 { paper.note_touches([], around) }
+  is_bounce = (is_morag_holding or not has_moved) and not is_on_ice and not is_on_mitts
+  wipes = touch_for(edit paper, [4, 5, 6, 7], 480)
+  expect (paper.catches, wipes) == if is_bounce { (1, 0) } else { (2, 4) }
 }
 
 test "a brush, a corner that's sliding past or a fish that's still on the ice isn't a catch" {
