@@ -28,7 +28,7 @@ var chosen: Trick? = none
 live saved = storage.slot("progress", Progress {})
 
 pub live progress = @saved.value
-pub live passes = @umpire.passes
+pub live passes = @umpire.rally.passes
 pub live current_trick = if @chosen is none { @progress.next() } else { @chosen }
 
 live next_stunt = @current_show?.next_stunt()

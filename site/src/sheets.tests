@@ -99,17 +99,17 @@ test "a rally goes on through a new sheet for each of Morag's catches" {
   var player = Player {}
   player.grab(500.0)
   player.move(650.0, 270.0, 0.5)
-  player.wait_until(it => it.umpire.passes == 1)
+  player.wait_until(it => it.umpire.rally.passes == 1)
   player.wish.strength = 45
   for passes in [2, 4] {
     player.squeeze()
     player.move(500.0, 450.0, 0.3)
     player.wait_until(it => it.calls.last() == :sent_back)
     change_when_allowed(edit player)
-    player.wait_until(it => it.umpire.passes == passes)
+    player.wait_until(it => it.umpire.rally.passes == passes)
     player.wait(0.5)
     player.swing()
-    player.wait_until(it => it.umpire.passes == passes + 1)
+    player.wait_until(it => it.umpire.rally.passes == passes + 1)
     expect player.stall.paper.catches == 1
   }
 

@@ -78,7 +78,7 @@ test "a throw goes by the slime that left the mitts, and her return by what left
   player.grab(500.0)
   player.move(650.0, 270.0, 0.5)
   send_off(edit player, thrown)
-  player.wait_until(it => it.umpire.passes == 1)
+  player.wait_until(it => it.umpire.rally.passes == 1)
   expect player.umpire.dabs_at_take_off == thrown and player.stall.slime.on_fish() <= thrown - 8
   player.wish.strength = 50
   player.move(550.0, 400.0, 0.3)
@@ -89,7 +89,7 @@ test "a throw goes by the slime that left the mitts, and her return by what left
     player.wait(tick)
   }
 
-  player.wait_until(it => it.umpire.passes == 2)
+  player.wait_until(it => it.umpire.rally.passes == 2)
   expect player.umpire.dabs_at_take_off == returned and player.tips() == served
 }
 

@@ -1,4 +1,4 @@
-import ./umpire { Holder }
+import ./umpire/flight { Holder }
 
 test "a catch completes the trick for who threw and who caught" {
   expect completed_by(:caught(:mitts, :mitts), 0) == [:toss]

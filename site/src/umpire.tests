@@ -43,21 +43,21 @@ test "a toss is caught, or else dropped, and neither is a pass" {
   player.move(if is_missed { 770.0 } else { 540.0 }, 430.0, 0.2)
   player.wait(1.2)
   expect player.calls[0] == if is_missed { Call.dropped } else { Call.caught(:mitts, :mitts) }
-  expect player.umpire.passes == 0
+  expect player.umpire.rally.passes == 0
 }
 
 test "passes add up until the fish touches the ice" {
   var player = Player {}
   player.grab(500.0)
   player.move(650.0, 270.0, 0.5)
-  player.wait_until(it => it.umpire.passes == 1, within: 6.0)
-  expect player.calls.has(:caught(:mitts, :morag)) and player.umpire.passes == 1
+  player.wait_until(it => it.umpire.rally.passes == 1, within: 6.0)
+  expect player.calls.has(:caught(:mitts, :morag)) and player.umpire.rally.passes == 1
   player.wish.strength = 50
   player.move(550.0, 400.0, 0.3)
-  player.wait_until(it => it.umpire.passes == 2, within: 6.0)
-  expect player.calls.has(:caught(:her_throw, :mitts)) and player.umpire.passes == 2
+  player.wait_until(it => it.umpire.rally.passes == 2, within: 6.0)
+  expect player.calls.has(:caught(:her_throw, :mitts)) and player.umpire.rally.passes == 2
   player.move(550.0, 616.0, 0.6)
-  expect player.umpire.passes == 0
+  expect player.umpire.rally.passes == 0
 }
 
 test "a fish that slides from the mitts into Morag's paper is a pass, and counts as a throw" {
@@ -74,7 +74,7 @@ test "a fish that slides from the mitts into Morag's paper is a pass, and counts
   player.wish.squeezing = []
   player.wait(2.0)
   expect player.catches() == [:caught(:mitts, :morag)]
-  expect player.stall.paper.catches == 1 and player.umpire.passes == 1
+  expect player.stall.paper.catches == 1 and player.umpire.rally.passes == 1
   expect completed_by(player.catches()[0], 1) == [:throw]
 }
 
@@ -154,7 +154,10 @@ test "the mitts have to keep a tossed fish for over 0.4 seconds" {
   var player = Player {}
   player.scoop()
   player.wait(1.0)
-  after_flight = Umpire { last_holder: :mitts, flight: 480 }
+  var after_flight = Umpire { flight: Flight(:mitts, 96) }
+
+  // Before its first tick, the stall's fish is in the air.
+  for _ in 0..480 { expect after_flight.watch(Stall()) == [] }
   expect seconds_until(after_flight, player.stall, :caught(:mitts, :mitts)) == 193.0 * tick
 }
 
@@ -169,18 +172,18 @@ test "a gentle catch and a smooth swing can keep up five passes" {
   var player = Player {}
   player.grab(500.0)
   player.move(650.0, 270.0, 0.5)
-  player.wait_until(it => it.umpire.passes == 1, within: 6.0)
+  player.wait_until(it => it.umpire.rally.passes == 1, within: 6.0)
   player.wish.strength = 45
   for passes in [2, 4] {
     player.squeeze()
     player.move(500.0, 450.0, 0.3)
-    player.wait_until(it => it.umpire.passes == passes, within: 6.0)
+    player.wait_until(it => it.umpire.rally.passes == passes, within: 6.0)
     player.wait(0.5)
     player.swing()
-    player.wait_until(it => it.umpire.passes == passes + 1, within: 6.0)
+    player.wait_until(it => it.umpire.rally.passes == passes + 1, within: 6.0)
   }
 
-  expect player.umpire.passes == 5 and not player.calls.has(:dropped)
+  expect player.umpire.rally.passes == 5 and not player.calls.has(:dropped)
 }
 
 // From here the right mitt can reach the tail of a fish that's in Morag's paper.
@@ -221,7 +224,7 @@ fn expect_passes_to_take_turns(seed: u32) {
   fumble(seed, player => {
     if player.calls.has(:sent_back) { (owes_a_throw, has_thrown) = (false, true) }
     if player.stall.is_on_ice { owes_a_throw = false }
-    is_pass = player.umpire.passes > replace(edit passes, player.umpire.passes)
+    is_pass = player.umpire.rally.passes > replace(edit passes, player.umpire.rally.passes)
     is_to_morag = player.calls.any(call => call is :caught(_, :morag))
     is_trick = player.calls.any(call => completed_by(call, 0).has(:catch_throw))
     if is_pass and is_to_morag { expect not replace(edit owes_a_throw, true) }

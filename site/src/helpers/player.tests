@@ -30,7 +30,7 @@ pub fn Player.move(edit self, x: F64, y: F64, seconds: F64) {
     calls = @umpire.watch(@stall)
     if edit @show is some(show) { show.tick(Sight(@umpire, calls, @stall.slime.on_fish())) }
     @calls.append(calls)
-    @most_passes = max(@most_passes, @umpire.passes)
+    @most_passes = max(@most_passes, @umpire.rally.passes)
     if not @has_the_fish() { @time_away += tick }
     if @stall.fish.center().x <= her_side { @time_away = 0.0 }
     @longest_away = max(@longest_away, @time_away)
