@@ -3,7 +3,8 @@
 import ./requests { Request, met_by }
 import ./rules/timing { second }
 import ./tricks { Trick }
-import ./umpire { Call, Umpire, cradle_ticks, dangle_ticks }
+import ./umpire { Call, Umpire }
+import ./umpire/hold { can_finish, cradle_ticks, dangle_ticks }
 
 pub const patience = 45 * second
 const closing_time = 180 * second
@@ -279,8 +280,9 @@ pub fn Show.close(edit self) {
 
 fn Customer.is_served_by(self, sight: Sight, ticks_held: Int, now: Int) -> Bool {
   needed = if @request.trick == :dangle { dangle_ticks } else { cradle_ticks }
-  is_held = sight.held == @request and min(ticks_held, now - @came) >= needed
-  @is_waiting() and (sight.caught == @request or is_held and not sight.is_off_mitts)
+  is_held =
+    sight.held == @request and can_finish(min(ticks_held, now - @came), needed, sight.is_off_mitts)
+  @is_waiting() and (sight.caught == @request or is_held)
 }
 
 fn Customer.leave(edit self, fate: Fate, now: Int) { (@fate, @left) = (fate, now) }

@@ -1,13 +1,10 @@
 // Watches the stall tick by tick, and calls out what happens.
 import ./rules/grip { Way }
-import ./rules/timing { second }
 import ./stall { Stall }
 import ./umpire/flight { Flight, Holder }
+import ./umpire/hold { Hold, cradle_ticks, dangle_ticks }
 import ./umpire/rally { Rally }
 import ./umpire/squeeze { SqueezeWatch }
-
-pub const cradle_ticks = 3 * second
-pub const dangle_ticks = 2 * second
 
 // A mitt on this place or behind it has the fish by the tail.
 const start_of_tail = 12
@@ -26,8 +23,8 @@ pub type Umpire {
   squeeze: SqueezeWatch = SqueezeWatch(),
   flight: Flight = Flight(:ice, 0),
   pub readonly rally: Rally = Rally(),
-  ticks_cradled: Int = 0,
-  ticks_dangled: Int = 0,
+  cradle: Hold = Hold(cradle_ticks),
+  dangle: Hold = Hold(dangle_ticks),
   // What a show needs besides the calls. The dabs are those that the latest catch took off with.
   pub readonly dabs_at_take_off: Int = 0,
   pub readonly is_off_mitts: Bool = true,
@@ -41,15 +38,15 @@ pub fn Umpire.new() -> Umpire { Umpire {} }
 
 // The call that the fish is on its way to, if it stays as it's held.
 pub fn Umpire.timing(self) -> Call? {
-  if @ticks_cradled > 0 { :cradled } else if @ticks_dangled > 0 { :dangled } else { none }
+  if @cradle.ticks_held > 0 { :cradled } else if @dangle.ticks_held > 0 { :dangled } else { none }
 }
 
 pub fn Umpire.watch(edit self, stall: Stall) -> List<Call> {
   // A cradle and a dangle are the mitts' own work, so they start over if anything else bears the
   // fish.
   claim if stall.is_on_ice or stall.paper.is_touching {
-    @ticks_cradled == 0
-      and @ticks_dangled == 0
+    @cradle.ticks_held == 0
+      and @dangle.ticks_held == 0
       and not result.has(:cradled)
       and not result.has(:dangled)
   }
@@ -67,8 +64,8 @@ pub fn Umpire.watch(edit self, stall: Stall) -> List<Call> {
   if @squeeze.watch(stall) is some(call) { calls.push(call) }
   if @watch_flight(stall) is some(call) { calls.push(call) }
   @is_off_mitts = not stall.hands.is_touching()
-  if @watch_cradle(stall) { calls.push(:cradled) }
-  if has_just_lasted(edit @ticks_dangled, is_dangling(stall), dangle_ticks) { calls.push(:dangled) }
+  if @cradle.tick(@is_cradling(stall), @is_off_mitts) { calls.push(:cradled) }
+  if @dangle.tick(is_dangling(stall), @is_off_mitts) { calls.push(:dangled) }
   if stall.slime.net_rinsed != @net_rinsed { calls.push(:rinsed) }
   if stall.morag.task == :sending and not @was_sending {
     calls.push(:sent_back)
@@ -129,13 +126,9 @@ fn Umpire.give_to(edit self, holder: Holder, stall: Stall) {
   @rally.note_holder(holder)
 }
 
-// Returns whether a cradle has just finished. A hop off the palms counts toward its time, but its
-// last tick waits until the fish is back.
-fn Umpire.watch_cradle(edit self, stall: Stall) -> Bool {
+fn Umpire.is_cradling(self, stall: Stall) -> Bool {
   is_on_palms = @flight.from == :mitts and @flight.is_only_a_hop() and stall.verdict is none
-  is_cradled = is_on_palms and not is_resting_elsewhere(stall)
-  if is_cradled and @is_off_mitts and @ticks_cradled + 1 == cradle_ticks { return false }
-  has_just_lasted(edit @ticks_cradled, is_cradled, cradle_ticks)
+  is_on_palms and not is_resting_elsewhere(stall)
 }
 
 fn is_dangling(stall: Stall) -> Bool {
@@ -146,9 +139,3 @@ fn is_dangling(stall: Stall) -> Bool {
 }
 
 fn is_resting_elsewhere(stall: Stall) -> Bool { stall.is_on_ice or stall.paper.is_touching }
-
-// Times how long something has been true, and is true in the one tick when that reaches `goal`.
-fn has_just_lasted(edit ticks: Int, is_true: Bool, goal: Int) -> Bool {
-  ticks = if is_true { ticks + 1 } else { 0 }
-  ticks == goal
-}
