@@ -13,7 +13,18 @@
 
 body, main { background: #0b242b; color: var(--chalk) }
 
-/* The stall is as large as it can be while everything still fits in the window. */
+/* A window gets just one of three layouts. The rules from here on are the wide one, and the other
+   two are at the end.
+
+                       under 41rem    41 to 58rem    58 to 60rem    over 60rem
+     over 30rem high   one column     one column     wide           wide
+     30rem or less     one column     sideways       sideways       wide
+
+   The wide layout needs 55rem: 36 for the stall, 16 for the boards and 3 for the gaps. Breaking at
+   58 leaves room for a scroll bar too. The sideways one is for phones from 667 by 375 pixels to 956
+   by 440, and 41, 60 and 30rem, which are 656, 960 and 480 pixels, lie just outside those. */
+
+/* Wide: the stall is as large as it can be while everything still fits in the window. */
 main {
   display: grid;
   grid-template-columns: minmax(0, max(36rem, (100dvh - 13.25rem) * 1400 / 740)) 16rem;
@@ -173,11 +184,17 @@ aside { display: flex; flex-direction: column; gap: 0.75rem }
 .help dl > div { display: flex; justify-content: space-between; gap: 1rem; padding: 0.3rem 0; border: 0 }
 .help dd, .help kbd { margin: 0; color: var(--salmon); font-size: inherit; text-align: end }
 
+/* The help covers the page, so it only goes by the width, whatever the layout under it. */
+@media (width <= 58rem) {
+  .help .topics { grid-template-columns: none }
+}
+
 .toasts { --toasts-inset: 0.5rem calc(50vw - 22rem) auto auto; width: 17rem }
 .toast { border: 0; background: var(--slime); color: #15323b; font-weight: 700 }
 .toast button { color: inherit }
 
-@media (max-width: 58rem) {
+/* One column: the boards go under the stall. */
+@media (width <= 58rem) and (height > 30rem), (width < 41rem) and (height <= 30rem) {
   main { grid-template-columns: minmax(0, 1fr); align-content: start; padding: 0.5rem }
   h1 { font-size: 1.25rem }
   hgroup p { display: none }
@@ -185,50 +202,46 @@ aside { display: flex; flex-direction: column; gap: 0.75rem }
   .toolbar { column-gap: 0.75rem }
   .toolbar .squeeze, .paper-buttons { flex: 1 1 40%; min-width: 0; max-width: none }
   aside { display: grid; grid-template: none / repeat(auto-fit, minmax(max(15rem, 40%), 1fr)); align-items: start }
-  .help .topics { grid-template-columns: none }
   .start, .show { grid-column: 1 / -1 }
   .leaving { height: 3.25rem }
+
+  /* In a window that's upright, a show goes there too, and each request has room to be wide and low. */
+  @media (orientation: portrait) {
+    .queue { grid-auto-rows: 3.6rem; height: 11.5rem }
+    .queue .portrait { width: 2.9rem }
+    .request { grid-template-columns: auto 1fr auto; column-gap: 0.75rem; font-size: 0.95rem }
+    .request .stunt { grid-column: 1 / 3 }
+    .request .tip { grid-area: 1 / 3 }
+    .has-show .toasts { --toasts-inset: auto auto 0.5rem 0.5rem; width: 15rem }
+
+    /* There's room for three lines, so that a new customer's hint doesn't move the buttons under a thumb. */
+    .has-show .advice { min-height: 4.4rem }
+  }
+
+  /* In one that isn't, there's no room under the stall, so a show goes on its right. */
+  @media (orientation: landscape) {
+    main.has-show { grid-template: auto auto 1fr / minmax(0, 1fr) 16rem; column-gap: 0.5rem }
+    .has-show > header, .has-show .play { grid-column: 1; grid-template-rows: auto 1fr }
+    .has-show .toolbar label { min-width: 8rem }
+    .has-show aside { grid-area: 1 / 2 / 4; align-content: start }
+    .has-show .toasts { --toasts-inset: auto 17rem 0.5rem auto }
+  }
+
+  /* In a low one, the controls go on the stall's left, and the title goes under it. */
+  @media (height <= 30rem) {
+    main > header { order: 1 }
+    aside { order: 2 }
+    .play { display: grid; grid-template-columns: 11rem minmax(0, calc((100dvh - 4.25rem) * 1400 / 740)); column-gap: 0.75rem; justify-content: center }
+    .toolbar { grid-area: 1 / 1 / 3; flex-flow: column; align-items: stretch; margin: 0 }
+    .paper-buttons, .toolbar label { flex: none }
+    .toolbar .squeeze { order: 1; flex: 1; min-width: 0 }
+    .advice { min-height: 2.75rem; padding: 0.2rem 0.6rem; font-size: 0.85rem }
+  }
 }
 
-/* Under the stall, each request has room to be wide and low. */
-@media (max-width: 58rem) and (orientation: portrait) {
-  .queue { grid-auto-rows: 3.6rem; height: 11.5rem }
-  .queue .portrait { width: 2.9rem }
-  .request { grid-template-columns: auto 1fr auto; column-gap: 0.75rem; font-size: 0.95rem }
-  .request .stunt { grid-column: 1 / 3 }
-  .request .tip { grid-area: 1 / 3 }
-  .has-show .toasts { --toasts-inset: auto auto 0.5rem 0.5rem; width: 15rem }
-
-  /* There's room for three lines, so that a new customer's hint doesn't move the buttons under a thumb. */
-  .has-show .advice { min-height: 4.4rem }
-}
-
-/* In a small, wide window there's no room under the stall, so a show stays beside it. */
-@media (max-width: 58rem) and (orientation: landscape) and ((width < 41rem) or (height > 30rem)) {
-  main.has-show { grid-template: auto auto 1fr / minmax(0, 1fr) 16rem; column-gap: 0.5rem }
-  .has-show > header, .has-show .play { grid-column: 1; grid-template-rows: auto 1fr }
-  .has-show .toolbar label { min-width: 8rem }
-  .has-show aside { grid-area: 1 / 2 / 4; align-content: start }
-  .has-show .toasts { --toasts-inset: auto 17rem 0.5rem auto }
-}
-
-/* On a phone that's on its side, the controls go beside the stall, under the other thumb. */
-@media (max-width: 60rem) and (max-height: 30rem) {
-  .toolbar { grid-area: 1 / 1 / 3; flex-flow: column; align-items: stretch; margin: 0 }
-  .paper-buttons, .toolbar label { flex: none }
-  .toolbar .squeeze { order: 1; flex: 1; min-width: 0 }
-  .advice { min-height: 2.75rem; padding: 0.2rem 0.6rem; font-size: 0.85rem }
-}
-
-/* The smallest have no room for the boards as well. */
-@media (width < 41rem) and (max-height: 30rem) {
-  main > header { order: 1 }
-  aside { order: 2 }
-  .play { display: grid; grid-template-columns: 11rem minmax(0, calc((100dvh - 4.25rem) * 1400 / 740)); column-gap: 0.75rem; justify-content: center }
-}
-
-/* The rest have them on the stall's other side, show or no show, so that it never moves under a finger. */
-@media (41rem <= width <= 60rem) and (max-height: 30rem) {
+/* Sideways: the controls go on the stall's left, under the other thumb. The boards go on its right,
+   show or no show, so that it never moves under a finger. */
+@media (41rem <= width <= 60rem) and (height <= 30rem) {
   main {
     grid-template-columns: clamp(6.25rem, 15vw, 9rem) minmax(0, calc((100dvh - 7.25rem) * 1400 / 740)) clamp(11.25rem, 24vw, 16rem);
     grid-template-rows: auto auto 1fr;
@@ -238,14 +251,14 @@ aside { display: flex; flex-direction: column; gap: 0.75rem }
   }
 
   .play { display: contents }
-  .toolbar { grid-row: 1 / 4; gap: 0.375rem; height: calc(100dvh - 1rem); min-height: 18rem; font-size: 0.8rem }
+  .toolbar { grid-area: 1 / 1 / 4; flex-flow: column; align-items: stretch; gap: 0.375rem; height: calc(100dvh - 1rem); min-height: 18rem; margin: 0; font-size: 0.8rem }
   .toolbar label, .toolbar button { font-size: inherit }
-  .toolbar .squeeze { flex-direction: column; padding-inline: 0.3rem; white-space: normal }
+  .toolbar .squeeze { order: 1; flex: 1; flex-direction: column; min-width: 0; padding-inline: 0.3rem; white-space: normal }
   .paper-buttons { flex-direction: column }
-  .paper-buttons button, .paper-buttons .swap { flex: none }
+  .toolbar label, .paper-buttons, .paper-buttons button, .paper-buttons .swap { flex: none }
 
   .stage { grid-area: 1 / 2 }
-  .advice { grid-area: 2 / 2; min-height: 3.5rem; font-size: 0.8rem; line-height: 1.25 }
+  .advice { grid-area: 2 / 2; min-height: 3.5rem; padding: 0.2rem 0.6rem; font-size: 0.8rem; line-height: 1.25 }
   main > header { grid-area: 3 / 2; gap: 0; height: 2.75rem }
   h1 { font-size: 1rem }
   hgroup p, header .wide-only { display: none }

@@ -93,7 +93,7 @@ test "on a phone that's on its side, the controls and a show fit without scrolli
   expect_to_fit(tab, in_a_show, 16, width, height)
 }
 
-// The style sheet has a break at 928 pixels.
+// A taller window would change its layout after 928 pixels, and these mustn't.
 const widths = [667, 740, 844, 928, 929, 956]
 
 test "they fit any sideways phone, and a show leaves the stall and the controls where they are" {
