@@ -4,6 +4,7 @@ import widgets/shortcuts
 import widgets/toasts
 import ./boards { Advice, SlimeBoard, TrickBoard }
 import ./controls
+import ./focus { PlayButton }
 import ./game
 import ./help { Help }
 import ./show_boards { Receipt, ShowBoard, StartBoard }
@@ -56,16 +57,13 @@ view Page() {
         <h1>"A Very Slippery Salmon"</h1>
         <p>"Fishmongers make it look simple."</p>
       </hgroup>
-      <button
+      <PlayButton
         class="ghost icon"
         aria-label={if sound.is_on { "Turn the sound off" } else { "Turn the sound on" }}
-        on.click={
-          sound.toggle()
-          Window.focus("stall")
-        }
+        on.press={sound.toggle()}
       >
         <Icon name={if sound.is_on { icons.volume_2 } else { icons.volume_x }}/>
-      </button>
+      </PlayButton>
       <button class="ghost" aria-label="How to play" on.click={game.pause()}>
         <Icon name={icons.circle_question_mark}/>
         <span class="wide-only">"How to play"</span>
@@ -89,7 +87,7 @@ view Page() {
       <Help
         on.close={
           game.resume()
-          Window.focus("stall")
+          focus.return_to_stall()
         }
       />
     }

@@ -1,5 +1,6 @@
 // The figures beside the stall, and the advice under it.
 import icons { Icon }
+import ./focus { PlayButton }
 import ./game
 import ./rules/grip
 import ./tricks { Trick }
@@ -23,18 +24,15 @@ pub view TrickBoard() {
       for trick in Trick.all {
         is_done = game.progress.done.has(trick)
         <li class.done={is_done}>
-          <button
+          <PlayButton
             class="plain"
             aria-pressed={game.current_trick == trick}
-            on.click={
-              game.choose(trick)
-              Window.focus("stall")
-            }
+            on.press={game.choose(trick)}
           >
             <Icon name={if is_done { icons.circle_check } else { icons.circle }}/>
             {trick.title}
             if is_done { <span class="sr-only">" (done)"</span> }
-          </button>
+          </PlayButton>
         </li>
       }
     </ul>

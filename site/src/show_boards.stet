@@ -1,6 +1,7 @@
 // The show, as it's seen beside the stall.
 import icons { Icon }
 import ./boards { Passes }
+import ./focus { PlayButton }
 import ./game
 import ./picture/customers { Portrait }
 import ./rules/timing { second }
@@ -13,18 +14,9 @@ fn best_takings() -> Text {
   if game.progress.best_takings is some(best) { "£{best}" } else { "None yet" }
 }
 
-// Each of these buttons gives the focus back, so that Space goes on squeezing.
 pub view StartBoard() {
   <section class="board start" aria-label="Show">
-    <button
-      class="primary"
-      on.click={
-        game.start_show()
-        Window.focus("stall")
-      }
-    >
-      "Start a show"
-    </button>
+    <PlayButton class="primary" on.press={game.start_show()}>"Start a show"</PlayButton>
     <dl><div><dt>"Best takings"</dt><dd id="best">{best_takings()}</dd></div></dl>
   </section>
 }
@@ -66,15 +58,7 @@ pub view ShowBoard(show: Show) {
     </div>
     <footer>
       <Passes/>
-      <button
-        class="small end-show"
-        on.click={
-          game.end_show()
-          Window.focus("stall")
-        }
-      >
-        "End the show"
-      </button>
+      <PlayButton class="small end-show" on.press={game.end_show()}>"End the show"</PlayButton>
     </footer>
   </section>
 }
@@ -112,16 +96,9 @@ pub view Receipt(show: Show) {
   <section class="board receipt" aria-label="Receipt">
     <header>
       <h2>"Receipt"</h2>
-      <button
-        class="small"
-        aria-label="Dismiss the receipt"
-        on.click={
-          game.dismiss_receipt()
-          Window.focus("stall")
-        }
-      >
+      <PlayButton class="small" aria-label="Dismiss the receipt" on.press={game.dismiss_receipt()}>
         "Dismiss"
-      </button>
+      </PlayButton>
     </header>
     if show.served().is_empty() {
       <p>"Nobody was served."</p>

@@ -1,6 +1,7 @@
 // The controls under the stall.
 import icons { Icon }
 import ./controls { least_strength, narrowest_spread, steepest_tilt, widest_spread }
+import ./focus { PlayButton }
 import ./game
 
 pub view Toolbar() {
@@ -50,28 +51,19 @@ pub view Toolbar() {
 
 view PaperButtons() {
   <div class="paper-buttons">
-    <button
-      class="swap"
-      on.click={
-        controls.swap_paper()
-        Window.focus("stall")
-      }
-    >
+    <PlayButton class="swap" on.press={controls.swap_paper()}>
       <Icon name={icons.scroll}/>
       if controls.has_paper { "Give the paper back" } else { "Take the paper" }
-    </button>
+    </PlayButton>
     // This isn't `disabled`, so that a click that comes too soon still gives the focus back.
-    <button
+    <PlayButton
       class="fresh"
       aria-disabled={not game.stall.can_change_sheet()}
-      on.click={
-        game.change_sheet()
-        Window.focus("stall")
-      }
+      on.press={game.change_sheet()}
     >
       <Icon name={icons.sparkles}/>
       "Fresh sheet"
-    </button>
+    </PlayButton>
   </div>
 }
 
