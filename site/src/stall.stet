@@ -97,12 +97,12 @@ pub fn Stall.tick(edit self, wish: Wish) {
   }
 
   // The paper wipes the places that it has just come to bear, and no others.
-  claim before Paper.note_touches(_, touched, _) {
+  claim before Paper.note_touches(_, touched, _, _) {
     touched.is_empty() or any Paper.support(_, _, _) returned borne { borne == touched }
   }
 
   claim before Paper.wipe(_, touched) {
-    any Paper.note_touches(_, noted, _) returned _ { noted == touched }
+    any Paper.note_touches(_, noted, _, _) returned _ { noted == touched }
   }
 
   claim before Slime.wipe_all(_, wiped) {
@@ -175,7 +175,7 @@ pub fn Stall.tick(edit self, wish: Wish) {
   @morag.work(edit @fish, @what_morag_holds(), @lie(), @hands.center)
   is_paper_out = @carry_paper(wish)
   on_paper = @move_fish(is_paper_out)
-  @paper.note_touches(on_paper, @paper_surroundings())
+  @paper.note_touches(on_paper, @fish, @paper_surroundings())
   @slime.wipe_all(@paper.wipe(on_paper))
   @sheet_wait = if @paper.is_touching { ticks_before_change } else { max(@sheet_wait - 1, 0) }
 
@@ -254,7 +254,6 @@ fn Stall.carry_paper(edit self, wish: Wish) -> Bool {
 
 fn Stall.paper_surroundings(self) -> Surroundings {
   Surroundings {
-    fish_velocity: @fish.velocity(),
     is_on_ice: @is_on_ice,
     is_on_mitts: @hands.is_touching(),
     is_morag_holding: @morag.task == :holding,

@@ -18,9 +18,8 @@ const brief_hop = second / 4
 
 // What a landing goes by, in one tick.
 pub data Feel {
-  // How many of the fish's places touch the paper, and its speed against the paper.
+  // How many of the fish's places touch the paper.
   places: Size,
-  drift: F64,
   is_on_ice: Bool,
   is_on_mitts: Bool,
   // Whether whoever has the paper means to keep a catch in it, and not to toss it.
@@ -53,7 +52,8 @@ pub fn Landing.has_broken_fall(self) -> Bool { @ticks_stayed >= quickest_catch }
 
 pub fn Landing.is_due_a_fresh_wipe(self) -> Bool { not @is_caught() and @ticks_away > brief_hop }
 
-pub fn Landing.tick(edit self, feel: Feel) {
+// `drift` works out the fish's speed against the paper, which few ticks need.
+pub fn Landing.tick(edit self, feel: Feel, drift: fn() -> F64) {
   // No catch is made on the ice, or in a landing's first tick.
   spec is_new = old @ticks_lain == 0 and old @ticks_at_rest == 0 and old @ticks_stayed == 0
   claim if feel.is_on_ice or is_new { old @is_caught() or not @is_caught() }
@@ -86,11 +86,13 @@ pub fn Landing.tick(edit self, feel: Feel) {
     return
   }
 
+  if is_touching or @ticks_stayed > 0 { @ticks_stayed += 1 }
+  if @stage == :caught { return }
+
   // In between, any one of three clocks makes it a catch.
   if feel.places >= places_to_lie { @ticks_lain += 1 }
-  is_at_rest = ticks_away <= brief_hop and feel.drift < resting_speed
+  is_at_rest = ticks_away <= brief_hop and drift() < resting_speed
   @ticks_at_rest = if is_at_rest { @ticks_at_rest + 1 } else { 0 }
-  if is_touching or @ticks_stayed > 0 { @ticks_stayed += 1 }
   has_stayed = is_touching and @ticks_stayed >= longest_wait
   if @ticks_lain > quickest_catch or @ticks_at_rest > resting_ticks or has_stayed {
     @stage = :caught

@@ -101,14 +101,13 @@ fn Paper.contact(self, fish: Fish, along: F64) -> Contact? {
 
 // What the paper can't tell for itself. Morag is holding from her catch until she throws it back.
 pub data Surroundings {
-  fish_velocity: Vector,
   is_on_ice: Bool = false,
   is_on_mitts: Bool = false,
   is_morag_holding: Bool = false,
 }
 
 // Follows the landing for a tick, and counts it if it becomes a catch.
-pub fn Paper.note_touches(edit self, touched: [Place], around: Surroundings) {
+pub fn Paper.note_touches(edit self, touched: [Place], fish: Fish, around: Surroundings) {
   claim @is_touching == not touched.is_empty()
   claim @catches == old @catches + (if @has_caught() and not old @has_caught() { 1 } else { 0 })
   claim @all_catches - old @all_catches == @catches - old @catches
@@ -117,7 +116,7 @@ pub fn Paper.note_touches(edit self, touched: [Place], around: Surroundings) {
 
   // The landing hears of every tick, and of what really touches in it.
   claim Landing.tick.calls.size == 1
-  claim before Landing.tick(_, feel) {
+  claim before Landing.tick(_, feel, _) {
     feel.places == touched.size and feel.is_on_ice == around.is_on_ice
   }
 
@@ -126,7 +125,8 @@ pub fn Paper.note_touches(edit self, touched: [Place], around: Surroundings) {
 
   had_caught = @has_caught()
   @is_touching = not touched.is_empty()
-  @landing.tick(@feel(touched, around))
+  own_velocity = @velocity_at(0.5)
+  @landing.tick(@feel(touched, around), () => (fish.velocity() - own_velocity).length())
   if @has_caught() and not had_caught {
     @catches += 1
     @all_catches += 1
@@ -140,7 +140,6 @@ pub fn Paper.note_touches(edit self, touched: [Place], around: Surroundings) {
 fn Paper.feel(self, touched: [Place], around: Surroundings) -> Feel {
   Feel {
     places: touched.size,
-    drift: (around.fish_velocity - @velocity_at(0.5)).length(),
     is_on_ice: around.is_on_ice,
     is_on_mitts: around.is_on_mitts,
     is_kept: around.is_morag_holding or not @has_moved_since_catch,

@@ -45,9 +45,10 @@ fn touch_for(
   speed: F64 = 0.0,
   is_on_ice: Bool = false,
 ) -> Int {
-  var wipes = 0
+  var wipes = 0, fish = Fish(Vector {})
+  fish.launch(at(speed, 0.0))
   for _ in 0..ticks {
-    paper.note_touches(places, Surroundings { fish_velocity: at(speed, 0.0), is_on_ice })
+    paper.note_touches(places, fish, Surroundings { is_on_ice })
     wipes += paper.wipe(places).size
   }
 
@@ -130,8 +131,8 @@ test "a long flight is only a bounce in still paper or Morag's, and clear of the
   var paper = new_paper()
   _ = touch_for(edit paper, [4, 5, 6, 7], 480)
   paper.has_moved_since_catch = has_moved
-  around = Surroundings { fish_velocity: Vector {}, is_on_ice, is_on_mitts, is_morag_holding }
-  for _ in 0..480 { paper.note_touches([], around) }
+  around = Surroundings { is_on_ice, is_on_mitts, is_morag_holding }
+  for _ in 0..480 { paper.note_touches([], Fish(Vector {}), around) }
   is_bounce = (is_morag_holding or not has_moved) and not is_on_ice and not is_on_mitts
   wipes = touch_for(edit paper, [4, 5, 6, 7], 480)
   expect (paper.catches, wipes) == if is_bounce { (1, 0) } else { (2, 4) }
