@@ -83,6 +83,14 @@ test "it can be played with the keyboard alone" {
   expect done(tab) == ["Squirt it forward"]
 }
 
+test "the README's first try goes as it says" {
+  tab = open_stall()
+  hold(tab, "down", 1s)
+  hold(tab, "space", 2s)
+  expect tab.is_visible("Done: Squirt it forward") and not is_painted(tab, 540.0, 585.0)
+  expect tab.has_text(css(".advice"), "Squirt it backward.")
+}
+
 test "A and D each close one mitt, and the right mouse button closes neither" {
   tab = open_stall()
   for (key, fists) in [("a", (true, false)), ("d", (false, true))] {
