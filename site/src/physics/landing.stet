@@ -32,12 +32,12 @@ type Stage = settling | caught | over
 pub type Landing {
   stage: Stage = :settling,
   // The ticks since the fish last touched the paper or was only bouncing.
-  ticks_away: Size = 0,
+  pub readonly ticks_away: Size = 0,
   // There's a clock for each way to make a catch: the ticks that it has lain in the paper in all,
   // that it has been at rest on end, and since it first touched after being on the ice or away.
   ticks_lain: Size = 0,
   ticks_at_rest: Size = 0,
-  ticks_stayed: Size = 0,
+  pub readonly ticks_stayed: Size = 0,
 }
   // No fish stays for a second without being caught.
   claim @ticks_stayed < 480 or @stage == :caught

@@ -120,6 +120,12 @@ pub fn Paper.note_touches(edit self, touched: [Place], fish: Fish, around: Surro
     feel.places == touched.size and feel.is_on_ice == around.is_on_ice
   }
 
+  // Nothing here cuts a stay short.
+  spec was = old @landing
+  spec is_staying = not touched.is_empty() or was.ticks_stayed > 0 and was.ticks_away + 1 < 144
+  claim if is_staying and not around.is_on_ice { @landing.ticks_stayed == was.ticks_stayed + 1 }
+  claim @landing.ticks_away <= if @is_touching { 0 } else { was.ticks_away + 1 }
+
   // No place is wiped afresh until the fish has been away.
   claim if @is_touching { @wiped == old @wiped }
 
